@@ -1,0 +1,3 @@
+# relay
+
+Forwards each listener only the layers of a live stream that their link can carry. See SPEC.md.

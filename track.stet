@@ -1,0 +1,53 @@
+// A track picks out some of the positions in a stream, and ranks them: the first one that was added
+// has rank 0, the next has rank 1, and so on. Old positions can be forgotten without changing the
+// ranks of the rest.
+
+pub type Track { pub readonly forgotten: Size = 0, positions: Deque<Size> = Deque() }
+  claim is_rising(@positions.items())
+
+spec fn is_rising(positions: [Size]) -> Bool {
+  every i in 0..positions.size {
+    every j in 0..i { positions[j] < positions[i] }
+  }
+}
+
+// Counts the forgotten positions too, so this is the rank that the next one will get.
+pub fn Track.count(self) -> Size { @forgotten + @positions.size }
+
+pub fn Track.add(edit self, position: Size) {
+  require @positions.is_empty() or @positions[@positions.size - 1] < position
+
+  @positions.push_back(position)
+}
+
+// Returns none if that rank was forgotten, or hasn't been given out.
+pub fn Track.position_at(self, rank: Int) -> Size? {
+  if @forgotten <= rank < @count() { @positions[rank - @forgotten] } else { none }
+}
+
+// Counts the positions that come before this one, which is its rank if it's on the track. Every
+// forgotten position counts as coming before it.
+pub fn Track.count_before(self, position: Size) -> Size {
+  claim every rank: Int {
+    if @position_at(rank) is some(other) { (rank < result) == (other < position) }
+  }
+
+  @forgotten + @positions.size.partition_point(i => @positions[i] < position)
+}
+
+// Forgets the oldest position, if it's this one.
+pub fn Track.forget(edit self, position: Size) {
+  if @positions.first() == position {
+    spec before = @positions.items()
+    @positions.pop_front()
+    prove @positions.items() == before[1..]
+    @forgotten += 1
+  }
+}
+
+// Takes a position off the track as if it had never been added, so later ranks go down by one.
+pub fn Track.remove(edit self, position: Size) {
+  rank = @count_before(position)
+  if @position_at(rank) != position { panic("only a position on the track is removed") }
+  @positions.remove(rank - @forgotten)
+}

@@ -11,8 +11,13 @@ spec fn is_rising(positions: [Size]) -> Bool {
   }
 }
 
+pub fn Track.new() -> Track { Track {} }
+
 // Counts the forgotten positions too, so this is the rank that the next one will get.
 pub fn Track.count(self) -> Size { @forgotten + @positions.size }
+
+// The positions that haven't been forgotten, oldest first.
+pub fn Track.kept(self) -> List<Size> { @positions.map(position => position) }
 
 pub fn Track.add(edit self, position: Size) {
   require @positions.is_empty() or @positions[@positions.size - 1] < position

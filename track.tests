@@ -1,5 +1,5 @@
 fn track_of(positions: [Size]) -> Track {
-  var track = Track {}
+  var track = Track()
   for position in positions { track.add(position) }
   track
 }

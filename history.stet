@@ -82,6 +82,9 @@ pub fn History.place(self, position: Size) -> Place {
   Place { position, ranks: arrays.map(@numbered, track => track.count_before(position)) }
 }
 
+// How many numbers the whole stream has used up under a top layer.
+pub fn History.count(self, top: Layer) -> Size { @numbered[Int(top)].count() }
+
 // The reverse of `place`. Returns none if that position is no longer kept, or is still to come.
 pub fn History.position_at(self, top: Layer, rank: Int) -> Size? {
   @numbered[Int(top)].position_at(rank)

@@ -9,6 +9,7 @@ import ./history { History }
 import ./layers
 import ./numbering { Numbering }
 import ./packets { delivery_of }
+import ./sequence { unwrap }
 
 pub type Layer = layers.Layer
 pub type Packet = packets.Packet
@@ -30,6 +31,13 @@ type Listener { numbering: Numbering }
 
 // What became of a packet from the source. The last two aren't stored or forwarded.
 pub type Arrival = newest | late | duplicate | too_old
+
+// The answer to a listener who asks for a number again. Each u16 is a number of the source's.
+// - `resend` has the original packet's number, and what to send.
+// - `missing` has the number of a packet that the relay hasn't had either. If the source sends it
+//   again, `push` will forward it.
+// - `expired` means that the packet has left the history.
+pub type Repair = resend(u16, Delivery) | missing(u16) | expired | never_sent
 
 pub type Refusal = already_joined | not_joined
 
@@ -87,6 +95,27 @@ pub fn Relay.push(edit self, packet: Packet, send: fn(Id, Delivery)) -> ignorabl
     :too_old => :too_old
   }
 }
+
+// Maps a number in a listener's series back to the source's packet. The answer is what was sent
+// with that number the first time, even if the listener's layers have changed since.
+pub fn Relay.repair(self, id: Id, sequence: u16) -> Repair fails Refusal {
+  from self
+
+  listener = @listeners.get(id) else fail :not_joined
+  number = unwrap(sequence, near: listener.numbering.next_number(@history))
+  match listener.numbering.origin(@history, number) {
+    :kept(position, top) => {
+      packet = @history.packet_at(position) else return :missing(@history.sequence_at(position))
+      :resend(packet.sequence, delivery_of(packet, top, sequence))
+    }
+    :expired => :expired
+    :never_sent => :never_sent
+  }
+}
+
+// The source's numbers for the packets that haven't arrived and could still be used, oldest first.
+// Asking the source for these repairs them for all the listeners at once.
+pub fn Relay.missing(self) -> List<u16> { @history.missing() }
 
 fn Relay.forward_newest(self, packet: Packet, place: history.Place, send: fn(Id, Delivery)) {
   for top in Layer.all {

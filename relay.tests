@@ -83,3 +83,58 @@ test "a listener who leaves is sent nothing, and comes back as a newcomer" {
   expect play(edit relay, 1, :sound, is_safe_point: true) == "ann 0=1"
   expect relay.top_layer("ann") == :sound
 }
+
+fn ask(relay: Relay<Text>, id: Str, sequence: u16) -> Text {
+  match relay.repair(id, sequence) {
+    :resend(original, delivery) => "{describe(delivery)} from {original}"
+    :missing(original) => "missing {original}"
+    :expired => "expired"
+    :never_sent => "never sent"
+  }
+}
+
+test "one number leads to a different original for each listener" {
+  var relay = relay_with([("ann", :sound), ("bo", :picture)])
+  _ = play(edit relay, 10, :picture, is_safe_point: true)
+  _ = play(edit relay, 11, :sound)
+  expect ask(relay, "ann", 0) == "0=11 from 11" and ask(relay, "bo", 0) == "0=10 from 10"
+  expect ask(relay, "ann", 1) == "never sent" and ask(relay, "ann", 65_535) == "never sent"
+  expect ask(relay, "cy", 0) fails :not_joined
+}
+
+test "a repair reaches back across a switch" {
+  var relay = relay_with([("ann", :detail)])
+  _ = play(edit relay, 10, :detail, is_safe_point: true)
+  relay.plan_switch("ann", :sound)
+  _ = play(edit relay, 11, :detail, is_safe_point: true)
+  _ = play(edit relay, 12, :sound)
+  expect ask(relay, "ann", 0) == "0=10 from 10" and ask(relay, "ann", 1) == "1=12 from 12"
+}
+
+test "a repair of a packet that the relay never had names the source's number" {
+  var relay = relay_with([("ann", :sound)])
+  _ = play(edit relay, 10, :sound)
+  _ = play(edit relay, 12, :sound)
+  expect ask(relay, "ann", 1) == "missing 11" and relay.missing() == [11]
+  _ = play(edit relay, 11, :detail)
+  expect ask(relay, "ann", 1) == "1=filler from 11" and relay.missing().is_empty()
+}
+
+test "a repair never gets the packet that took over its slot" {
+  var relay = relay_with([("ann", :sound)], capacity: 2)
+  for sequence in 0..3 { _ = play(edit relay, u16(sequence), :sound) }
+  expect ask(relay, "ann", 0) == "expired" and ask(relay, "ann", 1) == "1=1 from 1"
+}
+
+test "all of the largest history can be repaired, after the numbers have wrapped" {
+  var relay = relay_with([("ann", :sound)], capacity: 32_768)
+  for n in 0..70_000 {
+    relay.push(Packet { sequence: u16.wrap(n + 9), layer: :sound, payload: [] }, (_, _) => {})
+  }
+
+  for n in 70_000 - 32_768..70_000 {
+    expect relay.repair("ann", u16.wrap(n)) is :resend(original, _) and original == u16.wrap(n + 9)
+  }
+
+  expect ask(relay, "ann", u16.wrap(70_000)) == "never sent"
+}

@@ -22,6 +22,8 @@ pub type History {
   slots: List<Slot> = [],
   // The position after the newest packet.
   pub readonly end: Size = 0,
+  // Where the source's present series of numbers began. A hole before this can't be filled.
+  pub readonly series_start: Size = 0,
   // For each top layer, the positions that use up one of a listener's numbers. A hole is on all
   // three, as its layer wasn't known when the packets after it were numbered.
   numbered: [Track; 3] = [Track(), Track(), Track()],
@@ -41,7 +43,7 @@ pub fn History.start(self) -> Size { @end - @slots.size }
 
 pub fn History.store(edit self, packet: Packet) -> Stored {
   position = @position_of(packet.sequence)
-  if position < @start() { return :too_old }
+  if position < max(@start(), @series_start) { return :too_old }
   if position < @end {
     if @slot(position).layer is not none { return :duplicate }
     @holes.remove(position)
@@ -59,6 +61,9 @@ pub fn History.store(edit self, packet: Packet) -> Stored {
   :newest(position)
 }
 
+// The next packet will follow the newest one with no hole between them, whatever its number.
+pub fn History.start_series(edit self) { @series_start = @end }
+
 // Returns the packet as the source sent it, or none for a hole.
 pub fn History.packet_at(self, position: Size) -> Packet? {
   slot = @slot(position)
@@ -73,8 +78,12 @@ pub fn History.packet_at(self, position: Size) -> Packet? {
 // The source's number for a position, which is known even for a hole.
 pub fn History.sequence_at(self, position: Size) -> u16 { @slot(position).sequence }
 
-// The source's numbers for the holes, oldest first.
-pub fn History.missing(self) -> List<u16> { @holes.kept().map(position => @sequence_at(position)) }
+// The source's numbers for the holes that can still be filled, oldest first.
+pub fn History.missing(self) -> List<u16> {
+  @holes.kept()
+    .filter(position => position >= @series_start)
+    .map(position => @sequence_at(position))
+}
 
 pub fn History.place(self, position: Size) -> Place {
   require @start() <= position <= @end
@@ -91,7 +100,7 @@ pub fn History.position_at(self, top: Layer, rank: Int) -> Size? {
 }
 
 fn History.position_of(self, sequence: u16) -> Int {
-  if @end == 0 { return 0 }
+  if @end == @series_start { return @end }
   newest = Int(@sequence_at(@end - 1))
   @end - 1 + unwrap(sequence, near: newest) - newest
 }

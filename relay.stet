@@ -36,7 +36,7 @@ pub type Arrival = newest | late | duplicate | too_old
 // - `resend` has the original packet's number, and what to send.
 // - `missing` has the number of a packet that the relay hasn't had either. If the source sends it
 //   again, `push` will forward it.
-// - `expired` means that the packet has left the history.
+// - `expired` means that the packet has left the history, or was missing when the source restarted.
 pub type Repair = resend(u16, Delivery) | missing(u16) | expired | never_sent
 
 pub type Refusal = already_joined | not_joined
@@ -96,6 +96,11 @@ pub fn Relay.push(edit self, packet: Packet, send: fn(Id, Delivery)) -> ignorabl
   }
 }
 
+// Call this when the source begins a new series of numbers, as it may after a power cut. Otherwise
+// the jump would be taken for loss, or the new packets for old ones. The listeners' numbers carry
+// on without a gap.
+pub fn Relay.restart_source(edit self) { @history.start_series() }
+
 // Maps a number in a listener's series back to the source's packet. The answer is what was sent
 // with that number the first time, even if the listener's layers have changed since.
 pub fn Relay.repair(self, id: Id, sequence: u16) -> Repair fails Refusal {
@@ -105,8 +110,12 @@ pub fn Relay.repair(self, id: Id, sequence: u16) -> Repair fails Refusal {
   number = unwrap(sequence, near: listener.numbering.next_number(@history))
   match listener.numbering.origin(@history, number) {
     :kept(position, top) => {
-      packet = @history.packet_at(position) else return :missing(@history.sequence_at(position))
-      :resend(packet.sequence, delivery_of(packet, top, sequence))
+      original = @history.sequence_at(position)
+      match @history.packet_at(position) {
+        some(packet) => :resend(original, delivery_of(packet, top, sequence))
+        none if position >= @history.series_start => :missing(original)
+        none => :expired
+      }
     }
     :expired => :expired
     :never_sent => :never_sent

@@ -138,3 +138,13 @@ test "all of the largest history can be repaired, after the numbers have wrapped
 
   expect ask(relay, "ann", u16.wrap(70_000)) == "never sent"
 }
+
+test "a restarted source carries on each listener's numbers, and can't fill an older hole" {
+  var relay = relay_with([("ann", :sound)])
+  _ = play(edit relay, 10, :sound)
+  _ = play(edit relay, 12, :sound)
+  relay.restart_source()
+  expect play(edit relay, 12, :sound) == "ann 3=12"
+  expect play(edit relay, 10, :sound) == "" and relay.missing().is_empty()
+  expect ask(relay, "ann", 0) == "0=10 from 10" and ask(relay, "ann", 1) == "expired"
+}

@@ -1,3 +1,6 @@
+import random
+import ./model { Answer, Model, Output, Sent }
+
 // Pushes a packet whose payload is its own number, and describes what's sent. For example, "ann
 // 0=7" says that ann was sent the source's packet 7 with the number 0.
 fn play(edit relay: Relay<Text>, sequence: u16, layer: Layer, is_safe_point: Bool = false) -> Text {
@@ -147,4 +150,134 @@ test "a restarted source carries on each listener's numbers, and can't fill an o
   expect play(edit relay, 12, :sound) == "ann 3=12"
   expect play(edit relay, 10, :sound) == "" and relay.missing().is_empty()
   expect ask(relay, "ann", 0) == "0=10 from 10" and ask(relay, "ann", 1) == "expired"
+}
+
+// With so few listeners and such short jumps, the steps often run into each other.
+type Member = Int where 0 <= it <= 2
+type Jump = Int where -12 <= it <= 4
+
+type Step =
+  | next(Layer, Bool)
+  | jump(Jump, Layer, Bool)
+  | join(Member, u16)
+  | leave(Member)
+  | plan(Member, Layer)
+  | restart(u16)
+
+// The real relay and the model, which are given the same steps.
+type Pair { relay: Relay<Int>, model: Model, newest: u16, serial: Int = 0 }
+
+fn Pair.new(capacity: Capacity, newest: u16) -> Pair {
+  Pair { relay: Relay(capacity), model: Model(capacity), newest }
+}
+
+fn output_of(id: Int, delivery: Delivery) -> Output {
+  serial: Int? = if delivery is :packet(packet) { packet.payload.utf8()?.to_int() } else { none }
+  Output { id, sequence: delivery.sequence(), serial }
+}
+
+fn Pair.push(edit self, jump: Int, layer: Layer, is_safe_point: Bool) {
+  sequence = @newest +% u16.wrap(jump)
+  @serial += 1
+  payload = "{@serial}"
+  var outputs = List<Output>()
+  arrival = @relay.push(Packet { sequence, layer, payload, is_safe_point }, (id, delivery) => {
+    outputs.push(output_of(id, delivery))
+  })
+
+  if arrival == :newest { @newest = sequence }
+  expected = @model.push(Sent { sequence, layer, serial: @serial, is_safe_point })
+  expect outputs.sorted_by(output => output.id) == expected
+}
+
+fn Pair.step(edit self, step: Step) {
+  match step {
+    :next(layer, is_safe_point) => @push(1, layer, is_safe_point)
+    :jump(jump, layer, is_safe_point) => @push(jump, layer, is_safe_point)
+    :join(id, first) => if not @model.has(id) {
+      @relay.join(id, first)
+      @model.join(id, first)
+    }
+    :leave(id) => {
+      expect @relay.leave(id) == @model.has(id)
+      @model.leave(id)
+    }
+    :plan(id, top) => if @model.has(id) {
+      @relay.plan_switch(id, top)
+      @model.plan(id, top)
+    }
+    :restart(newest) => {
+      @relay.restart_source()
+      @model.restart_source()
+      @newest = newest
+    }
+  }
+}
+
+// Asks for each of a listener's latest numbers, and for a few that are still to come.
+fn Pair.compare_repairs(self, depth: Int) {
+  expect @relay.missing() == @model.missing()
+  for id in 0..=2 {
+    expect @relay.top_layer(id) == @model.top(id)
+    if not @model.has(id) { continue }
+    for back in -2..=depth {
+      sequence = @model.next_sequence(id) -% u16.wrap(back)
+      answer: Answer = match @relay.repair(id, sequence) {
+        :resend(original, delivery) => :resend(original, output_of(id, delivery))
+        :missing(original) => :missing(original)
+        :expired => :expired
+        :never_sent => :never_sent
+      }
+
+      expect answer == @model.repair(id, sequence)
+    }
+  }
+}
+
+type SmallCapacity = Int where 1 <= it <= 12
+
+test "it sends and repairs as the model does" (
+  capacity: SmallCapacity,
+  start: u16,
+  steps: List<Step>,
+) {
+  var pair = Pair(capacity, start)
+  pair.step(:join(0, start))
+  for step in steps {
+    pair.step(step)
+    pair.compare_repairs(depth: 14)
+  }
+}
+
+fn random_step(edit rng: random.Rng) -> Step {
+  layer = Layer.all[rng.below(3)]
+  id = rng.below(3)
+  match rng.below(200) {
+    0 => :leave(id)
+    1 => :restart(u16.wrap(rng.next()))
+    2..=9 => :join(id, 65_535 - u16(rng.below(50)))
+    10..=49 => :plan(id, layer)
+    50..=99 => :jump(rng.between(-12, 4), layer, rng.chance(0.3))
+    else => :next(layer, rng.chance(0.3))
+  }
+}
+
+// Generated lists are short, so this makes runs that go many times around the history.
+test "it keeps to the model on long runs" {
+  var rng = random.new(each(1..=8))
+  var pair = Pair(rng.between(5, 40), 65_400)
+  for _ in 0..1500 {
+    pair.step(random_step(edit rng))
+    pair.compare_repairs(depth: 42)
+  }
+}
+
+test "it keeps to the model when the source's numbers leap half way around" {
+  var pair = Pair(each(3, 32_768), 0)
+  pair.step(:join(0, 0))
+  pair.step(:plan(0, :picture))
+  for jump in [1, 32_767, -1, 32_768, 32_767, -32_767, 5] {
+    pair.push(jump, :picture, is_safe_point: true)
+    pair.compare_repairs(depth: 6)
+  }
 }

@@ -1,0 +1,123 @@
+// A plain relay to compare the real one with. It writes down every number that it gives to every
+// listener, never forgets anything, and shares no code with the real one but its types.
+
+import ./layers { Layer }
+
+// A packet's payload is its serial, which no other packet has.
+pub data Sent { sequence: u16, layer: Layer, serial: Int, is_safe_point: Bool }
+
+// A filler has no serial.
+pub data Output { id: Int, sequence: u16, serial: Int? }
+
+pub type Answer = resend(u16, Output) | missing(u16) | expired | never_sent
+
+// One of the source's numbers, and its packet if that has arrived.
+data Entry { sequence: u16, packet: Sent?, series: Int }
+
+// One of a listener's numbers: the entry that it was given to, and their layers at the time.
+data Given { entry: Int, layers: List<Layer> }
+
+data Member { first: u16, layers: List<Layer>, planned: List<Layer>, given: List<Given> }
+
+pub type Model { capacity: Int, entries: List<Entry>, members: Map<Int, Member>, series: Int }
+
+pub fn Model.new(capacity: Int) -> Model {
+  Model { capacity, entries: [], members: Map(), series: 0 }
+}
+
+pub fn Model.has(self, id: Int) -> Bool { @members.has(id) }
+
+pub fn Model.join(edit self, id: Int, first: u16) {
+  @members[id] = Member { first, layers: [:sound], planned: [:sound], given: [] }
+}
+
+pub fn Model.leave(edit self, id: Int) { @members.swap_remove(id) }
+
+pub fn Model.restart_source(edit self) { @series += 1 }
+
+pub fn Model.plan(edit self, id: Int, top: Layer) {
+  @members[id].planned = match top {
+    :sound => [:sound]
+    :picture => [:sound, :picture]
+    :detail => [:sound, :picture, :detail]
+  }
+}
+
+pub fn Model.top(self, id: Int) -> Layer? { (try @members.get(id)).layers.last() }
+
+// The number that a listener will get next.
+pub fn Model.next_sequence(self, id: Int) -> u16 {
+  u16.wrap(@members[id].first + @members[id].given.size)
+}
+
+pub fn Model.missing(self) -> List<u16> {
+  @entries.last_items(@capacity)
+    .filter(entry => entry.packet is none and entry.series == @series)
+    .map(entry => entry.sequence)
+}
+
+pub fn Model.push(edit self, packet: Sent) -> List<Output> {
+  if @entries.last() is some(last) and last.series == @series {
+    ahead = Int(packet.sequence -% last.sequence)
+    if ahead == 0 or ahead >= 32_768 { return @push_old(packet) }
+    for step in 1..ahead { _ = @add(last.sequence +% u16(step), none) }
+  }
+
+  if packet.is_safe_point {
+    for _, edit member in @members { member.layers = member.planned }
+  }
+
+  @add(packet.sequence, packet)
+}
+
+fn Model.add(edit self, sequence: u16, packet: Sent?) -> List<Output> {
+  @entries.push(Entry { sequence, packet, series: @series })
+  entry = @entries.size - 1
+  for _, edit member in @members {
+    if packet is not some(known) or member.layers.has(known.layer) {
+      member.given.push(Given { entry, layers: member.layers })
+    }
+  }
+
+  if packet is none { [] } else { @outputs_for(entry) }
+}
+
+fn Model.push_old(edit self, packet: Sent) -> List<Output> {
+  for at in max(0, @entries.size - @capacity)..@entries.size {
+    if @entries[at] == (Entry { sequence: packet.sequence, packet: none, series: @series }) {
+      @entries[at].packet = packet
+      return @outputs_for(at)
+    }
+  }
+
+  []
+}
+
+fn Model.outputs_for(self, entry: Int) -> List<Output> {
+  var outputs = List<Output>()
+  for id, member in @members {
+    at = member.given.find_last_where(given => given.entry == entry) else continue
+    outputs.push(@output(id, at))
+  }
+
+  outputs.sorted_by(output => output.id)
+}
+
+fn Model.output(self, id: Int, at: Int) -> Output {
+  given = @members[id].given[at]
+  packet = @entries[given.entry].packet else panic("only a packet that has arrived is sent")
+  serial: Int? = if given.layers.has(packet.layer) { packet.serial } else { none }
+  Output { id, sequence: u16.wrap(@members[id].first + at), serial }
+}
+
+pub fn Model.repair(self, id: Int, sequence: u16) -> Answer {
+  back = Int(@next_sequence(id) -% sequence)
+  at = @members[id].given.size - back
+  if back == 0 or back > 32_768 or at < 0 { return :never_sent }
+
+  index = @members[id].given[at].entry
+  entry = @entries[index]
+  if index < @entries.size - @capacity { return :expired }
+  if entry.packet is not none { return :resend(entry.sequence, @output(id, at)) }
+  if entry.series == @series { :missing(entry.sequence) } else { :expired }
+}

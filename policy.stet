@@ -1,0 +1,108 @@
+// Chooses one listener's top layer from how well they've been receiving.
+//
+// Loss shows that a link is too full, but nothing shows that it has room. So a listener who is
+// receiving well tries the next layer, and each time that a layer overloads their link, they wait
+// longer before they try it again. Waits are counted in reports, which should come every second
+// or so.
+
+import ./layers { Layer }
+
+// Loss up to the first of these is normal for a radio link. Above the second, a layer goes at once.
+const clean_loss_percent = 2
+const heavy_loss_percent = 10
+
+// Loss between the two may be passing, so a layer goes only after this many such reports in a row.
+const strain_limit = 5
+
+const shortest_wait = 2
+const longest_wait = 120
+const backoff = 4
+
+type Wait = Int where shortest_wait <= it <= longest_wait
+
+// What happened between two reports: how many packets the listener was sent, how many of them were
+// lost, and how many bytes the source sent in each layer.
+pub data Reception { sent: Size, lost: Size, bytes: [Size; 3] } where lost <= sent
+
+pub type Policy {
+  pub readonly choice: Layer = :sound,
+  // How many reports in a row were clean, and how many weren't.
+  clean: Size = 0,
+  strained: Size = 0,
+  // For each layer, how many clean reports it takes to try it.
+  waits: [Wait; 3] = [shortest_wait; 3],
+}
+
+pub fn Policy.new() -> Policy { Policy {} }
+
+// Takes in a report. `top` is what the listener is being sent, which differs from the choice while
+// they wait for a safe point.
+pub fn Policy.judge(edit self, top: Layer, reception: Reception) {
+  // A link that loses over a tenth is relieved of a layer, if it has any but sound.
+  claim if reception.lost * 10 > reception.sent { @choice == :sound or Int(@choice) < Int(top) }
+
+  // A link that loses over a fiftieth is never given more, and one that doesn't never gets less.
+  claim if reception.lost * 50 > reception.sent {
+    Int(@choice) <= min(Int(top), Int(old @choice))
+  } else {
+    Int(@choice) >= Int(old @choice)
+  }
+
+  // Layers are tried one at a time.
+  claim @choice == old @choice or Int(@choice) <= Int(top) + 1
+
+  if not reception.loses_over(clean_loss_percent) {
+    @strained = 0
+    if @choice == top { @count_clean_report() }
+    return
+  }
+
+  @clean = 0
+  @strained += 1
+  if reception.loses_over(heavy_loss_percent) or @strained >= strain_limit {
+    // Only the first complaint about a layer counts against it. More may come before it's dropped.
+    if @choice.includes(top) {
+      @waits[Int(top)] = min(@waits[Int(top)] * backoff, longest_wait)
+    }
+
+    @lower_to(reception.layer_to_keep(top))
+  } else {
+    @choice = lower_of(@choice, top)
+  }
+}
+
+// Gives up the layers above this one, if the choice has any.
+pub fn Policy.lower_to(edit self, layer: Layer) {
+  claim Int(@choice) == min(Int(old @choice), Int(layer))
+
+  @choice = lower_of(@choice, layer)
+  @clean = 0
+  @strained = 0
+}
+
+fn Policy.count_clean_report(edit self) {
+  // A layer that's carried well slowly earns back its short wait.
+  for layer in 0..=Int(@choice) { @waits[layer] = max(@waits[layer] - 1, shortest_wait) }
+
+  next = Layer.all.get(Int(@choice) + 1) else return
+  @clean += 1
+  if @clean >= @waits[Int(next)] {
+    @choice = next
+    @clean = 0
+  }
+}
+
+fn Reception.loses_over(self, percent: u8) -> Bool { i128(@lost) * 100 > i128(@sent) * percent }
+
+// What an overloaded link drops to. If the share that got through is too small even for the basic
+// picture, it goes straight to sound, which would otherwise suffer for another round of reports.
+fn Reception.layer_to_keep(self, top: Layer) -> Layer {
+  with_picture = i128(@bytes[0]) + @bytes[1]
+  with_detail = with_picture + @bytes[2]
+  fits = with_picture * @sent <= with_detail * (@sent - @lost)
+  if top == :detail and fits { :picture } else { :sound }
+}
+
+fn lower_of(a: Layer, b: Layer) -> Layer {
+  if a.includes(b) { b } else { a }
+}

@@ -28,6 +28,8 @@ pub type History {
   // three, as its layer wasn't known when the packets after it were numbered.
   numbered: [Track; 3] = [Track(), Track(), Track()],
   holes: Track = Track(),
+  // For each layer, the size of all the payloads that have ever been stored.
+  pub readonly bytes: [Size; 3] = [0; 3],
 }
 
 // A position, and for each top layer, how many numbers were used up before it.
@@ -47,7 +49,7 @@ pub fn History.store(edit self, packet: Packet) -> Stored {
   if position < @end {
     if @slot(position).layer is not none { return :duplicate }
     @holes.remove(position)
-    @slot(position).fill(packet)
+    @fill(position, packet)
     return :late(position)
   }
 
@@ -57,7 +59,7 @@ pub fn History.store(edit self, packet: Packet) -> Stored {
   }
 
   @append(packet.sequence, packet.layer)
-  @slot(position).fill(packet)
+  @fill(position, packet)
   :newest(position)
 }
 
@@ -84,6 +86,9 @@ pub fn History.missing(self) -> List<u16> {
     .filter(position => position >= @series_start)
     .map(position => @sequence_at(position))
 }
+
+// Counts the holes before a position, along with all those that left the history unfilled.
+pub fn History.holes_before(self, position: Size) -> Size { @holes.count_before(position) }
 
 pub fn History.place(self, position: Size) -> Place {
   require @start() <= position <= @end
@@ -132,9 +137,11 @@ fn History.slot(self, position: Size) -> edit Slot {
   @slots[position % @capacity]
 }
 
-fn Slot.fill(edit self, packet: Packet) {
-  @layer = packet.layer
-  @is_safe_point = packet.is_safe_point
-  @payload.clear()
-  @payload.extend(packet.payload)
+fn History.fill(edit self, position: Size, packet: Packet) {
+  edit slot = @slot(position)
+  slot.layer = packet.layer
+  slot.is_safe_point = packet.is_safe_point
+  slot.payload.clear()
+  slot.payload.extend(packet.payload)
+  @bytes[Int(packet.layer)] += packet.payload.size
 }

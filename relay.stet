@@ -7,8 +7,10 @@ pub module
 
 import ./history { History }
 import ./layers
+import ./meter { Meter, Totals }
 import ./numbering { Numbering }
 import ./packets { delivery_of }
+import ./policy { Policy }
 import ./sequence { unwrap }
 
 pub type Layer = layers.Layer
@@ -27,7 +29,16 @@ pub type Relay<Id: Key + Copy + Owned> {
   switches: Map<Id, Layer> = Map(),
 }
 
-type Listener { numbering: Numbering }
+type Listener { numbering: Numbering, meter: Meter, policy: Policy = Policy() }
+
+// What a listener has received, in running totals such as RTCP's. One should come every second or
+// so, from the first packet that they receive.
+pub data Report {
+  // The newest number that they've seen.
+  highest: u16,
+  // How many deliveries have reached them since they joined, with fillers and repairs. It may wrap.
+  received: u32,
+}
 
 // What became of a packet from the source. The last two aren't stored or forwarded.
 pub type Arrival = newest | late | duplicate | too_old
@@ -39,13 +50,14 @@ pub type Arrival = newest | late | duplicate | too_old
 // - `expired` means that the packet has left the history, or was missing when the source restarted.
 pub type Repair = resend(u16, Delivery) | missing(u16) | expired | never_sent
 
-pub type Refusal = already_joined | not_joined
+pub type Refusal = already_joined | not_joined | impossible_report
 
 Refusal is Shown {
   fn text(self) -> Text {
     match self {
       :already_joined => "that listener has already joined"
       :not_joined => "that listener hasn't joined, or has left"
+      :impossible_report => "the report names a number that the listener hasn't been sent"
     }
   }
 }
@@ -58,7 +70,8 @@ pub fn Relay.join(edit self, id: Id, first_sequence: u16 = 0) fails Refusal {
   if @listeners.has(id) { fail :already_joined }
   numbering = Numbering(@history.place(@history.end), first_sequence)
   @routes[Int(Layer.sound)][id] = u16.wrap(numbering.current.offset)
-  @listeners[id] = Listener { numbering }
+  meter = Meter(@totals(first_sequence, @history.end, received: 0))
+  @listeners[id] = Listener { numbering, meter }
 }
 
 // Forgets a listener. Returns false if there was no such listener.
@@ -101,6 +114,24 @@ pub fn Relay.push(edit self, packet: Packet, send: fn(Id, Delivery)) -> ignorabl
 // on without a gap.
 pub fn Relay.restart_source(edit self) { @history.start_series() }
 
+// Takes a listener's report, and chooses the layers that they'll get from the next safe point. A
+// report that shows nothing newer than an earlier one has no effect.
+pub fn Relay.report(edit self, id: Id, report: Report) fails Refusal {
+  numbering = @listeners.get(id)?.numbering else fail :not_joined
+  highest = unwrap(report.highest, near: numbering.next_number(@history))
+  position = match numbering.origin(@history, highest) {
+    :kept(kept, _) => kept
+    :expired => @history.start()
+    :never_sent => fail :impossible_report
+  }
+
+  totals = @totals(highest + 1, position, report.received)
+  edit listener = @listeners[id]
+  reception = listener.meter.read(totals) else return
+  listener.policy.judge(listener.numbering.current.top, reception)
+  @plan_switch(id, listener.policy.choice)
+}
+
 // Maps a number in a listener's series back to the source's packet. The answer is what was sent
 // with that number the first time, even if the listener's layers have changed since.
 pub fn Relay.repair(self, id: Id, sequence: u16) -> Repair fails Refusal {
@@ -141,6 +172,10 @@ fn Relay.forward_late(self, packet: Packet, place: history.Place, send: fn(Id, D
   }
 }
 
+fn Relay.totals(self, through: Size, position: Size, received: u32) -> Totals {
+  Totals { through, holes: @history.holes_before(position), received, bytes: @history.bytes }
+}
+
 // Sets the top layer that a listener will have after the next safe point.
 fn Relay.plan_switch(edit self, id: Id, top: Layer) {
   if @top_layer(id) == top { @switches.swap_remove(id) } else { @switches[id] = top }
@@ -148,10 +183,14 @@ fn Relay.plan_switch(edit self, id: Id, top: Layer) {
 
 fn Relay.make_switches(edit self, place: history.Place) {
   for id, top in @switches {
-    edit numbering = @listeners[id].numbering
-    @routes[Int(numbering.current.top)].swap_remove(id)
-    numbering.switch(@history, place, top)
-    @routes[Int(top)][id] = u16.wrap(numbering.current.offset)
+    edit listener = @listeners[id]
+    before = listener.numbering.current.top
+    listener.numbering.switch(@history, place, top)
+    span = listener.numbering.current
+    if not top.includes(before) { listener.meter.disregard_before(span.first_number) }
+
+    @routes[Int(before)].swap_remove(id)
+    @routes[Int(top)][id] = u16.wrap(span.offset)
   }
 
   @switches.clear()

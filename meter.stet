@@ -1,0 +1,49 @@
+// Turns one listener's reports into the loss on their own link.
+//
+// Reports give running totals, so the next one makes up for any that's lost, and a repeated or
+// overtaken one is easy to spot.
+
+import arrays
+import ./policy { Reception }
+
+// With fewer packets than this, one unlucky loss would look like congestion.
+const smallest_sample = 20
+
+// The totals at one report. `through` is the number after the highest that the listener had seen.
+// `holes` counts the packets before that which never reached the relay. They aren't the link's
+// fault, and dropping a layer wouldn't bring them back.
+pub data Totals { through: Size, holes: Size, received: u32, bytes: [Size; 3] }
+
+pub type Meter {
+  // Where the sample that's being gathered begins.
+  baseline: Totals,
+  // `through`, in the newest report.
+  acknowledged: Size,
+  // A sample that begins before this number isn't used.
+  counts_from: Size = 0,
+}
+
+pub fn Meter.new(start: Totals) -> Meter { Meter { baseline: start, acknowledged: start.through } }
+
+// Returns the reception since the last sample, once there's enough of it to judge by.
+pub fn Meter.read(edit self, totals: Totals) -> Reception? {
+  if totals.through <= @acknowledged { return none }
+  @acknowledged = totals.through
+
+  before = @baseline
+  if before.through < @counts_from {
+    @baseline = totals
+    return none
+  }
+
+  sent = (totals.through - before.through) - (totals.holes - before.holes)
+  if sent < smallest_sample { return none }
+  @baseline = totals
+
+  // Repairs of earlier loss can make more arrive than were sent for the first time.
+  lost = max(sent - (totals.received -% before.received), 0)
+  Reception { sent, lost, bytes: arrays.filled_by(i => totals.bytes[i] - before.bytes[i]) }
+}
+
+// Call this when a layer is dropped, so that the loss it caused isn't blamed on those that remain.
+pub fn Meter.disregard_before(edit self, number: Size) { @counts_from = number }

@@ -1,0 +1,102 @@
+// These use the package as a caller would, with layers that are chosen only by reports.
+
+import relay { Layer, Packet, Relay, Report }
+
+// Its link carries so many packets a second, and loses the rest.
+data Phone { room: Size, report: Report = Report { highest: 0, received: 0 } }
+
+// A phone's id is its index.
+type Meeting { relay: Relay<Int>, phones: List<Phone>, next: u16 = 65_000 }
+
+fn Meeting.new(rooms: [Size], capacity: relay.Capacity = 2048) -> Meeting {
+  var meeting = Meeting { relay: Relay(capacity), phones: rooms.map(room => Phone { room }) }
+  for id in 0..rooms.size { meeting.relay.join(id, first_sequence: 65_500) }
+  meeting
+}
+
+// A second starts at a safe point, and has 50 packets of each layer. The source's own link loses
+// every third sound packet if it's lossy.
+fn Meeting.stream_second(edit self, is_lossy: Bool = false) {
+  var offered = List.filled(@phones.size, 0)
+  for i in 0..150 {
+    layer = Layer.all[i % 3]
+    packet = Packet { sequence: @next, layer, payload: "data", is_safe_point: i == 0 }
+    @next +%= 1
+    if is_lossy and i % 9 == 3 { continue }
+    @relay.push(packet, (id, delivery) => {
+      edit phone = @phones[id]
+      offered[id] += 1
+      if offered[id] <= phone.room {
+        phone.report = Report { highest: delivery.sequence(), received: phone.report.received + 1 }
+      }
+    })
+  }
+}
+
+// Returns the first letter of each phone's top layer in each second.
+fn Meeting.run(edit self, seconds: Size, is_lossy: Bool = false) -> List<Text> {
+  var lines = @phones.map(_ => Text())
+  for _ in 0..seconds {
+    @stream_second(is_lossy)
+    for id, phone in @phones {
+      lines[id].add(@top(id).name[..1])
+      @relay.report(id, phone.report)
+    }
+  }
+
+  lines
+}
+
+fn Meeting.top(self, id: Int) -> Layer { @relay.top_layer(id) else panic("no phone leaves") }
+
+test "each phone settles on what its own link carries, and tries for more less and less often" {
+  var meeting = Meeting([150, 110, 60])
+  expect meeting.run(24) == [
+    "ssppdddddddddddddddddddd",
+    "ssppddpppppppppddppppppp",
+    "ssppsssssssssppsssssssss",
+  ]
+}
+
+type Room = Int where 1 <= it <= 160
+
+test "a phone gets the same layers alone as it does in a crowd" (a: Room, b: Room, c: Room) {
+  var alone = Meeting([b]), crowd = Meeting([a, b, c])
+  expect alone.run(12)[0] == crowd.run(12)[1]
+}
+
+test "a link that collapses goes straight to sound, and climbs back when it recovers" {
+  var meeting = Meeting([150])
+  _ = meeting.run(6)
+  meeting.phones[0].room = 55
+  expect meeting.run(3) == ["dds"]
+  meeting.phones[0].room = 150
+  expect meeting.run(12) == ["ssppppppppdd"]
+}
+
+test "loss before the relay costs nobody a layer, however short the history" {
+  var meeting = Meeting([150], capacity: each(1, 2048))
+  expect meeting.run(10, is_lossy: true) == ["ssppdddddd"]
+}
+
+test "a report from a stranger, or about the future, is refused" {
+  var meeting = Meeting([150])
+  _ = meeting.run(1)
+  report = meeting.phones[0].report
+  expect meeting.relay.report(1, report) fails :not_joined
+  future = Report { ..report, highest: report.highest +% 1 }
+  expect meeting.relay.report(0, future) fails :impossible_report
+  expect meeting.run(5) == ["sppdd"]
+}
+
+test "a phone that reports nonsense harms no other" (reports: List<Report>) {
+  var meeting = Meeting([150, 150])
+  for report in reports.first_items(6) {
+    meeting.stream_second()
+    meeting.relay.report(0, meeting.phones[0].report)
+    near = Report { ..report, highest: meeting.phones[1].report.highest -% report.highest }
+    meeting.relay.report(1, near) catch :impossible_report {}
+  }
+
+  expect meeting.run(5)[0].ends_with("d")
+}

@@ -21,6 +21,8 @@ pub type Meter {
   acknowledged: Size,
   // A sample that begins before this number isn't used.
   counts_from: Size = 0,
+  // The listener's next number at the last check for silence.
+  due: Size = 0,
 }
 
 pub fn Meter.new(start: Totals) -> Meter { Meter { baseline: start, acknowledged: start.through } }
@@ -47,3 +49,11 @@ pub fn Meter.read(edit self, totals: Totals) -> Reception? {
 
 // Call this when a layer is dropped, so that the loss it caused isn't blamed on those that remain.
 pub fn Meter.disregard_before(edit self, number: Size) { @counts_from = number }
+
+// Whether the listener has yet to report what they'd been sent by the last check. If they've been
+// sent nothing since, the source has paused, and they may only have lost its last packet.
+pub fn Meter.check_for_silence(edit self, next_number: Size) -> Bool {
+  is_silent = @acknowledged < @due < next_number
+  @due = next_number
+  is_silent
+}

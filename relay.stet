@@ -132,6 +132,20 @@ pub fn Relay.report(edit self, id: Id, report: Report) fails Refusal {
   @plan_switch(id, listener.policy.choice)
 }
 
+// Call this every five seconds or so. A link can be so full that no report gets through, so anyone
+// whose reports haven't caught up with the last call will drop to sound at the next safe point.
+pub fn Relay.check_for_silence(edit self) {
+  var silent = List<Id>()
+  for id, edit listener in @listeners {
+    if listener.meter.check_for_silence(listener.numbering.next_number(@history)) {
+      listener.policy.lower_to(:sound)
+      silent.push(id)
+    }
+  }
+
+  for id in silent { @plan_switch(id, :sound) }
+}
+
 // Maps a number in a listener's series back to the source's packet. The answer is what was sent
 // with that number the first time, even if the listener's layers have changed since.
 pub fn Relay.repair(self, id: Id, sequence: u16) -> Repair fails Refusal {

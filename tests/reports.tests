@@ -100,3 +100,35 @@ test "a phone that reports nonsense harms no other" (reports: List<Report>) {
 
   expect meeting.run(5)[0].ends_with("d")
 }
+
+test "a phone that stops reporting drops to sound, and climbs back when it starts again" {
+  var meeting = Meeting([150, 150])
+  _ = meeting.run(6)
+  for _ in 0..2 {
+    meeting.stream_second()
+    expect meeting.top(1) == :detail
+    meeting.relay.report(0, meeting.phones[0].report)
+    meeting.relay.check_for_silence()
+  }
+
+  expect meeting.run(7) == ["ddddddd", "sssppdd"]
+}
+
+test "a phone that keeps repeating an old report counts as silent" {
+  var meeting = Meeting([150])
+  _ = meeting.run(6)
+  meeting.phones[0].room = 0
+  for _ in 0..2 {
+    expect meeting.run(2) == ["dd"]
+    meeting.relay.check_for_silence()
+  }
+
+  expect meeting.run(2) == ["ss"]
+}
+
+test "a pause in the stream isn't silence, even if its last packet was lost" {
+  var meeting = Meeting([149])
+  _ = meeting.run(6)
+  for _ in 0..3 { meeting.relay.check_for_silence() }
+  expect meeting.run(2) == ["dd"]
+}

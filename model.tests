@@ -9,7 +9,7 @@ pub data Sent { sequence: u16, layer: Layer, serial: Int, is_safe_point: Bool }
 // A filler has no serial.
 pub data Output { id: Int, sequence: u16, serial: Int? }
 
-pub type Answer = resend(u16, Output) | missing(u16) | expired | never_sent
+pub type Answer = resend(u16, Output) | given_up(u16, Output) | missing(u16) | expired | never_sent
 
 // One of the source's numbers, and its packet if that has arrived.
 data Entry { sequence: u16, packet: Sent?, series: Int }
@@ -118,6 +118,15 @@ pub fn Model.repair(self, id: Int, sequence: u16) -> Answer {
   index = @members[id].given[at].entry
   entry = @entries[index]
   if index < @entries.size - @capacity { return :expired }
-  if entry.packet is not none { return :resend(entry.sequence, @output(id, at)) }
+  if entry.packet is some(packet) {
+    output = @output(id, at)
+    is_wanted = output.serial is none or @members[id].layers.has(packet.layer)
+    return if is_wanted {
+      :resend(entry.sequence, output)
+    } else {
+      :given_up(entry.sequence, output)
+    }
+  }
+
   if entry.series == @series { :missing(entry.sequence) } else { :expired }
 }

@@ -45,10 +45,17 @@ pub type Arrival = newest | late | duplicate | too_old
 
 // The answer to a listener who asks for a number again. Each u16 is a number of the source's.
 // - `resend` has the original packet's number, and what to send.
+// - `given_up` has the same, for a packet in a layer that the listener has since dropped. It's best
+//   not sent: a link that was overloaded asks for many, and they crowd out the layers that remain.
 // - `missing` has the number of a packet that the relay hasn't had either. If the source sends it
 //   again, `push` will forward it.
 // - `expired` means that the packet has left the history, or was missing when the source restarted.
-pub type Repair = resend(u16, Delivery) | missing(u16) | expired | never_sent
+pub type Repair =
+  | resend(u16, Delivery)
+  | given_up(u16, Delivery)
+  | missing(u16)
+  | expired
+  | never_sent
 
 pub type Refusal = already_joined | not_joined | impossible_report
 
@@ -157,7 +164,12 @@ pub fn Relay.repair(self, id: Id, sequence: u16) -> Repair fails Refusal {
     :kept(position, top) => {
       original = @history.sequence_at(position)
       match @history.packet_at(position) {
-        some(packet) => :resend(original, delivery_of(packet, top, sequence))
+        some(packet) => {
+          delivery = delivery_of(packet, top, sequence)
+          is_given_up =
+            delivery is :packet(_) and not listener.numbering.current.top.includes(packet.layer)
+          if is_given_up { :given_up(original, delivery) } else { :resend(original, delivery) }
+        }
         none if position >= @history.series_start => :missing(original)
         none => :expired
       }

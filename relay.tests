@@ -90,6 +90,7 @@ test "a listener who leaves is sent nothing, and comes back as a newcomer" {
 fn ask(relay: Relay<Text>, id: Str, sequence: u16) -> Text {
   match relay.repair(id, sequence) {
     :resend(original, delivery) => "{describe(delivery)} from {original}"
+    :given_up(original, delivery) => "{describe(delivery)} from {original}, given up"
     :missing(original) => "missing {original}"
     :expired => "expired"
     :never_sent => "never sent"
@@ -105,13 +106,14 @@ test "one number leads to a different original for each listener" {
   expect ask(relay, "cy", 0) fails :not_joined
 }
 
-test "a repair reaches back across a switch" {
+test "a repair reaches back across a switch, and says if its layer has been given up" {
   var relay = relay_with([("ann", :detail)])
   _ = play(edit relay, 10, :detail, is_safe_point: true)
   relay.plan_switch("ann", :sound)
   _ = play(edit relay, 11, :detail, is_safe_point: true)
   _ = play(edit relay, 12, :sound)
-  expect ask(relay, "ann", 0) == "0=10 from 10" and ask(relay, "ann", 1) == "1=12 from 12"
+  expect ask(relay, "ann", 0) == "0=10 from 10, given up"
+  expect ask(relay, "ann", 1) == "1=12 from 12"
 }
 
 test "a repair of a packet that the relay never had names the source's number" {
@@ -224,6 +226,7 @@ fn Pair.compare_repairs(self, depth: Int) {
       sequence = @model.next_sequence(id) -% u16.wrap(back)
       answer: Answer = match @relay.repair(id, sequence) {
         :resend(original, delivery) => :resend(original, output_of(id, delivery))
+        :given_up(original, delivery) => :given_up(original, output_of(id, delivery))
         :missing(original) => :missing(original)
         :expired => :expired
         :never_sent => :never_sent

@@ -1,0 +1,93 @@
+// Streams to a large crowd with the longest history, checks every number that's sent, and prints
+// how long each kind of call took. The source's numbers wrap twice. It takes the number of
+// listeners as an optional argument.
+
+import relay { Layer, Packet, Relay, Report }
+
+const capacity = 32_768
+const packets_a_round = 200
+const rounds = 700
+
+// Of every four packets, one is sound, one is picture and two are detail.
+const pattern: [Layer; 4] = [:sound, :picture, :detail, :detail]
+
+// Seen counts a listener's deliveries, so it's also the number that the next one has to have.
+type Crowd { relay: Relay<u32>, seen: List<u32>, received: List<u32>, pushed: Size = 0 }
+
+type Timer { name: Str, count: Int = 0, spent: Duration = 0s }
+
+fn Timer.time<E>(edit self, work: fn() -> Int fails E) fails E {
+  start = Clock.monotonic()
+  @count += work()
+  @spent += Clock.monotonic() - start
+}
+
+fn Timer.print(self) {
+  each = @spent.float_seconds() * 1e9 / F64(@count)
+  Console.print("{@count.with_commas()} {@name}, {each.to_fixed(1)} ns each")
+}
+
+fn Crowd.stream_round(edit self) -> Int {
+  var payload = [u8(0); 1200], deliveries = 0, wrong = 0
+  for i in 0..packets_a_round {
+    sequence = u16.wrap(@pushed)
+    payload.store_le16(0, sequence)
+    @pushed += 1
+    packet = Packet { sequence, layer: pattern[i % 4], payload, is_safe_point: i == 0 }
+    @relay.push(packet, (id, delivery) => {
+      wrong += Int(delivery.sequence() != u16.wrap(@seen[id]))
+      @seen[id] += 1
+      deliveries += 1
+    })
+  }
+
+  if wrong > 0 { panic("a listener's numbers had a gap") }
+  deliveries
+}
+
+// A third of the links carry 60 packets a round, a third 110, and a third all of them.
+fn Crowd.report_round(edit self, seen_before: [u32]) -> Int {
+  for id, seen in @seen {
+    room = u32([60, 110, packets_a_round][id % 3])
+    @received[id] += min(seen - seen_before[id], room)
+    @relay.report(u32(id), Report { highest: u16.wrap(seen - 1), received: @received[id] })
+  }
+
+  @seen.size
+}
+
+fn Crowd.repair_round(self, round: Int) -> Int {
+  for id, seen in @seen {
+    back = 1 + (id * 31 + round * 977) % min(seen, 8000)
+    match @relay.repair(u32(id), u16.wrap(seen - back)) {
+      :resend(original, :packet(packet)) | :given_up(original, :packet(packet)) => {
+        if packet.payload.le16(0) != original { panic("a repair had another packet's payload") }
+      }
+      else => panic("a packet in the history wasn't repaired")
+    }
+  }
+
+  @seen.size
+}
+
+fn main() {
+  size = Env.args().first()?.to_int() else 2000
+  var crowd = Crowd {
+    relay: Relay(capacity),
+    seen: List.filled(size, u32(0)),
+    received: List.filled(size, u32(0)),
+  }
+
+  for id in 0..size { crowd.relay.join(u32(id)) }
+
+  var deliveries = Timer { name: "deliveries" }, reports = Timer { name: "reports" }
+  var repairs = Timer { name: "repairs" }
+  for round in 0..rounds {
+    seen_before = copy crowd.seen
+    deliveries.time(() => crowd.stream_round())
+    reports.time(() => crowd.report_round(seen_before))
+    repairs.time(() => crowd.repair_round(round))
+  }
+
+  for timer in [deliveries, reports, repairs] { timer.print() }
+}

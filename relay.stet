@@ -18,6 +18,9 @@ pub type Packet = packets.Packet
 pub type Delivery = packets.Delivery
 pub type Capacity = history.Capacity
 
+// A source that has paused may still send a few repeats, which don't mean that it's out of step.
+const most_stray_packets = 20
+
 // An Id is whatever the caller knows a listener by, such as an address.
 pub type Relay<Id: Key + Copy + Owned> {
   history: History,
@@ -27,6 +30,10 @@ pub type Relay<Id: Key + Copy + Owned> {
   routes: [Map<Id, u16>; 3] = [Map(), Map(), Map()],
   // The listeners who will switch at the next safe point, and the top layer that each will get.
   switches: Map<Id, Layer> = Map(),
+  // How many of the source's packets were duplicates or too old, since the last check of the links.
+  refused: Size = 0,
+  // The end of the history at that check.
+  checked_end: Size = 0,
 }
 
 type Listener { numbering: Numbering, meter: Meter, policy: Policy = Policy() }
@@ -111,14 +118,20 @@ pub fn Relay.push(edit self, packet: Packet, send: fn(Id, Delivery)) -> ignorabl
       @forward_late(packet, @history.place(position), send)
       :late
     }
-    :duplicate => :duplicate
-    :too_old => :too_old
+    :duplicate => {
+      @refused += 1
+      :duplicate
+    }
+    :too_old => {
+      @refused += 1
+      :too_old
+    }
   }
 }
 
 // Call this when the source begins a new series of numbers, as it may after a power cut. Otherwise
-// the jump would be taken for loss, or the new packets for old ones. The listeners' numbers carry
-// on without a gap.
+// the jump is taken for loss, or the new packets for old ones until `check_links` notices. The
+// listeners' numbers carry on without a gap.
 pub fn Relay.restart_source(edit self) { @history.start_series() }
 
 // Takes a listener's report, and chooses the layers that they'll get from the next safe point. A
@@ -139,9 +152,17 @@ pub fn Relay.report(edit self, id: Id, report: Report) fails Refusal {
   @plan_switch(id, listener.policy.choice)
 }
 
-// Call this every five seconds or so. A link can be so full that no report gets through, so anyone
-// whose reports haven't caught up with the last call will drop to sound at the next safe point.
-pub fn Relay.check_for_silence(edit self) {
+// Call this every five seconds or so. It deals with two faults that only show as time passes.
+// - A listener's link can be so full that no report gets through. Anyone whose reports haven't
+//   caught up with the last call will drop to sound at the next safe point.
+// - After a long outage or an unannounced restart, the source's new packets can look like old ones.
+//   If many have come since the last call and none looked new, the source is taken to have
+//   restarted.
+pub fn Relay.check_links(edit self) {
+  if @history.end == @checked_end and @refused > most_stray_packets { @restart_source() }
+  @checked_end = @history.end
+  @refused = 0
+
   var silent = List<Id>()
   for id, edit listener in @listeners {
     if listener.meter.check_for_silence(listener.numbering.next_number(@history)) {

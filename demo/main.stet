@@ -45,7 +45,7 @@ fn Meeting.answer_phones(edit self, tick: Int) {
     }
   }
 
-  if tick % (5 * ticks_a_second) == 0 { @relay.check_for_silence() }
+  if tick % (5 * ticks_a_second) == 0 { @relay.check_links() }
 }
 
 table symbol(top: Layer) -> Str {

@@ -108,7 +108,7 @@ test "a phone that stops reporting drops to sound, and climbs back when it start
     meeting.stream_second()
     expect meeting.top(1) == :detail
     meeting.relay.report(0, meeting.phones[0].report)
-    meeting.relay.check_for_silence()
+    meeting.relay.check_links()
   }
 
   expect meeting.run(7) == ["ddddddd", "sssppdd"]
@@ -120,7 +120,7 @@ test "a phone that keeps repeating an old report counts as silent" {
   meeting.phones[0].room = 0
   for _ in 0..2 {
     expect meeting.run(2) == ["dd"]
-    meeting.relay.check_for_silence()
+    meeting.relay.check_links()
   }
 
   expect meeting.run(2) == ["ss"]
@@ -129,6 +129,34 @@ test "a phone that keeps repeating an old report counts as silent" {
 test "a pause in the stream isn't silence, even if its last packet was lost" {
   var meeting = Meeting([149])
   _ = meeting.run(6)
-  for _ in 0..3 { meeting.relay.check_for_silence() }
+  for _ in 0..3 { meeting.relay.check_links() }
   expect meeting.run(2) == ["dd"]
+}
+
+test "the stream resumes by itself after an outage of over half the source's numbers" {
+  var meeting = Meeting([150])
+  _ = meeting.run(6)
+  meeting.relay.check_links()
+  before = meeting.phones[0].report
+  meeting.next +%= each(40_000, 65_000)
+  meeting.stream_second()
+  expect meeting.phones[0].report == before
+
+  meeting.relay.check_links()
+  meeting.stream_second()
+  expect meeting.phones[0].report
+    == Report { highest: before.highest +% 150, received: before.received + 150 }
+}
+
+test "repeats aren't taken for a restart, in a pause or beside new packets" {
+  var meeting = Meeting([150])
+  _ = meeting.run(1)
+  repeat = Packet { sequence: meeting.next -% 1, layer: :sound, payload: "data" }
+  for count in [100, 20, 20, 1] {
+    for _ in 0..count {
+      expect meeting.relay.push(repeat, (_, _) => {}) == :duplicate
+    }
+
+    meeting.relay.check_links()
+  }
 }

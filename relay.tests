@@ -284,3 +284,56 @@ test "it keeps to the model when the source's numbers leap half way around" {
     pair.compare_repairs(depth: 6)
   }
 }
+
+// This looks only at what a listener ends up with, and not at how the relay or the model got there.
+test "however the source's packets are reordered, a listener ends up with a whole stream" (
+  seed: u16,
+) {
+  var rng = random.new(seed)
+  count = 120
+  layers = List.filled_by(count, _ => Layer.all[rng.below(3)])
+
+  // The first packet comes first. The others are up to 8 places out, and some come twice.
+  var arrivals = List.filled_by(count, n => (if n == 0 { -1 } else { n + rng.below(9) }, n))
+  for n in 0..count by 12 { arrivals.push((n + rng.below(30), n)) }
+  arrivals.sort()
+
+  var relay = relay_with([("ann", :sound)], capacity: 200), got = Map<u16, Int?>()
+  for (_, n) in arrivals {
+    if rng.chance(0.2) { relay.plan_switch("ann", Layer.all[rng.below(3)]) }
+    payload = [u8(n)]
+    packet = Packet {
+      sequence: u16.wrap(n - 50),
+      layer: layers[n],
+      payload,
+      is_safe_point: n % 10 == 0,
+    }
+
+    relay.push(packet, (_, delivery) => {
+      expect not got.has(delivery.sequence())
+      got[delivery.sequence()] = if delivery is :packet(sent) { Int(sent.payload[0]) } else { none }
+    })
+  }
+
+  // There are no gaps, the order is the source's, and each number is repaired with its own packet.
+  var played = List<Int>()
+  for number in 0..got.size {
+    expect got.has(u16(number))
+    n = got[u16(number)] else continue
+    played.push(n)
+    expect relay.repair("ann", u16(number)) is :resend(original, _) | :given_up(original, _)
+      and original == u16.wrap(n - 50)
+  }
+
+  expect played.is_sorted()
+
+  // All the sound is there. Between two safe points, a packet comes with all of its own layer and
+  // all of those beneath it.
+  for n in 0..count {
+    if layers[n] == :sound { expect played.has(n) }
+    if not played.has(n) { continue }
+    for other in n - n % 10..n - n % 10 + 10 {
+      if Int(layers[other]) <= Int(layers[n]) { expect played.has(other) }
+    }
+  }
+}

@@ -56,3 +56,11 @@ pub fn Track.remove(edit self, position: Size) {
   if @position_at(rank) != position { panic("only a position on the track is removed") }
   @positions.remove(rank - @forgotten)
 }
+
+// Going from a rank to its position and back gives the same rank. A repair goes one way, and the
+// first sending went the other.
+pub proof fn rank_leads_back(track: Track, rank: Int) {
+  claim if track.position_at(rank) is some(position) and track.count_before(position) returns back {
+    back == rank
+  }
+}

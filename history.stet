@@ -4,7 +4,6 @@
 // Each number in the source's series has a position, counted from 0, whether or not its packet has
 // arrived. A position whose packet hasn't is a hole.
 
-import arrays
 import ./layers { Layer }
 import ./packets { Packet }
 import ./sequence { reach, unwrap }
@@ -53,9 +52,9 @@ pub fn History.store(edit self, packet: Packet) -> Stored {
     return :late(position)
   }
 
-  while @end < position {
-    @holes.add(@end)
-    @append(packet.sequence -% u16(position - @end), none)
+  for hole in @end..position {
+    @holes.add(hole)
+    @append(packet.sequence -% u16(position - hole), none)
   }
 
   @append(packet.sequence, packet.layer)
@@ -93,7 +92,9 @@ pub fn History.holes_before(self, position: Size) -> Size { @holes.count_before(
 pub fn History.place(self, position: Size) -> Place {
   require @start() <= position <= @end
 
-  Place { position, ranks: arrays.map(@numbered, track => track.count_before(position)) }
+  var ranks: [Size; 3] = [0; 3]
+  for top, track in @numbered { ranks[top] = track.count_before(position) }
+  Place { position, ranks }
 }
 
 // How many numbers the whole stream has used up under a top layer.

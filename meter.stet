@@ -3,7 +3,6 @@
 // Reports give running totals, so the next one makes up for any that's lost, and a repeated or
 // overtaken one is easy to spot.
 
-import arrays
 import ./policy { Reception }
 
 // With fewer packets than this, one unlucky loss would look like congestion.
@@ -44,7 +43,9 @@ pub fn Meter.read(edit self, totals: Totals) -> Reception? {
 
   // Repairs of earlier loss can make more arrive than were sent for the first time.
   lost = max(sent - (totals.received -% before.received), 0)
-  Reception { sent, lost, bytes: arrays.filled_by(i => totals.bytes[i] - before.bytes[i]) }
+  var bytes = totals.bytes
+  for layer, earlier in before.bytes { bytes[layer] -= earlier }
+  Reception { sent, lost, bytes }
 }
 
 // Call this when a layer is dropped, so that the loss it caused isn't blamed on those that remain.

@@ -20,4 +20,21 @@
 4. A packet that was skipped on purpose leaves no gap in my numbers.
 5. When I ask for a number again, I get the packet that had that number, and never another.
 6. Each payload is stored once, however many of us are listening.
-7. Only my own reports decide my layers.
+7. Another listener's link or reports never change my layers.
+
+## Other rules
+- A safe point that arrives after a later packet switches nobody.
+- A late packet goes out under the layers that each listener had at its place in the stream, and not
+  to anyone who joined after that place.
+- The first copy of a packet wins. A packet from before the first one that the relay saw is too old.
+- A number in a request or a report means the nearest one with those 16 bits. So a request that's
+  delayed by 65,536 packets gets the newer packet that now has its number.
+- A report that shows no newer number than an earlier one is ignored.
+- Loss is judged on at least 20 packets, so smaller reports are added together. A listener therefore
+  can't climb from sound while the source sends no sound.
+- After a layer is dropped, loss among the packets from before the drop no longer counts.
+- Falling silent costs a listener their layers, but doesn't lengthen their waits.
+- The source is taken to have restarted if over 20 of its packets come between two checks of the
+  links and none is newer than the newest. What was lost in a restart leaves no gap, and can't be
+  repaired.
+- A listener who leaves and joins again is a newcomer, and can't repair what they had before.

@@ -9,6 +9,8 @@ pub data Sent { sequence: u16, layer: Layer, serial: Int, is_safe_point: Bool }
 // A filler has no serial.
 pub data Output { id: Int, sequence: u16, serial: Int? }
 
+pub type Fate = newest | late | duplicate | too_old
+
 pub type Answer = resend(u16, Output) | given_up(u16, Output) | missing(u16) | expired | never_sent
 
 // One of the source's numbers, and its packet if that has arrived.
@@ -56,7 +58,7 @@ pub fn Model.missing(self) -> List<u16> {
     .map(entry => entry.sequence)
 }
 
-pub fn Model.push(edit self, packet: Sent) -> List<Output> {
+pub fn Model.push(edit self, packet: Sent) -> (Fate, List<Output>) {
   if @entries.last() is some(last) and last.series == @series {
     ahead = Int(packet.sequence -% last.sequence)
     if ahead == 0 or ahead >= 32_768 { return @push_old(packet) }
@@ -67,7 +69,7 @@ pub fn Model.push(edit self, packet: Sent) -> List<Output> {
     for _, edit member in @members { member.layers = member.planned }
   }
 
-  @add(packet.sequence, packet)
+  (:newest, @add(packet.sequence, packet))
 }
 
 fn Model.add(edit self, sequence: u16, packet: Sent?) -> List<Output> {
@@ -82,15 +84,15 @@ fn Model.add(edit self, sequence: u16, packet: Sent?) -> List<Output> {
   if packet is none { [] } else { @outputs_for(entry) }
 }
 
-fn Model.push_old(edit self, packet: Sent) -> List<Output> {
+fn Model.push_old(edit self, packet: Sent) -> (Fate, List<Output>) {
   for at in max(0, @entries.size - @capacity)..@entries.size {
-    if @entries[at] == (Entry { sequence: packet.sequence, packet: none, series: @series }) {
-      @entries[at].packet = packet
-      return @outputs_for(at)
-    }
+    if @entries[at].sequence != packet.sequence or @entries[at].series != @series { continue }
+    if @entries[at].packet is not none { return (:duplicate, []) }
+    @entries[at].packet = packet
+    return (:late, @outputs_for(at))
   }
 
-  []
+  (:too_old, [])
 }
 
 fn Model.outputs_for(self, entry: Int) -> List<Output> {

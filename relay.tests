@@ -60,6 +60,16 @@ test "a late packet takes the number that was left for it, or a filler does" {
   expect play(edit relay, 1, :picture) == ""
 }
 
+test "push says what became of each packet" {
+  var relay = Relay<Text>.new(4)
+  arrivals = [10, 12, 11, 11, 12, 9, 20, 16, 17].map(sequence => {
+    relay.push(Packet { sequence: u16(sequence), layer: :sound, payload: [] }, (_, _) => {})
+  })
+
+  expect arrivals
+    == [:newest, :newest, :late, :duplicate, :duplicate, :too_old, :newest, :too_old, :late]
+}
+
 test "a safe point that comes late switches nobody" {
   var relay = relay_with([("ann", :picture)])
   expect play(edit relay, 0, :sound) == "ann 0=0"
@@ -188,7 +198,8 @@ fn Pair.push(edit self, jump: Int, layer: Layer, is_safe_point: Bool) {
   })
 
   if arrival == :newest { @newest = sequence }
-  expected = @model.push(Sent { sequence, layer, serial: @serial, is_safe_point })
+  (fate, expected) = @model.push(Sent { sequence, layer, serial: @serial, is_safe_point })
+  expect arrival.name == fate.name
   expect outputs.sorted_by(output => output.id) == expected
 }
 

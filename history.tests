@@ -53,3 +53,14 @@ test "the longest jump leaves only a history's worth of holes" {
   expect history.put(32_767, :sound) == :newest(32_767)
   expect history.missing() == [32_764, 32_765, 32_766]
 }
+
+test "each layer's bytes count every payload once, whether it came in order or late" {
+  var history = History.new(4)
+  _ = history.store(Packet { sequence: 0, layer: :sound, payload: [0; 60] })
+  _ = history.store(Packet { sequence: 2, layer: :detail, payload: [0; 700] })
+  _ = history.store(Packet { sequence: 1, layer: :picture, payload: [0; 400] })
+  _ = history.store(Packet { sequence: 1, layer: :picture, payload: [0; 400] })
+  _ = history.store(Packet { sequence: 9, layer: :sound, payload: [0; 5] })
+  _ = history.store(Packet { sequence: 3, layer: :detail, payload: [0; 700] })
+  expect history.bytes == [65, 400, 700]
+}

@@ -6,7 +6,12 @@ import relay { Layer, Packet, Relay, Report }
 data Phone { room: Size, report: Report = Report { highest: 0, received: 0 } }
 
 // A phone's id is its index.
-type Meeting { relay: Relay<Int>, phones: List<Phone>, next: u16 = 65_000 }
+type Meeting {
+  relay: Relay<Int>,
+  phones: List<Phone>,
+  next: u16 = 65_000,
+  payload_sizes: [Size; 3] = [4, 4, 4],
+}
 
 fn Meeting.new(rooms: [Size], capacity: relay.Capacity = 2048) -> Meeting {
   var meeting = Meeting { relay: Relay(capacity), phones: rooms.map(room => Phone { room }) }
@@ -20,7 +25,8 @@ fn Meeting.stream_second(edit self, is_lossy: Bool = false) {
   var offered = List.filled(@phones.size, 0)
   for i in 0..150 {
     layer = Layer.all[i % 3]
-    packet = Packet { sequence: @next, layer, payload: "data", is_safe_point: i == 0 }
+    payload = List.filled(@payload_sizes[Int(layer)], u8(0))
+    packet = Packet { sequence: @next, layer, payload, is_safe_point: i == 0 }
     @next +%= 1
     if is_lossy and i % 9 == 3 { continue }
     @relay.push(packet, (id, delivery) => {
@@ -72,6 +78,16 @@ test "a link that collapses goes straight to sound, and climbs back when it reco
   expect meeting.run(3) == ["dds"]
   meeting.phones[0].room = 150
   expect meeting.run(12) == ["ssppppppppdd"]
+}
+
+// Half of the packets get through. That's room for the picture if detail is half of the bytes.
+test "whether an overloaded link keeps the picture goes by bytes, and not by packets" {
+  (detail_size, layers) = each((20, "ddp"), (19, "dds"))
+  var meeting = Meeting([150])
+  meeting.payload_sizes = [5, 15, detail_size]
+  _ = meeting.run(6)
+  meeting.phones[0].room = 75
+  expect meeting.run(3) == [layers]
 }
 
 test "loss before the relay costs nobody a layer, however short the history" {

@@ -1,0 +1,97 @@
+// Loss before the relay and loss on a listener's link both leave gaps in that listener's numbers.
+// These tests check that the link is blamed for all of its own, and for none of the source's.
+
+import relay { Capacity, Packet, Relay, Report }
+
+// One phone, whose `report` is what it would say now. Every packet is sound, so the phone's layers
+// don't change what it's sent, and every packet is a safe point, so they show each choice at once.
+type Call { relay: Relay<Int>, next: u16 = 65_000, report: Report }
+
+fn Call.new(capacity: Capacity = 2048) -> Call {
+  Call { relay: Relay(capacity), report: Report { highest: 65_535, received: 0 } }
+}
+
+fn Call.push(edit self, sequence: u16, is_link_up: Bool) {
+  packet = Packet { sequence, layer: :sound, payload: [], is_safe_point: true }
+  @relay.push(packet, (_, delivery) => {
+    if not is_link_up { return }
+    @report.received += 1
+    if i16.wrap(delivery.sequence() -% @report.highest) > 0 {
+      @report.highest = delivery.sequence()
+    }
+  })
+}
+
+fn Call.stream(edit self, count: Size, is_link_up: Bool = true) {
+  for _ in 0..count {
+    @push(@next, is_link_up)
+    @next +%= 1
+  }
+}
+
+fn Call.lose_at_source(edit self, count: u16) { @next +%= count }
+
+fn Call.top(self) -> Int { Int(@relay.top_layer(0) else panic("the phone has joined")) }
+
+// Hands in a report, and says by how many layers that moves the phone.
+fn Call.hand_in(edit self, report: Report) -> Int {
+  before = @top()
+  @relay.report(0, report)
+  @stream(1)
+  @top() - before
+}
+
+// Joins, and climbs to detail in four clean reports.
+fn Call.climb(edit self) {
+  @relay.join(0)
+  for step in [0, 1, 0, 1] {
+    @stream(50)
+    expect @hand_in(@report) == step
+  }
+}
+
+test "a report that lags behind a lossy source still shows the link's own loss" {
+  // With the shorter history, the number that's reported has expired.
+  var call = Call(each(2048, 40))
+  call.climb()
+  call.stream(30, is_link_up: false)
+  call.stream(70)
+  lagging = call.report
+
+  call.stream(50)
+  call.lose_at_source(30)
+  call.stream(5)
+  expect call.hand_in(lagging) == -1
+}
+
+test "the source's loss after a lagging report isn't held against the link in the next" {
+  var call = Call(each(2048, 40))
+  call.climb()
+  call.stream(100)
+  lagging = call.report
+
+  call.stream(50)
+  call.lose_at_source(30)
+  call.stream(5)
+  expect call.hand_in(lagging) == 0
+  call.stream(50)
+  expect call.hand_in(call.report) == 0
+}
+
+test "the source's loss from before a phone joined doesn't hide the phone's own" {
+  var call = Call(each(2048, 40))
+  call.stream(1)
+  call.lose_at_source(30)
+  call.stream(1)
+
+  call.relay.join(0)
+  call.stream(30, is_link_up: false)
+  call.stream(70)
+  expect call.hand_in(call.report) == 0
+
+  // That report wasn't clean, so it takes two more to climb.
+  for step in [0, 1] {
+    call.stream(50)
+    expect call.hand_in(call.report) == step
+  }
+}

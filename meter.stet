@@ -51,6 +51,10 @@ pub fn Meter.read(edit self, totals: Totals) -> Reception? {
 // Call this when a layer is dropped, so that the loss it caused isn't blamed on those that remain.
 pub fn Meter.disregard_before(edit self, number: Size) { @counts_from = number }
 
+// Call this when a hole from before the listener joined is filled. They aren't sent that packet, so
+// it mustn't look as if they'd been sent one more.
+pub fn Meter.disregard_filled_hole(edit self) { @baseline.holes -= 1 }
+
 // Whether the listener has yet to report what they'd been sent by the last check. If they've been
 // sent nothing since, the source has paused, and they may only have lost its last packet.
 pub fn Meter.check_for_silence(edit self, next_number: Size) -> Bool {

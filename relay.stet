@@ -212,10 +212,12 @@ fn Relay.forward_newest(self, packet: Packet, place: history.Place, send: fn(Id,
   }
 }
 
-fn Relay.forward_late(self, packet: Packet, place: history.Place, send: fn(Id, Delivery)) {
-  for id, listener in @listeners {
-    span = listener.numbering.span_at(place.position) else continue
-    send(id, delivery_of(packet, span.top, u16.wrap(span.number_at(place))))
+fn Relay.forward_late(edit self, packet: Packet, place: history.Place, send: fn(Id, Delivery)) {
+  for id, edit listener in @listeners {
+    match listener.numbering.span_at(place.position) {
+      some(span) => send(id, delivery_of(packet, span.top, u16.wrap(span.number_at(place))))
+      none => listener.meter.disregard_filled_hole()
+    }
   }
 }
 

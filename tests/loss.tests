@@ -95,3 +95,19 @@ test "the source's loss from before a phone joined doesn't hide the phone's own"
     expect call.hand_in(call.report) == step
   }
 }
+
+fn Call.resend_missing(edit self) {
+  for sequence in @relay.missing() { @push(sequence, is_link_up: true) }
+}
+
+test "late packets from before a phone joined aren't held against its link" {
+  var call = Call()
+  call.stream(1)
+  call.lose_at_source(30)
+  call.stream(1)
+  call.climb()
+
+  call.resend_missing()
+  call.stream(50)
+  expect call.hand_in(call.report) == 0
+}

@@ -26,6 +26,14 @@ pub type Meter {
 
 pub fn Meter.new(start: Totals) -> Meter { Meter { baseline: start, acknowledged: start.through } }
 
+// For a report of a number that has left the history, `holes` may count some that came after it.
+// This keeps only as many as the report needs to explain what's missing. If the rest were used up
+// now, they'd be blamed on the link in the next sample, where they belong.
+pub fn Meter.without_spare_holes(self, totals: Totals) -> Totals {
+  unreceived = (totals.through - @baseline.through) - (totals.received -% @baseline.received)
+  Totals { ..totals, holes: (@baseline.holes + unreceived).clamp(0, totals.holes) }
+}
+
 // Returns the reception since the last sample, once there's enough of it to judge by.
 pub fn Meter.read(edit self, totals: Totals) -> Reception? {
   if totals.through <= @acknowledged { return none }

@@ -27,6 +27,12 @@ test "a packet that the relay never had counts only once it has been forwarded" 
   expect meter.read(at(200, 195, holes: 0)) is some(next) and next.sent == 130 and next.lost == 5
 }
 
+test "a report that can't be placed is credited with no more holes than it needs, or than there are" {
+  meter = Meter(at(100, 90, holes: 10))
+  (received, holes) = each((190, 10), (170, 30), (100, 50), (195, 5), (1000, 0))
+  expect meter.without_spare_holes(at(200, u32(received), holes: 50)).holes == holes
+}
+
 test "the count of packets received may wrap, or run ahead after repairs" {
   var meter = Meter(at(0, 0xffff_fff0))
   expect meter.read(at(40, 16))?.lost == 8

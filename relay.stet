@@ -139,13 +139,15 @@ pub fn Relay.restart_source(edit self) { @history.start_series() }
 pub fn Relay.report(edit self, id: Id, report: Report) fails Refusal {
   numbering = @listeners.get(id)?.numbering else fail :not_joined
   highest = unwrap(report.highest, near: numbering.next_number(@history))
-  position = match numbering.origin(@history, highest) {
-    :kept(kept, _) => kept
-    :expired => @history.start()
+  totals = match numbering.origin(@history, highest) {
+    :kept(position, _) => @totals(highest + 1, position, report.received)
+    :expired => {
+      at_most = @totals(highest + 1, @history.start(), report.received)
+      @listeners[id].meter.without_spare_holes(at_most)
+    }
     :never_sent => fail :impossible_report
   }
 
-  totals = @totals(highest + 1, position, report.received)
   edit listener = @listeners[id]
   reception = listener.meter.read(totals) else return
   listener.policy.judge(listener.numbering.current.top, reception)

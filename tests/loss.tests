@@ -1,6 +1,7 @@
 // Loss before the relay and loss on a listener's link both leave gaps in that listener's numbers.
 // These tests check that the link is blamed for all of its own, and for none of the source's.
 
+import random
 import relay { Capacity, Packet, Relay, Report }
 
 // One phone, whose `report` is what it would say now. Every packet is sound, so the phone's layers
@@ -110,4 +111,44 @@ test "late packets from before a phone joined aren't held against its link" {
   call.resend_missing()
   call.stream(50)
   expect call.hand_in(call.report) == 0
+}
+
+test "the source's loss isn't held against the link when a report is older than the history" {
+  var call = Call(40)
+  call.climb()
+  call.stream(100)
+  lagging = call.report
+
+  call.lose_at_source(30)
+  call.stream(50)
+  expect call.hand_in(lagging) == 0
+  call.stream(50)
+  expect call.hand_in(call.report) == 0
+}
+
+test "a perfect link never loses a layer, whatever the source loses and however reports lag" (
+  seed: u16,
+) {
+  var rng = random.new(seed)
+  var call = Call(each(1, 30, 100, 2048)), on_their_way = Deque<Report>()
+  for _ in 0..rng.below(4) {
+    call.stream(1)
+    call.lose_at_source(u16(rng.below(61)))
+  }
+
+  call.stream(1)
+  call.climb()
+  for _ in 0..60 {
+    match rng.below(12) {
+      0..=3 => call.stream(rng.below(61))
+      4..=5 => call.lose_at_source(u16(rng.below(61)))
+      6..=7 => on_their_way.push_back(call.report)
+      8..=10 => if on_their_way.pop_front() is some(report) { expect call.hand_in(report) == 0 }
+      else => {
+        // A report that's on its way would show the resent packets as lost, as NOTES.md says.
+        on_their_way.clear()
+        call.resend_missing()
+      }
+    }
+  }
 }

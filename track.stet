@@ -13,6 +13,9 @@ spec fn is_rising(positions: [Size]) -> Bool {
 
 pub fn Track.new() -> Track { Track {} }
 
+// The positions that haven't been forgotten, for claims to read.
+pub spec fn Track.items(self) -> [Size] { @positions.items() }
+
 // Counts the forgotten positions too, so this is the rank that the next one will get.
 pub fn Track.count(self) -> Size { @forgotten + @positions.size }
 
@@ -21,6 +24,7 @@ pub fn Track.kept(self) -> List<Size> { @positions.map(position => position) }
 
 pub fn Track.add(edit self, position: Size) {
   require @positions.is_empty() or @positions[@positions.size - 1] < position
+  claim @items() == (old self).items() + [position] and @forgotten == old @forgotten
 
   @positions.push_back(position)
 }
@@ -42,6 +46,9 @@ pub fn Track.count_before(self, position: Size) -> Size {
 
 // Forgets the oldest position, if it's this one.
 pub fn Track.forget(edit self, position: Size) {
+  spec dropped = Int((old self).items().first() == position)
+  claim @items() == (old self).items()[dropped..] and @forgotten == old @forgotten + dropped
+
   if @positions.first() == position {
     spec before = @positions.items()
     @positions.pop_front()
@@ -52,6 +59,11 @@ pub fn Track.forget(edit self, position: Size) {
 
 // Takes a position off the track as if it had never been added, so later ranks go down by one.
 pub fn Track.remove(edit self, position: Size) {
+  proved require @items().has(position)
+  claim every other: Size {
+    @items().has(other) == (other != position and (old self).items().has(other))
+  }
+
   rank = @count_before(position)
   if @position_at(rank) != position { panic("only a position on the track is removed") }
   @positions.remove(rank - @forgotten)

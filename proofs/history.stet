@@ -1,0 +1,66 @@
+part of history
+
+// Lemmas about a track that agrees with the stream.
+
+proof fn track_forgets(track: Track, after: Track, stream: [Layer?], top: Layer, start: Size) {
+  spec dropped = Int(track.items().first() == start)
+
+  require start < stream.size, is_track_of(track, stream, top, start)
+  require after.items() == track.items()[dropped..], after.forgotten == track.forgotten + dropped
+
+  claim is_track_of(after, stream, top, start + 1)
+
+  ranks_rise(stream, top, start, stream.size)
+  if track.items().size > 0 { ranks_rise(stream, top, start, track.items()[0]) }
+  prove (dropped == 1) == is_numbered(stream, top, start)
+  prove every i, position in after.items() { position == track.items()[i + dropped] }
+}
+
+proof fn track_grows(
+  track: Track,
+  after: Track,
+  stream: [Layer?],
+  layer: Layer?,
+  top: Layer,
+  start: Size,
+) {
+  spec longer = stream + [layer]
+
+  require start <= stream.size, is_track_of(track, stream, top, start)
+  require after.forgotten == track.forgotten
+  require if is_numbered(longer, top, stream.size) {
+    after.items() == track.items() + [stream.size]
+  } else {
+    after.items() == track.items()
+  }
+
+  claim is_track_of(after, longer, top, start)
+
+  prove every position in 0..=stream.size {
+    rank(longer, top, position) == rank(stream, top, position)
+  } by {
+    ranks_stay(stream, longer, top, position)
+  }
+}
+
+// `count` is how many of the track's positions come before this one.
+proof fn track_ranks(
+  track: Track,
+  stream: [Layer?],
+  top: Layer,
+  start: Int,
+  position: Int,
+  count: Int,
+) {
+  spec at = count - track.forgotten
+
+  require is_track_of(track, stream, top, start), start <= position <= stream.size
+  require 0 <= at <= track.items().size
+  require at == 0 or track.items()[at - 1] < position
+  require at == track.items().size or track.items()[at] >= position
+
+  claim count == rank(stream, top, position)
+
+  ranks_rise(stream, top, if at == 0 { start } else { track.items()[at - 1] }, position)
+  ranks_rise(stream, top, position, track.items().get(at) else stream.size)
+}

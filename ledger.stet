@@ -41,6 +41,11 @@ pub spec fn Ledger.top_at(self, position: Int) -> Layer {
   @earlier.get(position - @joined) else @top
 }
 
+// The same ledger, but with another top layer from this position on.
+pub spec fn Ledger.switched(self, position: Int, top: Layer) -> Ledger {
+  Ledger { ..self, earlier: range_list(@joined, position).map(each => @top_at(each)), top }
+}
+
 pub spec fn Ledger.has_number(self, stream: [Layer?], position: Int) -> Bool {
   position >= @joined and is_numbered(stream, @top_at(position), position)
 }

@@ -14,7 +14,7 @@ fn Numbering.switch_now(edit self, history: History, top: Layer) {
 test "numbers run on through switches, and lead back to their positions" {
   var history = History.new(100)
   add_frame(edit history)
-  var numbering = Numbering.new(history.place(3), 50)
+  var numbering = Numbering.new(history, 50)
   add_frame(edit history)
   numbering.switch_now(history, :detail)
   add_frame(edit history)
@@ -35,7 +35,7 @@ test "numbers run on through switches, and lead back to their positions" {
 
 test "a listener who keeps switching keeps only the spans that the history reaches" {
   var history = History.new(7)
-  var numbering = Numbering.new(history.place(0), 0)
+  var numbering = Numbering.new(history, 0)
   for frame in 0..100 {
     numbering.switch_now(history, if frame % 2 == 0 { :detail } else { :sound })
     add_frame(edit history)

@@ -8,7 +8,7 @@ pub module
 import ./history { History }
 import ./layers
 import ./meter { Meter, Totals }
-import ./numbering { Numbering }
+import ./numbering { Numbering, fits_later }
 import ./packets { delivery_of }
 import ./policy { Policy }
 import ./sequence { unwrap }
@@ -35,6 +35,7 @@ pub type Relay<Id: Key + Copy + Owned> {
   // The end of the history at that check.
   checked_end: Size = 0,
 }
+  claim every _, listener in @listeners { listener.numbering.fits(@history) }
 
 type Listener { numbering: Numbering, meter: Meter, policy: Policy = Policy() }
 
@@ -82,7 +83,7 @@ pub fn Relay.new(capacity: Capacity = 2048) -> Relay<Id> { Relay { history: Hist
 // Adds a listener, who gets sound from the next packet on.
 pub fn Relay.join(edit self, id: Id, first_sequence: u16 = 0) fails Refusal {
   if @listeners.has(id) { fail :already_joined }
-  numbering = Numbering(@history.place(@history.end), first_sequence)
+  numbering = Numbering(@history, first_sequence)
   @routes[Int(Layer.sound)][id] = u16.wrap(numbering.current.offset)
   meter = Meter(@totals(first_sequence, @history.end, received: 0))
   @listeners[id] = Listener { numbering, meter }
@@ -106,7 +107,15 @@ pub fn Relay.wants_safe_point(self) -> Bool { not @switches.is_empty() }
 // Takes a packet from the source, and calls `send` once for each listener who should get something.
 // The payload is only lent to `send`.
 pub fn Relay.push(edit self, packet: Packet, send: fn(Id, Delivery)) -> ignorable Arrival {
-  match @history.store(packet) {
+  stored = @history.store(packet)
+  prove every _, listener in @listeners {
+    listener.numbering.fits(@history)
+      and listener.numbering.current.first_position <= (old @history).end
+  } by {
+    fits_later(listener.numbering, old @history, @history)
+  }
+
+  match stored {
     :newest(position) => {
       place = @history.place(position)
       if packet.is_safe_point { @make_switches(place) }
@@ -132,7 +141,12 @@ pub fn Relay.push(edit self, packet: Packet, send: fn(Id, Delivery)) -> ignorabl
 // Call this when the source begins a new series of numbers, as it may after a power cut. Otherwise
 // the jump is taken for loss, or the new packets for old ones until `check_links` notices. The
 // listeners' numbers carry on without a gap.
-pub fn Relay.restart_source(edit self) { @history.start_series() }
+pub fn Relay.restart_source(edit self) {
+  @history.start_series()
+  prove every _, listener in @listeners { listener.numbering.fits(@history) } by {
+    fits_later(listener.numbering, old @history, @history)
+  }
+}
 
 // Takes a listener's report, and chooses the layers that they'll get from the next safe point. A
 // report that shows nothing newer than an earlier one has no effect.
@@ -233,7 +247,16 @@ fn Relay.plan_switch(edit self, id: Id, top: Layer) {
 }
 
 fn Relay.make_switches(edit self, place: history.Place) {
+  proved require place.is_in(@history)
+  proved require every _, listener in @listeners {
+    listener.numbering.current.first_position <= place.position
+  }
+
   for id, top in @switches {
+    invariant every _, each in @listeners {
+      each.numbering.fits(@history) and each.numbering.current.first_position <= place.position
+    }
+
     edit listener = @listeners[id]
     before = listener.numbering.current.top
     listener.numbering.switch(@history, place, top)

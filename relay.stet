@@ -36,8 +36,31 @@ pub type Relay<Id: Key + Copy + Owned> {
   checked_end: Size = 0,
 }
   claim every _, listener in @listeners { listener.numbering.fits(@history) }
+  claim are_routes_of(@routes, @listeners)
+  claim every id, _ in @switches { @listeners.has(id) }
+  claim every id, listener in @listeners { @switches.get(id) == listener.pending_switch() }
 
 type Listener { numbering: Numbering, meter: Meter, policy: Policy = Policy() }
+
+// Whether the routes have every listener, just once, under their own top layer and offset.
+spec fn are_routes_of<Id: Key + Copy + Owned>(
+  routes: [Map<Id, u16>; 3],
+  listeners: Map<Id, Listener>,
+) -> Bool {
+  (every id, listener in listeners { routes[Int(listener.numbering.current.top)].has(id) })
+    and every top: Layer {
+      every id, offset in routes[Int(top)] {
+        listeners.get(id) is some(listener)
+          and listener.numbering.current.top == top
+          and offset == u16.wrap(listener.numbering.current.offset)
+      }
+    }
+}
+
+// A listener waits to switch just when their policy's choice isn't what they're being sent.
+spec fn Listener.pending_switch(self) -> Layer? {
+  if @policy.choice == @numbering.current.top { none } else { @policy.choice }
+}
 
 // What a listener has received, in running totals such as RTCP's. One should come every second or
 // so, from the first packet that they receive.
@@ -84,8 +107,8 @@ pub fn Relay.new(capacity: Capacity = 2048) -> Relay<Id> { Relay { history: Hist
 pub fn Relay.join(edit self, id: Id, first_sequence: u16 = 0) fails Refusal {
   if @listeners.has(id) { fail :already_joined }
   numbering = Numbering(@history, first_sequence)
-  @routes[Int(Layer.sound)][id] = u16.wrap(numbering.current.offset)
   meter = Meter(@totals(first_sequence, @history.end, received: 0))
+  @routes[Int(Layer.sound)][id] = u16.wrap(numbering.current.offset)
   @listeners[id] = Listener { numbering, meter }
 }
 
@@ -165,7 +188,7 @@ pub fn Relay.report(edit self, id: Id, report: Report) fails Refusal {
   edit listener = @listeners[id]
   reception = listener.meter.read(totals) else return
   listener.policy.judge(listener.numbering.current.top, reception)
-  @plan_switch(id, listener.policy.choice)
+  listener.plan_switch(id, edit @switches)
 }
 
 // Call this every five seconds or so. It deals with two faults that only show as time passes.
@@ -179,15 +202,12 @@ pub fn Relay.check_links(edit self) {
   @checked_end = @history.end
   @refused = 0
 
-  var silent = List<Id>()
   for id, edit listener in @listeners {
     if listener.meter.check_for_silence(listener.numbering.next_number(@history)) {
       listener.policy.lower_to(:sound)
-      silent.push(id)
+      listener.plan_switch(id, edit @switches)
     }
   }
-
-  for id in silent { @plan_switch(id, :sound) }
 }
 
 // Maps a number in a listener's series back to the source's packet. The answer is what was sent
@@ -241,9 +261,13 @@ fn Relay.totals(self, through: Size, position: Size, received: u32) -> Totals {
   Totals { through, holes: @history.holes_before(position), received, bytes: @history.bytes }
 }
 
-// Sets the top layer that a listener will have after the next safe point.
-fn Relay.plan_switch(edit self, id: Id, top: Layer) {
-  if @top_layer(id) == top { @switches.swap_remove(id) } else { @switches[id] = top }
+// Call this when a listener's policy may have made a new choice, for the next safe point to act on.
+fn Listener.plan_switch<Id: Key + Copy + Owned>(self, id: Id, edit switches: Map<Id, Layer>) {
+  if @policy.choice == @numbering.current.top {
+    switches.swap_remove(id)
+  } else {
+    switches[id] = @policy.choice
+  }
 }
 
 fn Relay.make_switches(edit self, place: history.Place) {
@@ -256,6 +280,10 @@ fn Relay.make_switches(edit self, place: history.Place) {
     invariant every _, each in @listeners {
       each.numbering.fits(@history) and each.numbering.current.first_position <= place.position
     }
+
+    invariant are_routes_of(@routes, @listeners)
+    invariant every other, _ in @switches { @listeners.has(other) }
+    invariant every other, each in @listeners { each.pending_switch() == _rest.get(other) }
 
     edit listener = @listeners[id]
     before = listener.numbering.current.top

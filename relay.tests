@@ -20,6 +20,13 @@ fn describe(delivery: Delivery) -> Text {
   }
 }
 
+// Has a listener's policy choose this layer, as reports would.
+fn Relay.plan_switch(edit self, id: Id, top: Layer) {
+  edit listener = @listeners[id]
+  listener.policy = policy.choosing(top)
+  listener.plan_switch(id, edit @switches)
+}
+
 // Everyone will have their layer from the first safe point on.
 fn relay_with(listeners: [(Str, Layer)], capacity: Capacity = 100) -> Relay<Text> {
   var relay = Relay<Text>.new(capacity)

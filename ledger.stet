@@ -67,6 +67,15 @@ pub proof fn numbers_rise(ledger: Ledger, stream: [Layer?], a: Int, b: Int) {
   }
 }
 
+// Every number up to the next one belongs to some position.
+pub proof fn no_gaps(ledger: Ledger, stream: [Layer?], end: Int, number: Int) {
+  claim if ledger.first_number <= number < ledger.number_at(stream, end) {
+    any position in 0..end {
+      ledger.has_number(stream, position) and ledger.number_at(stream, position) == number
+    }
+  }
+}
+
 // While the top layer stays the same, numbers keep in step with its ranks.
 pub proof fn numbers_follow_ranks(ledger: Ledger, stream: [Layer?], top: Layer, a: Int, b: Int) {
   require ledger.joined <= a <= b, every position in a..b { ledger.top_at(position) == top }

@@ -5,8 +5,11 @@
 
 pub module
 
+part promises, proofs/relay
+
 import ./history { History }
 import ./layers
+import ./ledger { Ledger, no_gaps, numbers_rise }
 import ./meter { Meter, Totals }
 import ./numbering { Numbering, fits_later }
 import ./packets { delivery_of }
@@ -214,9 +217,35 @@ pub fn Relay.check_links(edit self) {
 // with that number the first time, even if the listener's layers have changed since.
 pub fn Relay.repair(self, id: Id, sequence: u16) -> Repair fails Refusal {
   from self
+  claim fails == not @listeners.has(id)
+
+  // The answer is about the very position that was given this number, however long ago that was.
+  claim if succeeds and @listeners.get(id) is some(asker) {
+    every position in 0..@history.end {
+      if asker.knows_as(@history, position, sequence) {
+        asker.is_repair(@history, position, result)
+      }
+    }
+  }
+
+  claim if succeeds and @listeners.get(id) is some(asker) {
+    result is :never_sent
+      or any position in 0..@history.end { asker.knows_as(@history, position, sequence) }
+  }
 
   listener = @listeners.get(id) else fail :not_joined
   number = unwrap(sequence, near: listener.numbering.next_number(@history))
+  prove every position in 0..@history.end {
+    if listener.knows_as(@history, position, sequence) {
+      listener.is_only_position_of(@history, position, number)
+    }
+  } by {
+    one_position(listener, @history, sequence, number, position)
+  }
+
+  proof no_gaps(listener.ledger(), @history.stream, @history.end, number)
+  proof numbers_rise(listener.ledger(), @history.stream, @history.start(), @history.end)
+
   match listener.numbering.origin(@history, number) {
     :kept(position, top) => {
       original = @history.sequence_at(position)

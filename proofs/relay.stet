@@ -1,0 +1,46 @@
+part of relay
+
+// Lemmas for the relay's claims.
+
+spec fn Listener.is_only_position_of(self, history: History, position: Int, number: Int) -> Bool {
+  ledger = @ledger()
+  stream = history.stream
+  ledger.first_number <= number < @next_number(history)
+    and ledger.number_at(stream, position) == number
+    and (number < ledger.number_at(stream, history.start())) == (position < history.start())
+    and every other in 0..history.end {
+      if ledger.has_number(stream, other) and ledger.number_at(stream, other) == number {
+        other == position
+      }
+    }
+}
+
+// Each of a listener's last 32,768 numbers on the wire stands for one position at most.
+proof fn one_position(
+  listener: Listener,
+  history: History,
+  sequence: u16,
+  number: Int,
+  position: Int,
+) {
+  spec ledger = listener.ledger()
+  spec stream = history.stream
+
+  require u16.wrap(number) == sequence
+  require -32_768 <= number - listener.next_number(history) < 32_768
+  require listener.knows_as(history, position, sequence)
+
+  claim listener.is_only_position_of(history, position, number)
+
+  numbers_rise(ledger, stream, position, history.end)
+  numbers_rise(ledger, stream, ledger.joined, position)
+  prove ledger.number_at(stream, position) == number
+  numbers_rise(ledger, stream, min(position, history.start()), max(position, history.start()))
+  prove every other in 0..history.end {
+    if ledger.has_number(stream, other) and ledger.number_at(stream, other) == number {
+      other == position
+    }
+  } by {
+    numbers_rise(ledger, stream, min(position, other), max(position, other))
+  }
+}

@@ -49,3 +49,16 @@ spec fn Listener.is_repair(self, history: History, position: Int, answer: Repair
     :never_sent => false
   }
 }
+
+// Whether every call of `send` so far gave a listener what they're owed for this position.
+spec fn has_sent_only_owed<Id: Key + Copy + Owned>(
+  listeners: Map<Id, Listener>,
+  history: History,
+  position: Int,
+) -> Bool {
+  every deliver<Id>(id, delivery, _) returned _ {
+    listeners.get(id) is some(listener) and listener.is_owed(history, position, delivery)
+  }
+}
+
+spec fn times_sent<Id: Key + Copy + Owned>(id: Id) -> Int { deliver<Id>(id).calls.size }

@@ -11,7 +11,7 @@ import ./history { History }
 import ./layers
 import ./ledger { Ledger, no_gaps, numbers_rise }
 import ./meter { Meter, Totals }
-import ./numbering { Numbering, fits_later }
+import ./numbering { Numbering, fits_later, span_at_is_right }
 import ./packets { delivery_of }
 import ./policy { Policy }
 import ./sequence { unwrap }
@@ -133,12 +133,37 @@ pub fn Relay.wants_safe_point(self) -> Bool { not @switches.is_empty() }
 // Takes a packet from the source, and calls `send` once for each listener who should get something.
 // The payload is only lent to `send`.
 pub fn Relay.push(edit self, packet: Packet, send: fn(Id, Delivery)) -> ignorable Arrival {
+  spec before = old @history
+  spec at = before.position_of(packet.sequence)
+
+  claim match result {
+    :newest => at >= before.end and @history.end == at + 1
+    :late => before.can_fill(at) and @history.end == before.end
+    :duplicate =>
+      max(before.start(), before.series_start) <= at < before.end and not before.can_fill(at)
+    :too_old => at < max(before.start(), before.series_start)
+  }
+
+  claim if result is :newest | :late {
+    @history.holds(at, packet)
+  } else {
+    identical(@history, before)
+  }
+
+  // Everyone who has a number for the packet is sent what they're owed, once. Nothing else is sent.
+  claim if succeeds { has_sent_only_owed(@listeners, @history, at) } except [send]
+  claim if succeeds {
+    every id, listener in @listeners {
+      times_sent(id)
+        == Int(result is :newest | :late and listener.ledger().has_number(@history.stream, at))
+    }
+  } except [send]
+
   stored = @history.store(packet)
   prove every _, listener in @listeners {
-    listener.numbering.fits(@history)
-      and listener.numbering.current.first_position <= (old @history).end
+    listener.numbering.fits(@history) and listener.numbering.current.first_position <= before.end
   } by {
-    fits_later(listener.numbering, old @history, @history)
+    fits_later(listener.numbering, before, @history)
   }
 
   match stored {
@@ -270,20 +295,89 @@ pub fn Relay.repair(self, id: Id, sequence: u16) -> Repair fails Refusal {
 pub fn Relay.missing(self) -> List<u16> { @history.missing() }
 
 fn Relay.forward_newest(self, packet: Packet, place: history.Place, send: fn(Id, Delivery)) {
-  for top in Layer.all {
+  spec at = place.position
+  proved require place.is_in(@history)
+    and @history.holds(at, packet)
+    and @history.stream[at] == packet.layer
+  proved require every _, listener in @listeners { listener.numbering.current.first_position <= at }
+  claim if succeeds { has_sent_only_owed(@listeners, @history, at) } except [send]
+  claim if succeeds {
+    every id, listener in @listeners {
+      times_sent(id) == Int(listener.ledger().has_number(@history.stream, at))
+    }
+  } except [send]
+
+  prove every _, listener in @listeners {
+    listener.ledger().has_number(@history.stream, at)
+      == listener.numbering.current.top.includes(packet.layer)
+  } by {
+    span_at_is_right(listener.numbering, @history, at)
+  }
+
+  for done, top in Layer.all {
+    invariant has_sent_only_owed(@listeners, @history, at)
+    invariant every each, listener in @listeners {
+      own = Int(listener.numbering.current.top)
+      times_sent(each) == Int(Int(packet.layer) <= own < done)
+    }
+
     if not top.includes(packet.layer) { continue }
     rank = u16.wrap(place.ranks[Int(top)])
-    for id, offset in @routes[Int(top)] { send(id, delivery_of(packet, top, rank +% offset)) }
+    route = @routes[Int(top)]
+    for id, offset in route {
+      invariant has_sent_only_owed(@listeners, @history, at)
+      invariant every each, listener in @listeners {
+        own = Int(listener.numbering.current.top)
+        times_sent(each) == Int(Int(packet.layer) <= own <= done and not _rest.has(each))
+      }
+
+      delivery = delivery_of(packet, top, rank +% offset)
+      prove @listeners.get(id) is some(listener) and listener.is_owed(@history, at, delivery) by {
+        span_at_is_right(@listeners[id].numbering, @history, at)
+      }
+
+      deliver(id, delivery, send)
+    }
   }
 }
 
 fn Relay.forward_late(edit self, packet: Packet, place: history.Place, send: fn(Id, Delivery)) {
+  spec at = place.position
+  spec before = old @listeners
+  proved require place.is_in(@history)
+    and @history.holds(at, packet)
+    and @history.stream[at] is none
+  claim if succeeds { has_sent_only_owed(before, old @history, at) } except [send]
+  claim if succeeds {
+    every id, listener in before {
+      times_sent(id) == Int(listener.ledger().has_number((old @history).stream, at))
+    }
+  } except [send]
+
+  claim identical(@history, old @history) and differ_only_in_meters(@listeners, before)
+
   for id, edit listener in @listeners {
+    invariant differ_only_in_meters(@listeners, before)
+    invariant has_sent_only_owed(before, @history, at)
+    invariant every each, other in before {
+      times_sent(each) == Int(at >= other.ledger().joined and not _rest.has(each))
+    }
+
+    proof span_at_is_right(listener.numbering, @history, at)
     match listener.numbering.span_at(place.position) {
-      some(span) => send(id, delivery_of(packet, span.top, u16.wrap(span.number_at(place))))
+      some(span) => {
+        delivery = delivery_of(packet, span.top, u16.wrap(span.number_at(place)))
+        prove before.get(id) is some(same) and same.is_owed(@history, at, delivery)
+        deliver(id, delivery, send)
+      }
       none => listener.meter.disregard_filled_hole()
     }
   }
+}
+
+// A claim can't name the calls of `send` itself, so every one of them has to be made here.
+fn deliver<Id: Key + Copy + Owned>(id: Id, delivery: Delivery, send: fn(Id, Delivery)) {
+  send(id, delivery)
 }
 
 fn Relay.totals(self, through: Size, position: Size, received: u32) -> Totals {
@@ -305,7 +399,21 @@ fn Relay.make_switches(edit self, place: history.Place) {
     listener.numbering.current.first_position <= place.position
   }
 
+  claim identical(@history, old @history) and have_same_ids(@listeners, old @listeners)
+  claim every id, listener in @listeners {
+    listener.has_switched((old @listeners)[id], place.position)
+  }
+
   for id, top in @switches {
+    invariant have_same_ids(@listeners, old @listeners)
+    invariant every other, each in @listeners {
+      if _rest.has(other) {
+        identical(each, (old @listeners)[other])
+      } else {
+        each.has_switched((old @listeners)[other], place.position)
+      }
+    }
+
     invariant every _, each in @listeners {
       each.numbering.fits(@history) and each.numbering.current.first_position <= place.position
     }

@@ -50,6 +50,36 @@ spec fn Listener.is_repair(self, history: History, position: Int, answer: Repair
   }
 }
 
+spec fn have_same_ids<Id: Key + Copy + Owned>(a: Map<Id, Listener>, b: Map<Id, Listener>) -> Bool {
+  (every id, _ in a { b.has(id) }) and every id, _ in b { a.has(id) }
+}
+
+// Whether a listener has had their policy's choice from this position on, and is otherwise as
+// before.
+spec fn Listener.has_switched(self, before: Listener, position: Int) -> Bool {
+  identical(@policy, before.policy)
+    and @numbering.current.top == before.policy.choice
+    and @numbering.current.first_position <= position
+    and @ledger().continues(before.ledger(), position)
+}
+
+// Whether a relay only adds to an older one. It has the same packets, as far as it has kept them,
+// and each listener who is in both had the same layers at each of the older one's positions.
+spec fn Relay.continues(self, older: Relay<Id>) -> Bool {
+  @history.continues(older.history) and every id, listener in @listeners {
+    if older.listeners.get(id) is some(before) {
+      listener.ledger().continues(before.ledger(), older.history.end)
+    }
+  }
+}
+
+// Whether the history and all the listeners but one are just as they were.
+spec fn Relay.changes_only(self, id: Id, older: Relay<Id>) -> Bool {
+  identical(@history, older.history) and every other: Id {
+    other == id or identical(@listeners.get(other), older.listeners.get(other))
+  }
+}
+
 // Whether every call of `send` so far gave a listener what they're owed for this position.
 spec fn has_sent_only_owed<Id: Key + Copy + Owned>(
   listeners: Map<Id, Listener>,

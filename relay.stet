@@ -42,6 +42,17 @@ pub type Relay<Id: Key + Copy + Owned> {
   claim are_routes_of(@routes, @listeners)
   claim every id, _ in @switches { @listeners.has(id) }
   claim every id, listener in @listeners { @switches.get(id) == listener.pending_switch() }
+  // No call changes what a number stands for.
+  claim every pub method { @continues(old self) }
+  claim every pub method except [join, leave] { have_same_ids(@listeners, old @listeners) }
+  // Only a packet from the source can change anyone's layers or numbers.
+  claim every pub method except [push] {
+    @history.end == old @history.end and every id, listener in @listeners {
+      if (old @listeners).get(id) is some(before) {
+        identical(listener.numbering, before.numbering)
+      }
+    }
+  }
 
 type Listener { numbering: Numbering, meter: Meter, policy: Policy = Policy() }
 
@@ -108,6 +119,14 @@ pub fn Relay.new(capacity: Capacity = 2048) -> Relay<Id> { Relay { history: Hist
 
 // Adds a listener, who gets sound from the next packet on.
 pub fn Relay.join(edit self, id: Id, first_sequence: u16 = 0) fails Refusal {
+  claim fails == (old @listeners).has(id)
+  claim @changes_only(id, old self) and (succeeds or identical(self, old self))
+  claim if succeeds {
+    @listeners.get(id) is some(listener)
+      and listener.ledger()
+        == Ledger { joined: @history.end, first_number: first_sequence, earlier: [], top: :sound }
+  }
+
   if @listeners.has(id) { fail :already_joined }
   numbering = Numbering(@history, first_sequence)
   meter = Meter(@totals(first_sequence, @history.end, received: 0))
@@ -117,6 +136,9 @@ pub fn Relay.join(edit self, id: Id, first_sequence: u16 = 0) fails Refusal {
 
 // Forgets a listener. Returns false if there was no such listener.
 pub fn Relay.leave(edit self, id: Id) -> ignorable Bool {
+  claim result == (old @listeners).has(id) and not @listeners.has(id)
+  claim @changes_only(id, old self)
+
   listener = @listeners.swap_remove(id) else return false
   @routes[Int(listener.numbering.current.top)].swap_remove(id)
   @switches.swap_remove(id)
@@ -124,11 +146,19 @@ pub fn Relay.leave(edit self, id: Id) -> ignorable Bool {
 }
 
 // The highest layer that a listener is being sent. They're sent all those beneath it too.
-pub fn Relay.top_layer(self, id: Id) -> Layer? { @listeners.get(id)?.numbering.current.top }
+pub fn Relay.top_layer(self, id: Id) -> Layer? {
+  claim result == @listeners.get(id)?.ledger().top
+
+  @listeners.get(id)?.numbering.current.top
+}
 
 // Whether any listener is waiting to switch. A source that can make a safe point on demand can be
 // asked for one.
-pub fn Relay.wants_safe_point(self) -> Bool { not @switches.is_empty() }
+pub fn Relay.wants_safe_point(self) -> Bool {
+  claim result == any _, listener in @listeners { listener.pending_switch() is not none }
+
+  not @switches.is_empty()
+}
 
 // Takes a packet from the source, and calls `send` once for each listener who should get something.
 // The payload is only lent to `send`.
@@ -158,6 +188,18 @@ pub fn Relay.push(edit self, packet: Packet, send: fn(Id, Delivery)) -> ignorabl
         == Int(result is :newest | :late and listener.ledger().has_number(@history.stream, at))
     }
   } except [send]
+
+  // Layers change only at a safe point that's the newest packet, and only to a listener's own
+  // choice.
+  claim every id, was in old @listeners {
+    @listeners.get(id) is some(listener)
+      and identical(listener.policy, was.policy)
+      and if result is :newest and packet.is_safe_point {
+        listener.has_switched(was, at)
+      } else {
+        identical(listener.numbering, was.numbering)
+      }
+  }
 
   stored = @history.store(packet)
   prove every _, listener in @listeners {
@@ -193,6 +235,8 @@ pub fn Relay.push(edit self, packet: Packet, send: fn(Id, Delivery)) -> ignorabl
 // the jump is taken for loss, or the new packets for old ones until `check_links` notices. The
 // listeners' numbers carry on without a gap.
 pub fn Relay.restart_source(edit self) {
+  claim identical(@listeners, old @listeners) and @history.series_start == @history.end
+
   @history.start_series()
   prove every _, listener in @listeners { listener.numbering.fits(@history) } by {
     fits_later(listener.numbering, old @history, @history)
@@ -202,6 +246,8 @@ pub fn Relay.restart_source(edit self) {
 // Takes a listener's report, and chooses the layers that they'll get from the next safe point. A
 // report that shows nothing newer than an earlier one has no effect.
 pub fn Relay.report(edit self, id: Id, report: Report) fails Refusal {
+  claim @changes_only(id, old self) and (succeeds or identical(self, old self))
+
   numbering = @listeners.get(id)?.numbering else fail :not_joined
   highest = unwrap(report.highest, near: numbering.next_number(@history))
   totals = match numbering.origin(@history, highest) {
@@ -231,6 +277,11 @@ pub fn Relay.check_links(edit self) {
   @refused = 0
 
   for id, edit listener in @listeners {
+    invariant have_same_ids(@listeners, old @listeners)
+    invariant every other, each in @listeners {
+      identical(each.numbering, (old @listeners)[other].numbering)
+    }
+
     if listener.meter.check_for_silence(listener.numbering.next_number(@history)) {
       listener.policy.lower_to(:sound)
       listener.plan_switch(id, edit @switches)

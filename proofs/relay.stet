@@ -55,16 +55,3 @@ spec fn differ_only_in_meters<Id: Key + Copy + Owned>(
       and identical(listener.policy, other.policy)
   }
 }
-
-spec fn have_same_ids<Id: Key + Copy + Owned>(a: Map<Id, Listener>, b: Map<Id, Listener>) -> Bool {
-  (every id, _ in a { b.has(id) }) and every id, _ in b { a.has(id) }
-}
-
-// Whether a listener has had their policy's choice from this position on, and is otherwise as
-// before.
-spec fn Listener.has_switched(self, before: Listener, position: Int) -> Bool {
-  identical(@policy, before.policy)
-    and @numbering.current.top == before.policy.choice
-    and @numbering.current.first_position <= position
-    and @ledger().continues(before.ledger(), position)
-}

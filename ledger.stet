@@ -76,6 +76,14 @@ pub proof fn no_gaps(ledger: Ledger, stream: [Layer?], end: Int, number: Int) {
   }
 }
 
+// A packet that's missing uses up one number, whatever the listener's layers.
+pub proof fn holes_have_numbers(ledger: Ledger, stream: [Layer?], a: Int, b: Int) {
+  require 0 <= a <= b <= stream.size,
+    ledger.joined <= a,
+    every hole in a..b { stream[hole] is none }
+  claim ledger.number_at(stream, b) == ledger.number_at(stream, a) + (b - a)
+}
+
 // While the top layer stays the same, numbers keep in step with its ranks.
 pub proof fn numbers_follow_ranks(ledger: Ledger, stream: [Layer?], top: Layer, a: Int, b: Int) {
   require ledger.joined <= a <= b, every position in a..b { ledger.top_at(position) == top }

@@ -92,3 +92,62 @@ spec fn has_sent_only_owed<Id: Key + Copy + Owned>(
 }
 
 spec fn times_sent<Id: Key + Copy + Owned>(id: Id) -> Int { deliver<Id>(id).calls.size }
+
+// What `push` sent with a number is what `repair` gives for it, after any calls in between. If the
+// packet has left the history, the answer is `expired`, and never another packet.
+pub proof fn a_repair_finds_the_original<Id: Key + Copy + Owned>(
+  then: Relay<Id>,
+  now: Relay<Id>,
+  id: Id,
+  position: Size,
+  sent: Delivery,
+) {
+  spec was = then.listeners[id]
+  spec listener = now.listeners[id]
+  spec number = was.ledger().number_at(then.history.stream, position)
+  spec age = listener.next_number(now.history) - number
+
+  require then.listeners.has(id), now.listeners.has(id), now.continues(then)
+  require was.is_owed(then.history, position, sent)
+
+  claim if now.repair(id, sent.sequence()) returns answer {
+    if position >= now.history.start() {
+      answer is :resend(original, again) | :given_up(original, again)
+        and original == then.history.slot_at(position).sequence
+        and again == sent
+    } else if age <= 32_768 {
+      answer is :expired
+    } else if age <= 65_536 {
+      answer is :never_sent
+    }
+  }
+
+  prove listener.ledger().continues(was.ledger(), then.history.end)
+  numbers_stay(was.ledger(), listener.ledger(), then.history.stream, now.history.stream, position)
+  numbers_rise(listener.ledger(), now.history.stream, position, now.history.end)
+  prove listener.ledger().top_at(position) == was.ledger().top_at(position)
+  prove listener.ledger().has_number(now.history.stream, position)
+  prove sent.sequence() == u16.wrap(number)
+  prove if age <= 32_768 { listener.knows_as(now.history, position, sent.sequence()) }
+  prove if position >= now.history.start() {
+    now.history.slot_at(position) == then.history.slot_at(position)
+  }
+
+  prove every other in 0..now.history.end {
+    if 32_768 < age <= 65_536 { not listener.knows_as(now.history, other, sent.sequence()) }
+  } by {
+    numbers_rise(listener.ledger(), now.history.stream, other, now.history.end)
+  }
+}
+
+// Each call continues the relay that it was given, so any series of calls does too. A listener who
+// leaves and joins again is a newcomer.
+pub proof fn calls_add_up<Id: Key + Copy + Owned>(
+  first: Relay<Id>,
+  second: Relay<Id>,
+  third: Relay<Id>,
+) {
+  require second.continues(first), third.continues(second)
+  require every id, _ in third.listeners { second.listeners.has(id) or not first.listeners.has(id) }
+  claim third.continues(first)
+}

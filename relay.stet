@@ -9,7 +9,7 @@ part promises, proofs/relay
 
 import ./history { History }
 import ./layers
-import ./ledger { Ledger, no_gaps, numbers_rise }
+import ./ledger { Ledger, holes_have_numbers, no_gaps, numbers_rise, numbers_stay }
 import ./meter { Meter, Totals }
 import ./numbering { Numbering, fits_later, span_at_is_right }
 import ./packets { delivery_of }
@@ -201,6 +201,37 @@ pub fn Relay.push(edit self, packet: Packet, send: fn(Id, Delivery)) -> ignorabl
       }
   }
 
+  // The next claims say what a listener would notice, without the ledger. The newest packet reaches
+  // just those whose top layer is its own or higher, so sound reaches everyone.
+  claim if succeeds and result is :newest {
+    every id, _ in @listeners {
+      @top_layer(id) is some(top) and times_sent(id) == Int(Int(packet.layer) <= Int(top))
+    }
+  } except [send]
+
+  claim if succeeds and (result is :newest or packet.layer == :sound) {
+    every deliver<Id>(_, delivery, _) returned _ {
+      delivery is :packet(sent) and sent.payload == packet.payload
+    }
+  } except [send]
+
+  // It has their next number, after one for each packet that the source's numbers jumped over. If
+  // it's skipped, it uses up none.
+  claim if succeeds and result is :newest {
+    every deliver<Id>(id, delivery, _) returned _ {
+      (old @listeners).get(id) is some(was)
+        and delivery.sequence() == u16.wrap(was.next_number(before) + (at - before.end))
+    }
+  } except [send]
+
+  claim if succeeds {
+    every id, was in old @listeners {
+      @listeners.get(id) is some(listener)
+        and listener.next_number(@history) - was.next_number(before)
+          == if result is :newest { at - before.end + times_sent(id) } else { 0 }
+    }
+  } except [send]
+
   stored = @history.store(packet)
   prove every _, listener in @listeners {
     listener.numbering.fits(@history) and listener.numbering.current.first_position <= before.end
@@ -212,6 +243,12 @@ pub fn Relay.push(edit self, packet: Packet, send: fn(Id, Delivery)) -> ignorabl
     :newest(position) => {
       place = @history.place(position)
       if packet.is_safe_point { @make_switches(place) }
+      prove every id, listener in @listeners {
+        (old @listeners).get(id) is some(was) and listener.follows_on_from(was, before, @history)
+      } by {
+        numbers_follow_on((old @listeners)[id], listener, before, @history)
+      }
+
       @forward_newest(packet, place, send)
       :newest
     }

@@ -55,3 +55,26 @@ spec fn differ_only_in_meters<Id: Key + Copy + Owned>(
       and identical(listener.policy, other.policy)
   }
 }
+
+// Whether the newest position is under the listener's present top layer, and its number follows
+// their last one but for the holes between.
+spec fn Listener.follows_on_from(self, was: Listener, before: History, history: History) -> Bool {
+  at = history.end - 1
+  at >= @ledger().joined
+    and @ledger().top_at(at) == @numbering.current.top
+    and @ledger().number_at(history.stream, at) == was.next_number(before) + (at - before.end)
+    and @next_number(history)
+      == @ledger().number_at(history.stream, at) + Int(@ledger().has_number(history.stream, at))
+}
+
+proof fn numbers_follow_on(was: Listener, listener: Listener, before: History, history: History) {
+  require history.continues(before), before.end < history.end
+  require every hole in before.end..history.end - 1 { history.stream[hole] is none }
+  require was.numbering.current.first_position <= before.end,
+    listener.numbering.current.first_position < history.end
+  require listener.ledger().continues(was.ledger(), before.end)
+  claim listener.follows_on_from(was, before, history)
+
+  numbers_stay(was.ledger(), listener.ledger(), before.stream, history.stream, before.end)
+  holes_have_numbers(listener.ledger(), history.stream, before.end, history.end - 1)
+}

@@ -65,7 +65,11 @@ pub fn Meter.disregard_filled_hole(edit self) { @baseline.holes -= 1 }
 
 // Whether the listener has yet to report what they'd been sent by the last check. If they've been
 // sent nothing since, the source has paused, and they may only have lost its last packet.
+pub spec fn Meter.is_silent(self, next_number: Int) -> Bool { @acknowledged < @due < next_number }
+
 pub fn Meter.check_for_silence(edit self, next_number: Size) -> Bool {
+  claim result == (old self).is_silent(next_number)
+
   is_silent = @acknowledged < @due < next_number
   @due = next_number
   is_silent

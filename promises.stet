@@ -63,6 +63,16 @@ spec fn Listener.has_switched(self, before: Listener, position: Int) -> Bool {
     and @ledger().continues(before.ledger(), position)
 }
 
+// Whether a check of the links has dropped a listener to sound if they were silent themselves, and
+// has otherwise left their policy alone.
+spec fn Listener.is_checked(self, before: Listener, history: History) -> Bool {
+  if before.meter.is_silent(before.next_number(history)) {
+    @policy.choice == :sound
+  } else {
+    identical(@policy, before.policy)
+  }
+}
+
 // Whether a relay only adds to an older one. It has the same packets, as far as it has kept them,
 // and each listener who is in both had the same layers at each of the older one's positions.
 spec fn Relay.continues(self, older: Relay<Id>) -> Bool {

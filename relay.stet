@@ -309,6 +309,8 @@ pub fn Relay.report(edit self, id: Id, report: Report) fails Refusal {
 //   If many have come since the last call and none looked new, the source is taken to have
 //   restarted.
 pub fn Relay.check_links(edit self) {
+  claim every id, listener in @listeners { listener.is_checked((old @listeners)[id], @history) }
+
   if @history.end == @checked_end and @refused > most_stray_packets { @restart_source() }
   @checked_end = @history.end
   @refused = 0
@@ -317,6 +319,14 @@ pub fn Relay.check_links(edit self) {
     invariant have_same_ids(@listeners, old @listeners)
     invariant every other, each in @listeners {
       identical(each.numbering, (old @listeners)[other].numbering)
+    }
+
+    invariant every other, each in @listeners {
+      if _rest.has(other) {
+        identical(each, (old @listeners)[other])
+      } else {
+        each.is_checked((old @listeners)[other], @history)
+      }
     }
 
     if listener.meter.check_for_silence(listener.numbering.next_number(@history)) {

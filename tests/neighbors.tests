@@ -1,0 +1,81 @@
+// One listener's stream mustn't depend on anyone else, and nothing that a listener says may panic.
+
+import random
+import relay { Delivery, Layer, Packet, Relay, Report }
+
+// A relay, with all that its listener 0 has been sent, and the newest number for each listener.
+type Room { relay: Relay<Int>, heard: List<(u16, Layer?)> = [], highest: [u16; 4] = [65_535; 4] }
+
+fn Room.new(capacity: relay.Capacity) -> Room { Room { relay: Relay(capacity) } }
+
+fn Room.push(edit self, packet: Packet) {
+  @relay.push(packet, (id, delivery) => {
+    sequence = delivery.sequence()
+    if i16.wrap(sequence -% @highest[id]) > 0 { @highest[id] = sequence }
+    if id == 0 { @heard.push((sequence, layer_of(delivery))) }
+  })
+}
+
+fn layer_of(delivery: Delivery) -> Layer? {
+  if delivery is :packet(packet) { packet.layer } else { none }
+}
+
+// Another listener comes, goes, or says something that may be true, stale or nonsense.
+fn Room.disturb(edit self, edit rng: random.Rng) {
+  id = rng.between(1, 3)
+  sequence = @highest[id] -% if rng.chance(0.1) { u16.wrap(rng.next()) } else { u16(rng.below(60)) }
+  received = if rng.chance(0.3) { u32.wrap(rng.next()) } else { u32(sequence) + 1 }
+  match rng.below(12) {
+    0 => if @relay.leave(id) { @highest[id] = 65_535 }
+    1..=3 => @relay.join(id) catch :already_joined {}
+    4 => _ = @relay.repair(id, sequence) catch :not_joined {}
+    else => @relay.report(id, Report { highest: sequence, received }) catch :not_joined
+      | :impossible_report {}
+  }
+}
+
+test "a listener is sent the same alone as among others, whatever they and the source do" (
+  seed: u16,
+) {
+  var rng = random.new(seed)
+  capacity = each(5, 300)
+  var alone = Room(capacity), shared_room = Room(capacity), next: u16 = 65_400, lost = 0
+  alone.relay.join(0)
+  shared_room.relay.join(0)
+
+  for _ in 0..400 {
+    shared_room.disturb(edit rng)
+    match rng.below(40) {
+      0 => {
+        alone.relay.check_links()
+        shared_room.relay.check_links()
+      }
+      1 => lost += rng.below(20)
+      2..=5 => if not alone.heard.is_empty() {
+        report = Report {
+          highest: alone.highest[0],
+          received: u32(max(alone.heard.size - lost, 0)),
+        }
+
+        alone.relay.report(0, report)
+        shared_room.relay.report(0, report)
+      }
+      else => for _ in 0..3 {
+        // One packet in five is out of order, which leaves holes, fills them or repeats a number.
+        next +%= 1
+        sequence = next +% if rng.chance(0.2) { u16.wrap(rng.between(-40, 6)) } else { 0 }
+        packet = Packet {
+          sequence,
+          layer: Layer.all[rng.below(3)],
+          payload: [],
+          is_safe_point: rng.chance(0.1),
+        }
+
+        alone.push(packet)
+        shared_room.push(packet)
+      }
+    }
+  }
+
+  expect shared_room.heard == alone.heard
+}

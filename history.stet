@@ -7,7 +7,7 @@
 part proofs/history
 
 import ./layers { Layer }
-import ./ledger { is_numbered, rank, ranks_rise, ranks_stay }
+import ./ledger { is_numbered, rank }
 import ./packets { Packet }
 import ./sequence { reach, unwrap }
 import ./track { Track }
@@ -157,12 +157,8 @@ pub fn History.store(edit self, packet: Packet) -> Stored {
 
   for hole in @end..position {
     invariant @end == hole and @capacity == before.capacity and @series_start == before.series_start
-    invariant before.stream.is_prefix_of(@stream)
-    invariant every other in before.end..hole { @stream[other] is none }
     invariant every other in @start()..before.end { @slot_at(other) == before.slot_at(other) }
     invariant every other in max(@start(), before.end)..hole { @slot_at(other).layer is none }
-    invariant @end == @series_start
-      or @slot_at(@end - 1).sequence == u16.wrap(packet.sequence - (position - hole) - 1)
 
     @append(packet.sequence -% u16(position - hole), none)
   }

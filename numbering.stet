@@ -150,15 +150,10 @@ pub proof fn fits_later(numbering: Numbering, older: History, history: History) 
   require numbering.fits(older), history.continues(older)
   claim numbering.fits(history) and numbering.current.first_position <= older.end
 
-  prove is_span_of(numbering.current, older.end, numbering.ledger, older.stream) by {
-    span_numbers(numbering, older, numbering.past.size, older.end)
-  }
-
   prove every i in 0..=numbering.past.size {
     is_span_of(numbering.span(i), numbering.end_of(i, history), numbering.ledger, history.stream)
   } by {
     span = numbering.span(i)
-    prove is_span_of(span, numbering.end_of(i, older), numbering.ledger, older.stream)
     ranks_stay(older.stream, history.stream, span.top, span.first_position)
     numbers_stay(
       numbering.ledger, numbering.ledger, older.stream, history.stream, span.first_position,
@@ -187,16 +182,5 @@ pub proof fn span_at_is_right(numbering: Numbering, history: History, position: 
     }
   } by {
     span_numbers(numbering, history, i, position)
-  }
-
-  i = if numbering.current.first_position <= position {
-    numbering.past.size
-  } else {
-    numbering.past.partition_point(each => each.first_position <= position) - 1
-  }
-
-  prove if i >= 0 {
-    numbering.span_at(position) == numbering.span(i)
-      and numbering.span(i).first_position <= position < numbering.end_of(i, history)
   }
 }

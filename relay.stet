@@ -275,9 +275,7 @@ pub fn Relay.restart_source(edit self) {
   claim identical(@listeners, old @listeners) and @history.series_start == @history.end
 
   @history.start_series()
-  prove every _, listener in @listeners { listener.numbering.fits(@history) } by {
-    fits_later(listener.numbering, old @history, @history)
-  }
+  prove every _, listener in @listeners { listener.numbering.fits(@history) }
 }
 
 // Takes a listener's report, and chooses the layers that they'll get from the next safe point. A

@@ -50,9 +50,7 @@ pub fn Track.forget(edit self, position: Size) {
   claim @items() == (old self).items()[dropped..] and @forgotten == old @forgotten + dropped
 
   if @positions.first() == position {
-    spec before = @positions.items()
     @positions.pop_front()
-    prove @positions.items() == before[1..]
     @forgotten += 1
   }
 }

@@ -9,11 +9,6 @@ proof fn track_forgets(track: Track, after: Track, stream: [Layer?], top: Layer,
   require after.items() == track.items()[dropped..], after.forgotten == track.forgotten + dropped
 
   claim is_track_of(after, stream, top, start + 1)
-
-  ranks_rise(stream, top, start, stream.size)
-  if track.items().size > 0 { ranks_rise(stream, top, start, track.items()[0]) }
-  prove (dropped == 1) == is_numbered(stream, top, start)
-  prove every i, position in after.items() { position == track.items()[i + dropped] }
 }
 
 proof fn track_grows(
@@ -35,12 +30,6 @@ proof fn track_grows(
   }
 
   claim is_track_of(after, longer, top, start)
-
-  prove every position in 0..=stream.size {
-    rank(longer, top, position) == rank(stream, top, position)
-  } by {
-    ranks_stay(stream, longer, top, position)
-  }
 }
 
 // `count` is how many of the track's positions come before this one.
@@ -60,7 +49,4 @@ proof fn track_ranks(
   require at == track.items().size or track.items()[at] >= position
 
   claim count == rank(stream, top, position)
-
-  ranks_rise(stream, top, if at == 0 { start } else { track.items()[at - 1] }, position)
-  ranks_rise(stream, top, position, track.items().get(at) else stream.size)
 }

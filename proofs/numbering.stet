@@ -14,6 +14,7 @@ proof fn span_numbers(numbering: Numbering, history: History, i: Int, position: 
       == numbering.ledger.number_at(history.stream, position)
   }
 
+  // This is why a span needs only an offset: its top layer is the same all along it.
   if span.first_position <= position <= numbering.end_of(i, history) {
     numbers_follow_ranks(numbering.ledger, history.stream, span.top, span.first_position, position)
   }
@@ -50,14 +51,8 @@ proof fn span_leads_back(numbering: Numbering, history: History, i: Int, number:
   }
 
   span_numbers(numbering, history, i, end)
-  if i < numbering.past.size { span_numbers(numbering, history, i + 1, end) }
-  prove number < ledger.number_at(stream, end)
-  ranks_rise(stream, span.top, end, history.end)
   span_numbers(numbering, history, i, history.start())
   if end <= history.start() { numbers_rise(ledger, stream, end, history.start()) }
-  if history.start() <= span.first_position {
-    ranks_rise(stream, span.top, history.start(), span.first_position)
-  }
 
   prove every position in 0..history.end {
     if is_numbered(stream, span.top, position)
@@ -71,7 +66,6 @@ proof fn span_leads_back(numbering: Numbering, history: History, i: Int, number:
       ranks_rise(stream, span.top, position, span.first_position)
     }
 
-    if position >= end { ranks_rise(stream, span.top, end, position) }
     span_numbers(numbering, history, i, position)
   }
 }
@@ -96,11 +90,8 @@ proof fn switch_fits(
   require after.current.offset == after.current.first_number - place.ranks[Int(after.current.top)]
   claim after.fits(history) and after.ledger.continues(before.ledger, place.position)
 
-  prove after.ledger.continues(before.ledger, place.position)
-
   span_numbers(before, history, before.past.size, place.position)
   numbers_stay(before.ledger, after.ledger, history.stream, history.stream, place.position)
-  prove is_span_of(after.current, history.end, after.ledger, history.stream)
   prove every i in 0..=before.past.size {
     before.span(before.past.size - i).first_position <= place.position
   } by {
@@ -110,12 +101,6 @@ proof fn switch_fits(
   prove every i in 0..after.past.size {
     is_span_of(after.span(i), after.end_of(i, history), after.ledger, history.stream)
   } by {
-    prove after.span(i) == before.span(i + dropped)
-    prove after.end_of(i, history)
-      == if i + 1 < after.past.size { before.end_of(i + dropped, history) } else { place.position }
-    span_numbers(before, history, i + dropped, 0)
-    spans_rise(before, history, i + dropped)
-    spans_rise(before, history, i + dropped + 1)
     numbers_stay(
       before.ledger,
       after.ledger,
@@ -124,8 +109,6 @@ proof fn switch_fits(
       after.span(i).first_position,
     )
   }
-
-  prove after.span(0) == before.span(dropped)
 }
 
 proof fn spans_rise(numbering: Numbering, history: History, i: Int) {
@@ -133,8 +116,5 @@ proof fn spans_rise(numbering: Numbering, history: History, i: Int) {
   decreases numbering.past.size - i
   claim numbering.span(i).first_position <= numbering.current.first_position
 
-  if i < numbering.past.size {
-    span_numbers(numbering, history, i, 0)
-    spans_rise(numbering, history, i + 1)
-  }
+  if i < numbering.past.size { spans_rise(numbering, history, i + 1) }
 }

@@ -33,9 +33,7 @@ proof fn one_position(
   claim listener.is_only_position_of(history, position, number)
 
   numbers_rise(ledger, stream, position, history.end)
-  numbers_rise(ledger, stream, ledger.joined, position)
   prove ledger.number_at(stream, position) == number
-  numbers_rise(ledger, stream, min(position, history.start()), max(position, history.start()))
   prove every other in 0..history.end {
     if ledger.has_number(stream, other) and ledger.number_at(stream, other) == number {
       other == position
@@ -75,6 +73,5 @@ proof fn numbers_follow_on(was: Listener, listener: Listener, before: History, h
   require listener.ledger().continues(was.ledger(), before.end)
   claim listener.follows_on_from(was, before, history)
 
-  numbers_stay(was.ledger(), listener.ledger(), before.stream, history.stream, before.end)
   holes_have_numbers(listener.ledger(), history.stream, before.end, history.end - 1)
 }

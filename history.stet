@@ -98,6 +98,13 @@ pub spec fn History.can_fill(self, position: Int) -> Bool {
   max(@start(), @series_start) <= position < @end and @slot_at(position).layer is none
 }
 
+// Whether there's such a hole for this number of the source's.
+pub spec fn History.awaits(self, sequence: u16) -> Bool {
+  any position in @start()..@end {
+    @can_fill(position) and @slot_at(position).sequence == sequence
+  }
+}
+
 // Whether this history only adds to an older one. It may have filled a hole or forgotten its oldest
 // positions, but it hasn't changed a packet.
 pub spec fn History.continues(self, older: History) -> Bool {
@@ -196,11 +203,7 @@ pub fn History.sequence_at(self, position: Size) -> u16 { @slot(position).sequen
 
 // The source's numbers for the holes that can still be filled, oldest first.
 pub fn History.missing(self) -> List<u16> {
-  claim every sequence: u16 {
-    result.has(sequence) == any position in @start()..@end {
-      @can_fill(position) and @slot_at(position).sequence == sequence
-    }
-  }
+  claim every sequence: u16 { result.has(sequence) == @awaits(sequence) }
 
   @holes.kept()
     .filter(position => position >= @series_start)

@@ -115,7 +115,11 @@ Refusal is Shown {
 }
 
 // The relay keeps the source's last `capacity` packets, to place late ones and to make repairs.
-pub fn Relay.new(capacity: Capacity = 2048) -> Relay<Id> { Relay { history: History(capacity) } }
+pub fn Relay.new(capacity: Capacity = 2048) -> Relay<Id> {
+  claim result.history.capacity == capacity and result.listeners.is_empty()
+
+  Relay { history: History(capacity) }
+}
 
 // Adds a listener, who gets sound from the next packet on.
 pub fn Relay.join(edit self, id: Id, first_sequence: u16 = 0) fails Refusal {
@@ -178,6 +182,11 @@ pub fn Relay.push(edit self, packet: Packet, send: fn(Id, Delivery)) -> ignorabl
     @history.holds(at, packet)
   } else {
     identical(@history, before)
+  }
+
+  // Any other packet that was awaited, or has just been jumped over, can still come late.
+  claim every other in @history.start()..@history.end {
+    other == at or @history.can_fill(other) == (other >= before.end or before.can_fill(other))
   }
 
   // Everyone who has a number for the packet is sent what they're owed, once. Nothing else is sent.
@@ -388,7 +397,11 @@ pub fn Relay.repair(self, id: Id, sequence: u16) -> Repair fails Refusal {
 
 // The source's numbers for the packets that haven't arrived and could still be used, oldest first.
 // Asking the source for these repairs them for all the listeners at once.
-pub fn Relay.missing(self) -> List<u16> { @history.missing() }
+pub fn Relay.missing(self) -> List<u16> {
+  claim every sequence: u16 { result.has(sequence) == @history.awaits(sequence) }
+
+  @history.missing()
+}
 
 fn Relay.forward_newest(self, packet: Packet, place: history.Place, send: fn(Id, Delivery)) {
   spec at = place.position

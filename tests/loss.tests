@@ -5,15 +5,15 @@ import random
 import relay { Capacity, Packet, Relay, Report }
 
 // One phone, whose `report` is what it would say now. Every packet is sound, so the phone's layers
-// don't change what it's sent, and every packet is a safe point, so they show each choice at once.
-type Call { relay: Relay<Int>, next: u16 = 65_000, report: Report }
+// don't change what it's sent, and by default a safe point, so they show each choice at once.
+type Call { relay: Relay<Int>, next: u16 = 65_000, report: Report, has_safe_points: Bool = true }
 
 fn Call.new(capacity: Capacity = 2048) -> Call {
   Call { relay: Relay(capacity), report: Report { highest: 65_535, received: 0 } }
 }
 
 fn Call.push(edit self, sequence: u16, is_link_up: Bool) {
-  packet = Packet { sequence, layer: :sound, payload: [], is_safe_point: true }
+  packet = Packet { sequence, layer: :sound, payload: [], is_safe_point: @has_safe_points }
   @relay.push(packet, (_, delivery) => {
     if not is_link_up { return }
     @report.received += 1
@@ -49,6 +49,30 @@ fn Call.climb(edit self) {
     @stream(50)
     expect @hand_in(@report) == step
   }
+}
+
+test "a first sample counts every packet since joining, up to and including the one reported" {
+  (count, step) = each((20, 1), (19, 0))
+  var call = Call()
+  call.relay.join(0)
+  call.stream(count)
+  expect call.hand_in(call.report) == 0
+  call.stream(50)
+  expect call.hand_in(call.report) == step
+}
+
+test "clean reports earn only one layer until the phone has been sent it" {
+  var call = Call()
+  call.relay.join(0)
+  call.has_safe_points = false
+  for _ in 0..10 {
+    call.stream(50)
+    expect call.hand_in(call.report) == 0
+  }
+
+  call.has_safe_points = true
+  call.stream(1)
+  expect call.relay.top_layer(0) == :picture
 }
 
 test "a report that lags behind a lossy source still shows the link's own loss" {

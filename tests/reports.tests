@@ -176,3 +176,16 @@ test "repeats aren't taken for a restart, in a pause or beside new packets" {
     meeting.relay.check_links()
   }
 }
+
+test "twenty-one repeats with nothing new are taken for a restart" {
+  var meeting = Meeting([150])
+  _ = meeting.run(1)
+  meeting.relay.check_links()
+  repeat = Packet { sequence: meeting.next -% 1, layer: :sound, payload: "data" }
+  for _ in 0..21 {
+    meeting.relay.push(repeat, (_, _) => {})
+  }
+
+  meeting.relay.check_links()
+  expect meeting.relay.push(repeat, (_, _) => {}) == :newest
+}

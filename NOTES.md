@@ -25,7 +25,7 @@
 ## Other rules
 - A safe point that arrives after a later packet switches nobody.
 - A late packet goes out under the layers that each listener had at its place in the stream, and not
-  to anyone who joined after that place.
+  to anyone who joined after that place. It isn't counted in such a newcomer's loss either.
 - The first copy of a packet wins. A packet from before the first one that the relay saw is too old.
 - A number in a request or a report means the nearest one with those 16 bits. So a request that's
   delayed by 65,536 packets gets the newer packet that now has its number.

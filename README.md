@@ -91,12 +91,25 @@ A listener costs a few hundred bytes, and a few words more for each recent switc
 | 100,000 | 2.1 ns | 66 ns | 150 ns | 104 MB |
 
 ## What's proved, and what's tested
-These parts are proved, for calls that return:
-- Every choice of layers has sound, and has detail only with the picture.
-- A delivery has the number that it was given, and is the unchanged packet if the listener's choice has its layer, or else a filler.
-- At a switch, a listener's numbers carry on from where they were.
-- A 16-bit number is read back as the right full number, if it's less than 32,768 from the one expected.
-- In the shared index, going from a rank to a packet's position and back gives the same rank.
-- Once loss has been measured, over 10% always chooses a lower layer than the one being sent, unless that's sound. Over 2% never raises the choice, 2% or less never lowers it, and it's never raised more than one layer above what's being sent.
+These are proved of `Relay`'s own calls, after any series of earlier ones:
+- **Layers.** A listener always has one top layer. The newest packet is sent, once and unchanged but for its number, to just those whose top is its layer or higher. So everyone gets sound, and nobody gets detail without the picture.
+- **Late packets.** A packet that was jumped over is accepted until it leaves the history or the source restarts. It's sent once to everyone who had joined by its place in the stream: as itself if they had its layer there, which is always so for sound, and otherwise as a filler. A duplicate, or a packet that's too old, is sent to nobody. `missing()` lists just the packets that are still awaited.
+- **Switches.** A listener's top layer changes only at a safe point that's the newest packet, and then to what their own policy chose. No call changes the layers that they had earlier in the stream.
+- **No gaps.** Each newest packet that a listener is sent has their next number, after one for each packet that the source's numbers jumped over. A skipped packet uses up none.
+- **Repairs.** While a packet is in the history, asking for its number gives the source's number for it and just what `push` sent, whatever has happened since. After that the answer is `expired`, or `never_sent` once the listener is over 32,768 numbers further on. It's never another packet, until 65,536 numbers have passed and the number is given out again.
+- **Neighbors.** Joining, leaving and reporting change nothing of any other listener's, or of the history. `check_links` lowers a listener's choice just when they've been silent themselves.
+- **The policy's limits.** Once loss has been measured, over 10% always chooses a lower layer than the one being sent, unless that's sound. Over 2% never raises the choice, 2% or less never lowers it, and it's never raised more than one layer above what's being sent.
 
-How the parts fit together is only tested. That covers the rules as a listener sees them: no layer without those beneath it, all of the sound, switches only at safe points, no gaps from skipped packets, and repairs that find the right original. They're compared with a plain model that records every number for every listener, on generated and long random runs with loss, reordering, duplicates, restarts and wrapping. Measuring loss from reports, the waits between tries, and storing each payload once are tested too. Indexes and sums are checked at run time.
+The first sending reads one set of tables and a repair reads another, so it's also proved that they agree: the routes and the planned switches with each listener's numbering, and the history's tracks with its slots. The claims are in relay.stet, in terms that promises.stet and ledger.stet define.
+
+Where the proofs stop:
+- They cover calls that return. Indexes and sums are checked at run time, and that no call panics is only tested, with nonsense reports among the inputs.
+- They're made for the types of id and the `send` closures that this project uses. They see `send` only through the helper `deliver`, so that nothing else calls it is only tested.
+- They take a packet's 16-bit number to mean the nearest one to the newest. Noticing that a source is out of step, and restarting it, is only tested.
+
+These are only tested:
+- That reports lead to the right choice. That covers measuring loss, telling a link's loss from the source's, finding silence, the waits between tries, and what an overloaded link keeps. The tests include reports that lag, and listeners who join after the source has lost packets.
+- That a listener is sent the very same stream alone as among others.
+- That each payload is stored once, through switches, late packets and repairs, and the figures for speed and memory.
+
+Sending and repairs are also compared with a plain model that records every number for every listener, on generated and long random runs with loss, reordering, duplicates, restarts and wrapping.

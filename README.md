@@ -96,11 +96,11 @@ These are proved of `Relay`'s own calls, after any series of earlier ones:
 - **Late packets.** A packet that was jumped over is accepted until it leaves the history or the source restarts. It's sent once to everyone who had joined by its place in the stream: as itself if they had its layer there, which is always so for sound, and otherwise as a filler. A duplicate, or a packet that's too old, is sent to nobody. `missing()` lists just the packets that are still awaited.
 - **Switches.** A listener's top layer changes only at a safe point that's the newest packet, and then to what their own policy chose. No call changes the layers that they had earlier in the stream.
 - **No gaps.** Each newest packet that a listener is sent has their next number, after one for each packet that the source's numbers jumped over. A skipped packet uses up none.
-- **Repairs.** While a packet is in the history, asking for its number gives the source's number for it and just what `push` sent, whatever has happened since. After that the answer is `expired`, or `never_sent` once the listener is over 32,768 numbers further on. It's never another packet, until 65,536 numbers have passed and the number is given out again.
+- **Repairs.** While a packet is in the history, asking for its number gives the source's number for it and just what `push` sent, whatever has happened since, as long as the listener hasn't left. After that the answer is `expired`, or `never_sent` once the listener is over 32,768 numbers further on. It's never another packet, until 65,536 numbers have passed and the number is given out again.
 - **Neighbors.** Joining, leaving and reporting change nothing of any other listener's, or of the history. `check_links` lowers a listener's choice just when they've been silent themselves.
 - **The policy's limits.** Once loss has been measured, over 10% always chooses a lower layer than the one being sent, unless that's sound. Over 2% never raises the choice, 2% or less never lowers it, and it's never raised more than one layer above what's being sent.
 
-The first sending reads one set of tables and a repair reads another, so it's also proved that they agree: the routes and the planned switches with each listener's numbering, and the history's tracks with its slots. The claims are in relay.stet, in terms that promises.stet and ledger.stet define.
+The first sending reads one set of tables and a repair reads another, so it's also proved that they agree: the routes and the planned switches with each listener's numbering, and the history's tracks with its slots. The claims are in relay.stet, in terms that promises.stet and ledger.stet define. `stet prove` in a program that imports the package proves part of this again, which takes some 15 seconds the first time.
 
 Where the proofs stop:
 - They cover calls that return. Indexes and sums are checked at run time, and that no call panics is only tested, with nonsense reports among the inputs.

@@ -137,6 +137,19 @@ test "late packets from before a phone joined aren't held against its link" {
   expect call.hand_in(call.report) == 0
 }
 
+test "packets that are resent while a report is on its way aren't held against the link" {
+  var call = Call()
+  call.climb()
+  call.lose_at_source(30)
+  call.stream(50)
+  on_its_way = call.report
+
+  call.resend_missing()
+  expect call.hand_in(on_its_way) == 0
+  call.stream(50)
+  expect call.hand_in(call.report) == 0
+}
+
 test "the source's loss isn't held against the link when a report is older than the history" {
   var call = Call(40)
   call.climb()

@@ -6,7 +6,15 @@ import relay { Capacity, Packet, Relay, Report }
 
 // One phone, whose `report` is what it would say now. Every packet is sound, so the phone's layers
 // don't change what it's sent, and by default a safe point, so they show each choice at once.
-type Call { relay: Relay<Int>, next: u16 = 65_000, report: Report, has_safe_points: Bool = true }
+type Call {
+  relay: Relay<Int>,
+  next: u16 = 65_000,
+  report: Report,
+  has_safe_points: Bool = true,
+  // A slow link holds what it's sent, in order, until `receive` is called.
+  is_link_slow: Bool = false,
+  on_link: Deque<u16> = Deque(),
+}
 
 fn Call.new(capacity: Capacity = 2048) -> Call {
   Call { relay: Relay(capacity), report: Report { highest: 65_535, received: 0 } }
@@ -15,12 +23,18 @@ fn Call.new(capacity: Capacity = 2048) -> Call {
 fn Call.push(edit self, sequence: u16, is_link_up: Bool) {
   packet = Packet { sequence, layer: :sound, payload: [], is_safe_point: @has_safe_points }
   @relay.push(packet, (_, delivery) => {
-    if not is_link_up { return }
-    @report.received += 1
-    if i16.wrap(delivery.sequence() -% @report.highest) > 0 {
-      @report.highest = delivery.sequence()
-    }
+    if is_link_up { @on_link.push_back(delivery.sequence()) }
   })
+
+  if not @is_link_slow { @receive(@on_link.size) }
+}
+
+fn Call.receive(edit self, at_most: Size) {
+  for _ in 0..at_most {
+    sequence = @on_link.pop_front() else return
+    @report.received += 1
+    if i16.wrap(sequence -% @report.highest) > 0 { @report.highest = sequence }
+  }
 }
 
 fn Call.stream(edit self, count: Size, is_link_up: Bool = true) {
@@ -175,17 +189,39 @@ test "a perfect link never loses a layer, whatever the source loses and however 
 
   call.stream(1)
   call.climb()
+  call.is_link_slow = each(false, true)
   for _ in 0..60 {
-    match rng.below(12) {
+    match rng.below(15) {
       0..=3 => call.stream(rng.below(61))
       4..=5 => call.lose_at_source(u16(rng.below(61)))
       6..=7 => on_their_way.push_back(call.report)
       8..=10 => if on_their_way.pop_front() is some(report) { expect call.hand_in(report) == 0 }
-      else => {
-        // A report that's on its way would show the resent packets as lost, as NOTES.md says.
-        on_their_way.clear()
-        call.resend_missing()
+      11..=12 => call.receive(rng.below(121))
+      13 => call.resend_missing()
+      else => for sequence in call.relay.missing() {
+        if rng.chance(0.5) { call.push(sequence, is_link_up: true) }
       }
     }
   }
+}
+
+test "late packets don't hide a link's own loss" (seed: u16) {
+  var rng = random.new(seed)
+  var call = Call(each(40, 2048))
+  call.climb()
+
+  // The link loses 20 packets in each round, and the source sends up to 35 of them late.
+  for _ in 0..4 {
+    call.stream(20, is_link_up: false)
+    call.lose_at_source(u16(rng.below(36)))
+    call.stream(1)
+    call.resend_missing()
+    call.stream(rng.below(40))
+    report = call.report
+
+    call.stream(rng.below(50))
+    _ = call.hand_in(report)
+  }
+
+  expect call.top() < 2
 }

@@ -32,11 +32,11 @@
 - A report that shows no newer number than an earlier one is ignored.
 - Loss is judged on at least 20 packets, so smaller reports are added together. A listener therefore
   can't climb from sound while the source sends no sound.
-- A late packet counts as sent as soon as it's forwarded. So a report that was already on its way
-  shows it as lost, and a large burst of late packets can cost a layer.
-- A report of a number that has left the history gives the link the benefit of the doubt: what the
-  source lost between that number and the history's start may put off the link's own loss until a
-  later report.
+- A late packet can't count as lost until the listener reports a packet that was sent after it.
+  Until then, it may put off the link's own loss to a later report.
+- A report of a number that has left the history gives the link the benefit of the doubt too. It may
+  be excused as many packets as the source ever had missing at once, up to that history's start.
+  Just after a dropped layer, the source's earlier losses may excuse as many as the report lags by.
 - After a layer is dropped, loss among the packets from before the drop no longer counts.
 - Falling silent costs a listener their layers, but doesn't lengthen their waits.
 - The source is taken to have restarted if over 20 of its packets come between two checks of the

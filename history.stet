@@ -16,7 +16,14 @@ import ./track { Track }
 pub type Capacity = Int where 1 <= it <= reach
 
 // A hole has no layer. A slot keeps its payload's memory when it's reused.
-pub data Slot { sequence: u16, layer: Layer?, is_safe_point: Bool = false, payload: List<u8> = [] }
+pub data Slot {
+  sequence: u16,
+  layer: Layer?,
+  is_safe_point: Bool = false,
+  payload: List<u8> = [],
+  // The holes before this position when it was added. Some may have been filled since.
+  holes_then: Size = 0,
+}
 
 pub spec fn Slot.has_contents_of(self, packet: Packet) -> Bool {
   @layer == packet.layer and @is_safe_point == packet.is_safe_point and @payload == packet.payload
@@ -34,6 +41,8 @@ pub type History {
   // three, as its layer wasn't known when the packets after it were numbered.
   numbered: [Track; 3] = [Track(), Track(), Track()],
   holes: Track = Track(),
+  // The largest `holes_then` of any position that's no longer kept.
+  pub readonly most_holes_then: Size = 0,
   // For each layer, the size of all the payloads that have ever been stored.
   pub readonly bytes: [Size; 3] = [0; 3],
   // Every position there has ever been, as a ledger reads it. Only proofs have this.
@@ -213,6 +222,9 @@ pub fn History.missing(self) -> List<u16> {
 // Counts the holes before a position, along with all those that left the history unfilled.
 pub fn History.holes_before(self, position: Size) -> Size { @holes.count_before(position) }
 
+// What `holes_before` said of a position when it was the newest.
+pub fn History.holes_then(self, position: Size) -> Size { @slot(position).holes_then }
+
 pub fn History.place(self, position: Size) -> Place {
   require @start() <= position <= @end
   claim result.is_in(self) and result.position == position
@@ -267,13 +279,16 @@ fn History.append(edit self, sequence: u16, layer: Layer?) {
   claim @slot_at(@end - 1).sequence == sequence and @slot_at(@end - 1).layer == layer
   claim every position in @start()..old @end { @slot_at(position) == (old self).slot_at(position) }
 
+  holes_then = @holes.count()
   if @slots.size < @capacity {
-    @slots.push(Slot { sequence, layer })
+    @slots.push(Slot { sequence, layer, holes_then })
   } else {
     oldest = @start()
+    @most_holes_then = max(@most_holes_then, @holes_then(oldest))
     edit slot = @slot(oldest)
     slot.sequence = sequence
     slot.layer = layer
+    slot.holes_then = holes_then
 
     for done, top in Layer.all {
       invariant every each: Layer {

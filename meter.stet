@@ -26,16 +26,12 @@ pub type Meter {
 
 pub fn Meter.new(start: Totals) -> Meter { Meter { baseline: start, acknowledged: start.through } }
 
-// For a report of a number that has left the history, `holes` may count some that came after it.
-// This keeps only as many as the report needs to explain what's missing. If the rest were used up
-// now, they'd be blamed on the link in the next sample, where they belong.
-pub fn Meter.without_spare_holes(self, totals: Totals) -> Totals {
-  unreceived = (totals.through - @baseline.through) - (totals.received -% @baseline.received)
-  Totals { ..totals, holes: (@baseline.holes + unreceived).clamp(0, totals.holes) }
-}
-
 // Returns the reception since the last sample, once there's enough of it to judge by.
-pub fn Meter.read(edit self, totals: Totals) -> Reception? {
+//
+// There may have been up to `unsure` more holes when the report was made, such as those whose
+// packets were still on their way. The sample takes only as many of them as it needs to explain
+// what's missing. If that hides the link's own loss, a later sample shows it.
+pub fn Meter.read(edit self, totals: Totals, unsure: Size = 0) -> Reception? {
   if totals.through <= @acknowledged { return none }
   @acknowledged = totals.through
 
@@ -45,12 +41,15 @@ pub fn Meter.read(edit self, totals: Totals) -> Reception? {
     return none
   }
 
-  sent = (totals.through - before.through) - (totals.holes - before.holes)
+  numbers = totals.through - before.through
+  received = totals.received -% before.received
+  holes = (before.holes + numbers - received).clamp(totals.holes, totals.holes + unsure)
+  sent = numbers - (holes - before.holes)
   if sent < smallest_sample { return none }
-  @baseline = totals
+  @baseline = Totals { ..totals, holes }
 
   // Repairs of earlier loss can make more arrive than were sent for the first time.
-  lost = max(sent - (totals.received -% before.received), 0)
+  lost = max(sent - received, 0)
   var bytes = totals.bytes
   for layer, earlier in before.bytes { bytes[layer] -= earlier }
   Reception { sent, lost, bytes }

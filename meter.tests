@@ -28,9 +28,20 @@ test "a packet that the relay never had counts only once it has been forwarded" 
 }
 
 test "a report that can't be placed is credited with no more holes than it needs, or than there are" {
-  meter = Meter(at(100, 90, holes: 10))
+  var meter = Meter(at(100, 90, holes: 10))
   (received, holes) = each((190, 10), (170, 30), (100, 50), (195, 5), (1000, 0))
-  expect meter.without_spare_holes(at(200, u32(received), holes: 50)).holes == holes
+  expect meter.read(at(200, u32(received)), unsure: 50)?.sent == 110 - holes
+  expect meter.baseline.holes == holes
+}
+
+test "a late packet counts once, in the sample that it reached or else in the next" {
+  (received, first_sent, later_sent, later_lost) =
+    each(((100, 200), 100, 100, 0), ((70, 200), 70, 130, 0), ((70, 170), 70, 130, 30))
+  var meter = Meter(at(0, 0))
+  expect meter.read(at(100, u32(received.0)), unsure: 30) is some(first)
+    and (first.sent, first.lost) == (first_sent, 0)
+  expect meter.read(at(200, u32(received.1))) is some(later)
+    and (later.sent, later.lost) == (later_sent, later_lost)
 }
 
 test "the count of packets received may wrap, or run ahead after repairs" {
@@ -44,4 +55,11 @@ test "no sample reaches back past a dropped layer" {
   meter.disregard_before(120)
   expect meter.read(at(100, 20)) is none and meter.read(at(200, 105)) is none
   expect meter.read(at(300, 205))?.lost == 0
+}
+
+test "late packets don't carry loss from before a dropped layer into the next sample" {
+  var meter = Meter(at(0, 0))
+  meter.disregard_before(80)
+  expect meter.read(at(100, 50), unsure: 30) is none
+  expect meter.read(at(200, 150))?.lost == 0
 }

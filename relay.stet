@@ -133,7 +133,7 @@ pub fn Relay.join(edit self, id: Id, first_sequence: u16 = 0) fails Refusal {
 
   if @listeners.has(id) { fail :already_joined }
   numbering = Numbering(@history, first_sequence)
-  meter = Meter(@totals(first_sequence, @history.end, received: 0))
+  meter = Meter(@totals(first_sequence, @history.holes_before(@history.end), received: 0))
   @routes[Int(Layer.sound)][id] = u16.wrap(numbering.current.offset)
   @listeners[id] = Listener { numbering, meter }
 }
@@ -293,18 +293,23 @@ pub fn Relay.report(edit self, id: Id, report: Report) fails Refusal {
   claim @changes_only(id, old self) and (succeeds or identical(self, old self))
 
   numbering = @listeners.get(id)?.numbering else fail :not_joined
-  highest = unwrap(report.highest, near: numbering.next_number(@history))
-  totals = match numbering.origin(@history, highest) {
-    :kept(position, _) => @totals(highest + 1, position, report.received)
+  next = numbering.next_number(@history)
+  highest = unwrap(report.highest, near: next)
+
+  // A hole that was filled after the reported packet went out may or may not be in the report.
+  (fewest_holes, most_holes) = match numbering.origin(@history, highest) {
+    :kept(position, _) => (@history.holes_before(position), @history.holes_then(position))
     :expired => {
-      at_most = @totals(highest + 1, @history.start(), report.received)
-      @listeners[id].meter.without_spare_holes(at_most)
+      // Each number from the reported one on could have been a hole.
+      fewest = @history.holes_before(@history.start()) - (next - highest)
+      (max(fewest, 0), @history.most_holes_then)
     }
     :never_sent => fail :impossible_report
   }
 
+  totals = @totals(highest + 1, fewest_holes, report.received)
   edit listener = @listeners[id]
-  reception = listener.meter.read(totals) else return
+  reception = listener.meter.read(totals, unsure: most_holes - fewest_holes) else return
   listener.policy.judge(listener.numbering.current.top, reception)
   listener.plan_switch(id, edit @switches)
 }
@@ -489,8 +494,8 @@ fn deliver<Id: Key + Copy + Owned>(id: Id, delivery: Delivery, send: fn(Id, Deli
   send(id, delivery)
 }
 
-fn Relay.totals(self, through: Size, position: Size, received: u32) -> Totals {
-  Totals { through, holes: @history.holes_before(position), received, bytes: @history.bytes }
+fn Relay.totals(self, through: Size, holes: Size, received: u32) -> Totals {
+  Totals { through, holes, received, bytes: @history.bytes }
 }
 
 // Call this when a listener's policy may have made a new choice, for the next safe point to act on.

@@ -225,3 +225,38 @@ test "late packets don't hide a link's own loss" (seed: u16) {
 
   expect call.top() < 2
 }
+
+// The stream pauses over one check of the links, and comes back too soon before the next for the
+// phone to have reported it.
+fn Call.pause_until_a_check(edit self) {
+  @relay.check_links()
+  @relay.report(0, @report)
+  @stream(2)
+  @relay.check_links()
+  @stream(1)
+}
+
+test "a phone that lost the last packet before a pause isn't silent when the stream comes back" {
+  var call = Call()
+  call.climb()
+  call.stream(100)
+  call.stream(1, is_link_up: false)
+  call.pause_until_a_check()
+  expect call.relay.top_layer(0) == :detail
+}
+
+test "nor is one whose last numbers before a pause were the source's loss" {
+  var call = Call()
+  call.relay.join(0)
+  for step in [0, 1] {
+    call.stream(50)
+    expect call.hand_in(call.report) == step
+  }
+
+  // The phone has the picture, so it isn't sent the one packet that shows the loss.
+  call.lose_at_source(30)
+  call.relay.push(Packet { sequence: call.next, layer: :detail, payload: [] }, (_, _) => {})
+  call.next +%= 1
+  call.pause_until_a_check()
+  expect call.relay.top_layer(0) == :picture
+}

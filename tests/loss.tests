@@ -2,10 +2,10 @@
 // These tests check that the link is blamed for all of its own, and for none of the source's.
 
 import random
-import relay { Capacity, Packet, Relay, Report }
+import relay { Capacity, Layer, Packet, Relay, Report }
 
-// One phone, whose `report` is what it would say now. Every packet is sound, so the phone's layers
-// don't change what it's sent, and by default a safe point, so they show each choice at once.
+// One phone, whose `report` is what it would say now. By default a packet is sound, so the phone's
+// layers don't change what it's sent, and a safe point, so they show each choice at once.
 type Call {
   relay: Relay<Int>,
   next: u16 = 65_000,
@@ -20,8 +20,8 @@ fn Call.new(capacity: Capacity = 2048) -> Call {
   Call { relay: Relay(capacity), report: Report { highest: 65_535, received: 0 } }
 }
 
-fn Call.push(edit self, sequence: u16, is_link_up: Bool) {
-  packet = Packet { sequence, layer: :sound, payload: [], is_safe_point: @has_safe_points }
+fn Call.push(edit self, sequence: u16, is_link_up: Bool, layer: Layer = :sound) {
+  packet = Packet { sequence, layer, payload: [], is_safe_point: @has_safe_points }
   @relay.push(packet, (_, delivery) => {
     if is_link_up { @on_link.push_back(delivery.sequence()) }
   })
@@ -37,9 +37,9 @@ fn Call.receive(edit self, at_most: Size) {
   }
 }
 
-fn Call.stream(edit self, count: Size, is_link_up: Bool = true) {
+fn Call.stream(edit self, count: Size, is_link_up: Bool = true, layer: Layer = :sound) {
   for _ in 0..count {
-    @push(@next, is_link_up)
+    @push(@next, is_link_up, layer)
     @next +%= 1
   }
 }
@@ -56,10 +56,10 @@ fn Call.hand_in(edit self, report: Report) -> Int {
   @top() - before
 }
 
-// Joins, and climbs to detail in four clean reports.
-fn Call.climb(edit self) {
+// Joins, and climbs a layer for every two clean reports.
+fn Call.climb(edit self, top: Layer = :detail) {
   @relay.join(0)
-  for step in [0, 1, 0, 1] {
+  for step in [0, 1, 0, 1].first_items(2 * Int(top)) {
     @stream(50)
     expect @hand_in(@report) == step
   }
@@ -247,16 +247,61 @@ test "a phone that lost the last packet before a pause isn't silent when the str
 
 test "nor is one whose last numbers before a pause were the source's loss" {
   var call = Call()
-  call.relay.join(0)
-  for step in [0, 1] {
-    call.stream(50)
-    expect call.hand_in(call.report) == step
-  }
+  call.climb(:picture)
 
   // The phone has the picture, so it isn't sent the one packet that shows the loss.
   call.lose_at_source(30)
-  call.relay.push(Packet { sequence: call.next, layer: :detail, payload: [] }, (_, _) => {})
-  call.next +%= 1
+  call.stream(1, layer: :detail)
   call.pause_until_a_check()
   expect call.relay.top_layer(0) == :picture
+}
+
+// The source does a few things, or none: it sends, loses or resends packets of any layer.
+fn Call.run_source(edit self, edit rng: random.Rng) {
+  for _ in 0..rng.below(4) {
+    match rng.below(5) {
+      0..=2 => @stream(rng.between(1, 30), layer: Layer.all[rng.below(3)])
+      3 => @lose_at_source(u16(rng.below(61)))
+      else => @resend_missing()
+    }
+  }
+}
+
+test "a phone that reports all it gets between every two checks is never silent" (seed: u16) {
+  var rng = random.new(seed)
+  var call = Call(each(1, 2048))
+  call.climb(each(:picture, :detail))
+  unlucky_round = rng.below(16)
+  for round in 0..8 {
+    before = call.top()
+    call.run_source(edit rng)
+    call.relay.report(0, call.report)
+    call.run_source(edit rng)
+    if round == unlucky_round {
+      call.stream(1)
+      call.stream(1, is_link_up: false)
+    }
+
+    call.relay.check_links()
+    expect call.top() >= before
+  }
+
+  call.stream(1)
+  expect call.top() > 0
+}
+
+test "a phone that leaves twenty packets of sound unreported for a whole check is silent" (
+  seed: u16,
+) {
+  var rng = random.new(seed)
+  var call = Call(each(1, 2048))
+  call.climb(each(:picture, :detail))
+  call.run_source(edit rng)
+  call.stream(20)
+  call.run_source(edit rng)
+  call.relay.check_links()
+  call.stream(1)
+  call.relay.check_links()
+  call.stream(1)
+  expect call.relay.top_layer(0) == :sound
 }

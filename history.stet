@@ -43,6 +43,8 @@ pub type History {
   holes: Track = Track(),
   // The largest `holes_then` of any position that's no longer kept.
   pub readonly most_holes_then: Size = 0,
+  // The holes since the newest packet of sound. A listener may have been sent nothing after them.
+  pub readonly holes_since_sound: Size = 0,
   // For each layer, the size of all the payloads that have ever been stored.
   pub readonly bytes: [Size; 3] = [0; 3],
   // Every position there has ever been, as a ledger reads it. Only proofs have this.
@@ -319,7 +321,13 @@ fn History.append(edit self, sequence: u16, layer: Layer?) {
     proof track_grows(before, @numbered[Int(top)], @stream, layer, top, start)
   }
 
-  if layer is none { @holes.add(@end) }
+  if layer is none {
+    @holes.add(@end)
+    @holes_since_sound += 1
+  } else if layer == :sound {
+    @holes_since_sound = 0
+  }
+
   @stream = proof_only(@stream + [layer])
   @end += 1
 }

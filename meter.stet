@@ -21,7 +21,9 @@ pub type Meter {
   // A sample that begins before this number isn't used.
   counts_from: Size = 0,
   // The listener's next number at the last check for silence.
-  due: Size = 0,
+  checked: Size = 0,
+  // They have to report this number, or a later one, by the next check.
+  due: Int = -1,
 }
 
 pub fn Meter.new(start: Totals) -> Meter { Meter { baseline: start, acknowledged: start.through } }
@@ -63,13 +65,18 @@ pub fn Meter.disregard_before(edit self, number: Size) { @counts_from = number }
 pub fn Meter.disregard_filled_hole(edit self) { @baseline.holes -= 1 }
 
 // Whether the listener has yet to report what they'd been sent by the last check. If they've been
-// sent nothing since, the source has paused, and they may only have lost its last packet.
-pub spec fn Meter.is_silent(self, next_number: Int) -> Bool { @acknowledged < @due < next_number }
+// sent nothing since, the source has paused, and there's no load to relieve them of.
+pub spec fn Meter.is_silent(self, next_number: Int) -> Bool {
+  @acknowledged <= @due and @checked < next_number
+}
 
-pub fn Meter.check_for_silence(edit self, next_number: Size) -> Bool {
+// Only a later packet shows a listener what they've missed, and the stream may pause before there
+// is one. So they needn't report the last few numbers, or the holes that the stream may end with.
+pub fn Meter.check_for_silence(edit self, next_number: Size, last_holes: Size) -> Bool {
   claim result == (old self).is_silent(next_number)
 
-  is_silent = @acknowledged < @due < next_number
-  @due = next_number
+  is_silent = @acknowledged <= @due and @checked < next_number
+  @checked = next_number
+  @due = next_number - last_holes - smallest_sample
   is_silent
 }

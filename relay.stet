@@ -315,8 +315,8 @@ pub fn Relay.report(edit self, id: Id, report: Report) fails Refusal {
 }
 
 // Call this every five seconds or so. It deals with two faults that only show as time passes.
-// - A listener's link can be so full that no report gets through. Anyone whose reports haven't
-//   caught up with the last call will drop to sound at the next safe point.
+// - A listener's link can be so full that no report gets through. Anyone whose reports are still
+//   twenty packets behind the last call will drop to sound at the next safe point.
 // - After a long outage or an unannounced restart, the source's new packets can look like old ones.
 //   If many have come since the last call and none looked new, the source is taken to have
 //   restarted.
@@ -341,7 +341,8 @@ pub fn Relay.check_links(edit self) {
       }
     }
 
-    if listener.meter.check_for_silence(listener.numbering.next_number(@history)) {
+    next = listener.numbering.next_number(@history)
+    if listener.meter.check_for_silence(next, last_holes: @history.holes_since_sound) {
       listener.policy.lower_to(:sound)
       listener.plan_switch(id, edit @switches)
     }

@@ -256,6 +256,14 @@ test "nor is one whose last numbers before a pause were the source's loss" {
   expect call.relay.top_layer(0) == :picture
 }
 
+test "silence costs a phone nothing while the stream is paused" {
+  var call = Call()
+  call.climb()
+  call.stream(100, is_link_up: false)
+  for _ in 0..3 { call.relay.check_links() }
+  expect not call.relay.wants_safe_point()
+}
+
 // The source does a few things, or none: it sends, loses or resends packets of any layer.
 fn Call.run_source(edit self, edit rng: random.Rng) {
   for _ in 0..rng.below(4) {

@@ -130,15 +130,15 @@ test "a phone that stops reporting drops to sound, and climbs back when it start
   expect meeting.run(7) == ["ddddddd", "sssppdd"]
 }
 
-// Runs a lone phone, with a check of the links every five seconds. No report gets through in a
-// second when its link is full. Returns the first letter of its top layer in each second.
-fn Meeting.run_with_checks(edit self, seconds: Size) -> Text {
+// Runs a lone phone, with a check of the links every five seconds. If it chokes, no report gets
+// through in a second when its link is full. Returns the first letter of its top layer in each.
+fn Meeting.run_with_checks(edit self, seconds: Size, chokes: Bool = true) -> Text {
   var line = Text()
   for second in 1..=seconds {
     @stream_second()
     line.add(@top(0).name[..1])
     is_full = 50 * (Int(@top(0)) + 1) > @phones[0].room
-    if not is_full { @relay.report(0, @phones[0].report) }
+    if not (chokes and is_full) { @relay.report(0, @phones[0].report) }
     if second % 5 == 0 { @relay.check_links() }
   }
 
@@ -148,6 +148,13 @@ fn Meeting.run_with_checks(edit self, seconds: Size) -> Text {
 test "a layer that chokes off a phone's reports is tried less and less often" {
   var meeting = Meeting([60])
   expect meeting.run_with_checks(50) == "ssppppppppsssssssssppppppsssssssssssssssssssssssss"
+}
+
+test "however an overload shows, a phone soon spends most of its time on the layers that fit" {
+  (room, fitting) = each((50, "s"), (75, "s"), (100, "p"), (125, "p"), (150, "d"))
+  var meeting = Meeting([room])
+  line = meeting.run_with_checks(250, chokes: each(false, true))
+  expect line[50..].count(fitting) >= 170
 }
 
 test "a phone that keeps repeating an old report counts as silent" {

@@ -41,7 +41,6 @@
 - A listener is silent if their reports are at least 20 numbers short of where they were at the
   previous check of the links, unless the source has paused since. What the source lost after its
   last packet of sound doesn't count toward the 20.
-- Falling silent costs a listener their layers, but doesn't lengthen their waits.
 - The source is taken to have restarted if over 20 of its packets come between two checks of the
   links and none is newer than the newest. What was lost in a restart leaves no gap, and can't be
   repaired.

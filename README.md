@@ -65,7 +65,8 @@ A packet that's missing when later ones arrive keeps a number for every listener
 ## How layers are chosen
 - Two reports in a row with at most 2% loss earn a try at the next layer.
 - One report with over 10% loss, or five in a row with over 2%, costs a layer. If what got through wouldn't hold the basic picture either, the listener goes straight to sound. Sound is never dropped.
-- Each time a layer is lost that way, the wait before trying it again is four times as long, up to 120 reports. Each clean report with that layer takes one off the wait.
+- A listener whose reports stop goes straight to sound too.
+- Each time a top layer is lost in one of those ways, the wait before trying it again is four times as long, up to 120 reports. Each clean report with that layer takes one off the wait.
 - Packets that never reached the relay aren't held against a listener's link.
 
 ## The demo

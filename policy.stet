@@ -60,22 +60,22 @@ pub fn Policy.judge(edit self, top: Layer, reception: Reception) {
   @clean = 0
   @strained += 1
   if reception.loses_over(heavy_loss_percent) or @strained >= strain_limit {
-    // Only the first complaint about a layer counts against it. More may come before it's dropped.
-    if @choice.includes(top) {
-      @waits[Int(top)] = min(@waits[Int(top)] * backoff, longest_wait)
-    }
-
-    @lower_to(reception.layer_to_keep(top))
+    @back_off(top, keep: reception.layer_to_keep(top))
   } else {
     @choice = lower_of(@choice, top)
   }
 }
 
-// Gives up the layers above this one, if the choice has any.
-pub fn Policy.lower_to(edit self, layer: Layer) {
-  claim Int(@choice) == min(Int(old @choice), Int(layer))
+// Gives up the layers above `keep`, and waits longer before trying `top` again.
+pub fn Policy.back_off(edit self, top: Layer, keep: Layer) {
+  claim Int(@choice) == min(Int(old @choice), Int(keep))
 
-  @choice = lower_of(@choice, layer)
+  // Only the first complaint about a layer counts against it. More may come before it's dropped.
+  if @choice.includes(top) {
+    @waits[Int(top)] = min(@waits[Int(top)] * backoff, longest_wait)
+  }
+
+  @choice = lower_of(@choice, keep)
   @clean = 0
   @strained = 0
 }

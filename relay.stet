@@ -343,7 +343,7 @@ pub fn Relay.check_links(edit self) {
 
     next = listener.numbering.next_number(@history)
     if listener.meter.check_for_silence(next, last_holes: @history.holes_since_sound) {
-      listener.policy.lower_to(:sound)
+      listener.policy.back_off(listener.numbering.current.top, keep: :sound)
       listener.plan_switch(id, edit @switches)
     }
   }

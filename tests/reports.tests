@@ -127,7 +127,7 @@ test "a phone that stops reporting drops to sound, and climbs back when it start
     meeting.relay.check_links()
   }
 
-  expect meeting.run(7) == ["ddddddd", "sssppdd"]
+  expect meeting.run(13) == ["ddddddddddddd", "sssppppppppdd"]
 }
 
 // Runs a lone phone, with a check of the links every five seconds. If it chokes, no report gets

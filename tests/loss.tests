@@ -89,6 +89,17 @@ test "clean reports earn only one layer until the phone has been sent it" {
   expect call.relay.top_layer(0) == :picture
 }
 
+test "clean reports from before a phone had the picture don't earn it detail" {
+  var call = Call()
+  call.relay.join(0)
+  reports = List.filled_by(4, _ => {
+    call.stream(50)
+    call.report
+  })
+
+  expect reports.map(report => call.hand_in(report)) == [0, 1, 0, 0]
+}
+
 test "a report that lags behind a lossy source still shows the link's own loss" {
   // With the shorter history, the number that's reported has expired.
   var call = Call(each(2048, 40))

@@ -292,6 +292,17 @@ pub fn Relay.restart_source(edit self) {
 pub fn Relay.report(edit self, id: Id, report: Report) fails Refusal {
   claim @changes_only(id, old self) and (succeeds or identical(self, old self))
 
+  // A report earns at most one layer more than is being sent, and only if it shows a packet that
+  // was sent under the listener's present layers.
+  claim if (old @listeners).get(id) is some(was) and @listeners.get(id) is some(listener) {
+    if Int(listener.policy.choice) > Int(was.policy.choice) {
+      Int(listener.policy.choice) <= Int(was.ledger().top) + 1
+        and any position in was.numbering.current.first_position..@history.end {
+          was.knows_as(@history, position, report.highest)
+        }
+    }
+  }
+
   numbering = @listeners.get(id)?.numbering else fail :not_joined
   next = numbering.next_number(@history)
   highest = unwrap(report.highest, near: next)

@@ -63,7 +63,7 @@ asha #1 first item
 A packet that's missing when later ones arrive keeps a number for every listener, since it may be real loss. If it then arrives in a layer that a listener wasn't getting, they're sent a **filler**: send it as an empty packet with that number.
 
 ## How layers are chosen
-- Two reports in a row with at most 2% loss earn a try at the next layer.
+- Two reports in a row with at most 2% loss earn a try at the next layer. One that shows nothing since the listener last switched earns nothing.
 - One report with over 10% loss, or five in a row with over 2%, costs a layer. If what got through wouldn't hold the basic picture either, the listener goes straight to sound. Sound is never dropped.
 - A listener whose reports stop goes straight to sound too.
 - Each time a top layer is lost in one of those ways, the wait before trying it again is four times as long, up to 120 reports. Each clean report with that layer takes one off the wait.

@@ -184,3 +184,17 @@ pub proof fn span_at_is_right(numbering: Numbering, history: History, position: 
     span_numbers(numbering, history, i, position)
   }
 }
+
+// A position from before the last switch has a number from before it too.
+pub proof fn current_span_is_last(numbering: Numbering, history: History, position: Int) {
+  spec ledger = numbering.ledger
+
+  require numbering.fits(history), position < numbering.current.first_position
+
+  claim if ledger.has_number(history.stream, position) {
+    ledger.number_at(history.stream, position) < numbering.current.first_number
+  }
+
+  span_numbers(numbering, history, numbering.past.size, position)
+  numbers_rise(ledger, history.stream, position, numbering.current.first_position)
+}

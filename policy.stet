@@ -51,7 +51,7 @@ pub fn Policy.judge(edit self, top: Layer, reception: Reception) {
   // Layers are tried one at a time.
   claim @choice == old @choice or Int(@choice) <= Int(top) + 1
 
-  if not reception.loses_over(clean_loss_percent) {
+  if reception.is_clean() {
     @strained = 0
     if @choice == top { @count_clean_report() }
     return
@@ -91,6 +91,8 @@ fn Policy.count_clean_report(edit self) {
     @clean = 0
   }
 }
+
+pub fn Reception.is_clean(self) -> Bool { not @loses_over(clean_loss_percent) }
 
 fn Reception.loses_over(self, percent: u8) -> Bool { i128(@lost) * 100 > i128(@sent) * percent }
 

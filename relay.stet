@@ -11,7 +11,7 @@ import ./history { History }
 import ./layers
 import ./ledger { Ledger, holes_have_numbers, no_gaps, numbers_rise, numbers_stay }
 import ./meter { Meter, Totals }
-import ./numbering { Numbering, fits_later, span_at_is_right }
+import ./numbering { Numbering, current_span_is_last, fits_later, span_at_is_right }
 import ./packets { delivery_of }
 import ./policy { Policy }
 import ./sequence { unwrap }
@@ -307,6 +307,14 @@ pub fn Relay.report(edit self, id: Id, report: Report) fails Refusal {
   next = numbering.next_number(@history)
   highest = unwrap(report.highest, near: next)
 
+  proof no_gaps(numbering.ledger, @history.stream, @history.end, highest)
+  prove every position in 0..numbering.current.first_position {
+    not numbering.ledger.has_number(@history.stream, position)
+      or numbering.ledger.number_at(@history.stream, position) < numbering.current.first_number
+  } by {
+    current_span_is_last(numbering, @history, position)
+  }
+
   // A hole that was filled after the reported packet went out may or may not be in the report.
   (fewest_holes, most_holes) = match numbering.origin(@history, highest) {
     :kept(position, _) => (@history.holes_before(position), @history.holes_then(position))
@@ -321,7 +329,11 @@ pub fn Relay.report(edit self, id: Id, report: Report) fails Refusal {
   totals = @totals(highest + 1, fewest_holes, report.received)
   edit listener = @listeners[id]
   reception = listener.meter.read(totals, unsure: most_holes - fewest_holes) else return
-  listener.policy.judge(listener.numbering.current.top, reception)
+  span = listener.numbering.current
+
+  // A report that lags may end before the last climb, and then it can't vouch for the new layer.
+  if highest < span.first_number and reception.is_clean() { return }
+  listener.policy.judge(span.top, reception)
   listener.plan_switch(id, edit @switches)
 }
 

@@ -355,3 +355,15 @@ test "however the source's packets are reordered, a listener ends up with a whol
     }
   }
 }
+
+test "repeats in a pause aren't played again, and leave no gap when the stream comes back" {
+  var relay = relay_with([("ann", :sound)])
+  for sequence in 0..60 { _ = play(edit relay, u16(sequence), :sound) }
+  relay.check_links()
+
+  // The source answers requests for packets that had turned up after all.
+  for sequence in 10..35 { _ = play(edit relay, u16(sequence), :sound) }
+  relay.check_links()
+  expect play(edit relay, 35, :sound) == ""
+  expect play(edit relay, 60, :sound) == "ann 60=60" and relay.missing().is_empty()
+}

@@ -184,6 +184,9 @@ pub fn Relay.push(edit self, packet: Packet, send: fn(Id, Delivery)) -> ignorabl
     identical(@history, before)
   }
 
+  // A copy of a packet that the relay already has changes nothing, however often it comes.
+  claim if at >= before.series_start and before.holds(at, packet) { identical(self, old self) }
+
   // Any other packet that was awaited, or has just been jumped over, can still come late.
   claim every other in @history.start()..@history.end {
     other == at or @history.can_fill(other) == (other >= before.end or before.can_fill(other))
@@ -345,6 +348,11 @@ pub fn Relay.report(edit self, id: Id, report: Report) fails Refusal {
 //   restarted.
 pub fn Relay.check_links(edit self) {
   claim every id, listener in @listeners { listener.is_checked((old @listeners)[id], @history) }
+
+  // A source is never restarted while it's sending new packets, or for just a few strays.
+  claim if @history.end != old @checked_end or old @refused <= 20 {
+    identical(@history, old @history)
+  }
 
   if @history.end == @checked_end and @refused > most_stray_packets { @restart_source() }
   @checked_end = @history.end

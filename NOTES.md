@@ -41,7 +41,8 @@
 - A listener is silent if their reports are at least 20 numbers short of where they were at the
   previous check of the links, unless the source has paused since. What the source lost after its
   last packet of sound doesn't count toward the 20.
-- The source is taken to have restarted if over 20 of its packets come between two checks of the
-  links and none is newer than the newest. What was lost in a restart leaves no gap, and can't be
-  repaired.
+- The source is taken to have restarted if no packet between two checks of the links is newer than
+  the newest, and over 20 are strays. A stray is too old, or differs from the kept packet with its
+  number. That comparison is the only use made of a payload's bytes.
+- What was lost in a restart leaves no gap, and can't be repaired.
 - A listener who leaves and joins again is a newcomer, and can't repair what they had before.

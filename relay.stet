@@ -21,7 +21,7 @@ pub type Packet = packets.Packet
 pub type Delivery = packets.Delivery
 pub type Capacity = history.Capacity
 
-// A source that has paused may still send a few repeats, which don't mean that it's out of step.
+// A source that has paused may still resend a few packets that are too old to recognize.
 const most_stray_packets = 20
 
 // An Id is whatever the caller knows a listener by, such as an address.
@@ -33,8 +33,8 @@ pub type Relay<Id: Key + Copy + Owned> {
   routes: [Map<Id, u16>; 3] = [Map(), Map(), Map()],
   // The listeners who will switch at the next safe point, and the top layer that each will get.
   switches: Map<Id, Layer> = Map(),
-  // How many of the source's packets were duplicates or too old, since the last check of the links.
-  refused: Size = 0,
+  // How many packets since the last check of the links were too old, or had another one's number.
+  strays: Size = 0,
   // The end of the history at that check.
   checked_end: Size = 0,
 }
@@ -270,11 +270,13 @@ pub fn Relay.push(edit self, packet: Packet, send: fn(Id, Delivery)) -> ignorabl
       :late
     }
     :duplicate => {
-      @refused += 1
+      // A true copy shows that the source is in step. A new packet with an old number doesn't.
+      kept = @history.packet_at(@history.position_of(packet.sequence))
+      if kept != packet { @strays += 1 }
       :duplicate
     }
     :too_old => {
-      @refused += 1
+      @strays += 1
       :too_old
     }
   }
@@ -345,18 +347,18 @@ pub fn Relay.report(edit self, id: Id, report: Report) fails Refusal {
 //   twenty packets behind the last call will drop to sound at the next safe point.
 // - After a long outage or an unannounced restart, the source's new packets can look like old ones.
 //   If many have come since the last call and none looked new, the source is taken to have
-//   restarted.
+//   restarted. Copies of packets that the relay has don't count.
 pub fn Relay.check_links(edit self) {
   claim every id, listener in @listeners { listener.is_checked((old @listeners)[id], @history) }
 
   // A source is never restarted while it's sending new packets, or for just a few strays.
-  claim if @history.end != old @checked_end or old @refused <= 20 {
+  claim if @history.end != old @checked_end or old @strays <= 20 {
     identical(@history, old @history)
   }
 
-  if @history.end == @checked_end and @refused > most_stray_packets { @restart_source() }
+  if @history.end == @checked_end and @strays > most_stray_packets { @restart_source() }
   @checked_end = @history.end
-  @refused = 0
+  @strays = 0
 
   for id, edit listener in @listeners {
     invariant have_same_ids(@listeners, old @listeners)

@@ -191,28 +191,28 @@ test "the stream resumes by itself after an outage of over half the source's num
     == Report { highest: before.highest +% 150, received: before.received + 150 }
 }
 
-test "repeats aren't taken for a restart, in a pause or beside new packets" {
+test "a few strays aren't taken for a restart, in a pause or beside new packets" {
   var meeting = Meeting([150])
   _ = meeting.run(1)
-  repeat = Packet { sequence: meeting.next -% 1, layer: :sound, payload: "data" }
+  stray = Packet { sequence: meeting.next -% 1, layer: :sound, payload: "data" }
   for count in [100, 20, 20, 1] {
     for _ in 0..count {
-      expect meeting.relay.push(repeat, (_, _) => {}) == :duplicate
+      expect meeting.relay.push(stray, (_, _) => {}) == :duplicate
     }
 
     meeting.relay.check_links()
   }
 }
 
-test "twenty-one repeats with nothing new are taken for a restart" {
+test "twenty-one strays with nothing new are taken for a restart" {
   var meeting = Meeting([150])
   _ = meeting.run(1)
   meeting.relay.check_links()
-  repeat = Packet { sequence: meeting.next -% 1, layer: :sound, payload: "data" }
+  stray = Packet { sequence: meeting.next -% 1, layer: :sound, payload: "data" }
   for _ in 0..21 {
-    meeting.relay.push(repeat, (_, _) => {})
+    meeting.relay.push(stray, (_, _) => {})
   }
 
   meeting.relay.check_links()
-  expect meeting.relay.push(repeat, (_, _) => {}) == :newest
+  expect meeting.relay.push(stray, (_, _) => {}) == :newest
 }

@@ -367,3 +367,16 @@ test "repeats in a pause aren't played again, and leave no gap when the stream c
   expect play(edit relay, 35, :sound) == ""
   expect play(edit relay, 60, :sound) == "ann 60=60" and relay.missing().is_empty()
 }
+
+test "a packet that the relay asked for isn't taken for a new one when it comes" {
+  var relay = relay_with([("ann", :sound)], capacity: 32_768)
+  for sequence in 0..=32_768 {
+    if sequence != 1 { _ = play(edit relay, u16(sequence), :sound) }
+  }
+
+  asked = relay.missing()
+  for sequence in 32_769..32_800 { _ = play(edit relay, u16(sequence), :sound) }
+  for sequence in asked { _ = play(edit relay, sequence, :sound) }
+  expect ask(relay, "ann", 32_799) == "32799=32799 from 32799"
+  expect relay.missing().is_empty()
+}

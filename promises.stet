@@ -50,6 +50,13 @@ spec fn Listener.is_repair(self, history: History, position: Int, answer: Repair
   }
 }
 
+// Whether the source's answer for this number would still be taken for an old packet, even if
+// 16,384 new ones came first.
+spec fn is_safe_to_ask_for(history: History, sequence: u16) -> Bool {
+  newest = history.slot_at(history.end - 1).sequence
+  every more in 0..=16_384 { i16.wrap(sequence - (newest + more)) <= 0 }
+}
+
 spec fn have_same_ids<Id: Key + Copy + Owned>(a: Map<Id, Listener>, b: Map<Id, Listener>) -> Bool {
   (every id, _ in a { b.has(id) }) and every id, _ in b { a.has(id) }
 }

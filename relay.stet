@@ -402,6 +402,8 @@ pub fn Relay.repair(self, id: Id, sequence: u16) -> Repair fails Refusal {
       or any position in 0..@history.end { asker.knows_as(@history, position, sequence) }
   }
 
+  claim if succeeds and result is :missing(original) { is_safe_to_ask_for(@history, original) }
+
   listener = @listeners.get(id) else fail :not_joined
   number = unwrap(sequence, near: listener.numbering.next_number(@history))
   prove every position in 0..@history.end {
@@ -438,6 +440,7 @@ pub fn Relay.repair(self, id: Id, sequence: u16) -> Repair fails Refusal {
 // Asking the source for these repairs them for all the listeners at once.
 pub fn Relay.missing(self) -> List<u16> {
   claim every sequence: u16 { result.has(sequence) == @history.awaits(sequence) }
+  claim every sequence in result { is_safe_to_ask_for(@history, sequence) }
 
   @history.missing()
 }

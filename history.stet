@@ -15,6 +15,10 @@ import ./track { Track }
 // In a longer history, a 16-bit number couldn't tell the oldest packet from a future one.
 pub type Capacity = Int where 1 <= it <= reach
 
+// The stream runs on while the source is asked for a packet. If the answer were out of reach by the
+// time it came, it would be taken for a packet far ahead. So older holes aren't asked for.
+const oldest_request = reach / 2
+
 // A hole has no layer. A slot keeps its payload's memory when it's reused.
 pub data Slot {
   sequence: u16,
@@ -109,10 +113,15 @@ pub spec fn History.can_fill(self, position: Int) -> Bool {
   max(@start(), @series_start) <= position < @end and @slot_at(position).layer is none
 }
 
+// Whether it's also recent enough to ask the source for.
+pub spec fn History.can_ask_for(self, position: Int) -> Bool {
+  @can_fill(position) and position >= @end - 16_384
+}
+
 // Whether there's such a hole for this number of the source's.
 pub spec fn History.awaits(self, sequence: u16) -> Bool {
   any position in @start()..@end {
-    @can_fill(position) and @slot_at(position).sequence == sequence
+    @can_ask_for(position) and @slot_at(position).sequence == sequence
   }
 }
 
@@ -212,12 +221,15 @@ pub fn History.packet_at(self, position: Size) -> Packet? {
 // The source's number for a position, which is known even for a hole.
 pub fn History.sequence_at(self, position: Size) -> u16 { @slot(position).sequence }
 
-// The source's numbers for the holes that can still be filled, oldest first.
+// The source can be asked for the holes from this position on.
+pub fn History.requests_start(self) -> Size { max(@series_start, @end - oldest_request) }
+
+// The source's numbers for those holes, oldest first.
 pub fn History.missing(self) -> List<u16> {
   claim every sequence: u16 { result.has(sequence) == @awaits(sequence) }
 
   @holes.kept()
-    .filter(position => position >= @series_start)
+    .filter(position => position >= @requests_start())
     .map(position => @sequence_at(position))
 }
 

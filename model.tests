@@ -53,7 +53,7 @@ pub fn Model.next_sequence(self, id: Int) -> u16 {
 }
 
 pub fn Model.missing(self) -> List<u16> {
-  @entries.last_items(@capacity)
+  @entries.last_items(min(@capacity, 16_384))
     .filter(entry => entry.packet is none and entry.series == @series)
     .map(entry => entry.sequence)
 }
@@ -130,5 +130,6 @@ pub fn Model.repair(self, id: Int, sequence: u16) -> Answer {
     }
   }
 
-  if entry.series == @series { :missing(entry.sequence) } else { :expired }
+  is_recent = @entries.size - index <= 16_384
+  if entry.series == @series and is_recent { :missing(entry.sequence) } else { :expired }
 }

@@ -43,9 +43,9 @@ spec fn Listener.is_repair(self, history: History, position: Int, answer: Repair
         and @is_owed(history, position, delivery)
         and (answer is :given_up(_, _)) == is_dropped
     }
-    :missing(original) => original == slot.sequence and history.can_fill(position)
+    :missing(original) => original == slot.sequence and history.can_ask_for(position)
     :expired =>
-      position < history.start() or (slot.layer is none and not history.can_fill(position))
+      position < history.start() or (slot.layer is none and not history.can_ask_for(position))
     :never_sent => false
   }
 }

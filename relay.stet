@@ -94,7 +94,8 @@ pub type Arrival = newest | late | duplicate | too_old
 //   not sent: a link that was overloaded asks for many, and they crowd out the layers that remain.
 // - `missing` has the number of a packet that the relay hasn't had either. If the source sends it
 //   again, `push` will forward it.
-// - `expired` means that the packet has left the history, or was missing when the source restarted.
+// - `expired` means that the packet has left the history, or that it's missing and can't be asked
+//   for, because the source has restarted or is over 16,384 packets further on.
 pub type Repair =
   | resend(u16, Delivery)
   | given_up(u16, Delivery)
@@ -427,7 +428,7 @@ pub fn Relay.repair(self, id: Id, sequence: u16) -> Repair fails Refusal {
             delivery is :packet(_) and not listener.numbering.current.top.includes(packet.layer)
           if is_given_up { :given_up(original, delivery) } else { :resend(original, delivery) }
         }
-        none if position >= @history.series_start => :missing(original)
+        none if position >= @history.requests_start() => :missing(original)
         none => :expired
       }
     }
@@ -436,8 +437,8 @@ pub fn Relay.repair(self, id: Id, sequence: u16) -> Repair fails Refusal {
   }
 }
 
-// The source's numbers for the packets that haven't arrived and could still be used, oldest first.
-// Asking the source for these repairs them for all the listeners at once.
+// The source's numbers for the packets that haven't arrived and could still be used, oldest first,
+// among its last 16,384. Asking the source for these repairs them for all the listeners at once.
 pub fn Relay.missing(self) -> List<u16> {
   claim every sequence: u16 { result.has(sequence) == @history.awaits(sequence) }
   claim every sequence in result { is_safe_to_ask_for(@history, sequence) }

@@ -380,3 +380,12 @@ test "a packet that the relay asked for isn't taken for a new one when it comes"
   expect ask(relay, "ann", 32_799) == "32799=32799 from 32799"
   expect relay.missing().is_empty()
 }
+
+test "a hole is asked for until it's 16,384 packets old, and can be filled after that" {
+  var relay = relay_with([("ann", :sound)], capacity: 32_768)
+  _ = play(edit relay, 0, :sound)
+  _ = play(edit relay, 16_385, :sound)
+  expect relay.missing().first() == 2
+  expect ask(relay, "ann", 1) == "expired" and ask(relay, "ann", 2) == "missing 2"
+  expect play(edit relay, 1, :sound) == "ann 1=1"
+}

@@ -298,6 +298,11 @@ pub fn Relay.restart_source(edit self) {
 pub fn Relay.report(edit self, id: Id, report: Report) fails Refusal {
   claim @changes_only(id, old self) and (succeeds or identical(self, old self))
 
+  // It's accepted just when it names one of the listener's last 32,768 numbers.
+  claim succeeds
+    == ((old @listeners).get(id) is some(was)
+      and any position in 0..@history.end { was.knows_as(@history, position, report.highest) })
+
   // A report earns at most one layer more than is being sent, and only if it shows a packet that
   // was sent under the listener's present layers.
   claim if (old @listeners).get(id) is some(was) and @listeners.get(id) is some(listener) {

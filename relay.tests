@@ -368,6 +368,18 @@ test "repeats in a pause aren't played again, and leave no gap when the stream c
   expect play(edit relay, 60, :sound) == "ann 60=60" and relay.missing().is_empty()
 }
 
+test "new packets with old numbers are taken for a restart, though only their payloads differ" {
+  var relay = relay_with([("ann", :sound)])
+  for sequence in 0..60 { _ = play(edit relay, u16(sequence), :sound) }
+  relay.check_links()
+  for sequence in 10..35 {
+    relay.push(Packet { sequence: u16(sequence), layer: :sound, payload: "new" }, (_, _) => {})
+  }
+
+  relay.check_links()
+  expect play(edit relay, 35, :sound) == "ann 60=35"
+}
+
 test "a packet that the relay asked for isn't taken for a new one when it comes" {
   var relay = relay_with([("ann", :sound)], capacity: 32_768)
   for sequence in 0..=32_768 {

@@ -100,6 +100,33 @@ test "clean reports from before a phone had the picture don't earn it detail" {
   expect reports.map(report => call.hand_in(report)) == [0, 1, 0, 0]
 }
 
+test "the first packet after a climb is enough for a report to count" {
+  var call = Call()
+  call.relay.join(0)
+  for step in [0, 1] {
+    call.stream(50)
+    lagging = call.report
+    call.stream(30)
+    expect call.hand_in(lagging) == step
+  }
+
+  expect call.hand_in(call.report) == 0
+  call.stream(50)
+  expect call.hand_in(call.report) == 1
+}
+
+test "loss from before a climb takes the new layer away" {
+  var call = Call()
+  call.relay.join(0)
+  reports = [0, 0, 20].map(lost => {
+    call.stream(lost, is_link_up: false)
+    call.stream(50)
+    call.report
+  })
+
+  expect reports.map(report => call.hand_in(report)) == [0, 1, -1]
+}
+
 test "a report that lags behind a lossy source still shows the link's own loss" {
   // With the shorter history, the number that's reported has expired.
   var call = Call(each(2048, 40))
@@ -143,6 +170,23 @@ test "the source's loss from before a phone joined doesn't hide the phone's own"
   for step in [0, 1] {
     call.stream(50)
     expect call.hand_in(call.report) == step
+  }
+}
+
+test "the source's old losses don't hide a link's own after a drop, however short the history" {
+  var call = Call(each(2048, 5))
+  call.stream(1)
+  call.lose_at_source(500)
+  call.stream(1)
+  call.climb()
+
+  // The second report spans the first drop, so it isn't judged.
+  for step in [-1, 0, -1] {
+    call.stream(30, is_link_up: false)
+    call.stream(70)
+    lagging = call.report
+    call.stream(10)
+    expect call.hand_in(lagging) == step
   }
 }
 
@@ -273,6 +317,17 @@ test "silence costs a phone nothing while the stream is paused" {
   call.stream(100, is_link_up: false)
   for _ in 0..3 { call.relay.check_links() }
   expect not call.relay.wants_safe_point()
+}
+
+test "silence takes twenty unreported packets, whatever the source lost earlier" {
+  (unreported, top) = each((19, Layer.detail), (20, Layer.sound))
+  var call = Call()
+  call.climb()
+  call.lose_at_source(100)
+  call.stream(50)
+  call.stream(unreported, is_link_up: false)
+  call.pause_until_a_check()
+  expect call.relay.top_layer(0) == top
 }
 
 // The source does a few things, or none: it sends, loses or resends packets of any layer.

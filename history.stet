@@ -304,11 +304,7 @@ fn History.append(edit self, sequence: u16, layer: Layer?) {
     slot.layer = layer
     slot.holes_then = holes_then
 
-    for done, top in Layer.all {
-      invariant every each: Layer {
-        is_track_of(@numbered[Int(each)], @stream, each, oldest + Int(Int(each) < done))
-      }
-
+    for top in Layer.all {
       spec before = @numbered[Int(top)]
       @numbered[Int(top)].forget(oldest)
       proof track_forgets(before, @numbered[Int(top)], @stream, top, oldest)

@@ -99,7 +99,6 @@ pub fn Numbering.next_number(self, history: History) -> Size {
   proved require @fits(history)
   claim result == @ledger.number_at(history.stream, history.end)
 
-  proof span_numbers(self, history, @past.size, history.end)
   history.count(@current.top) + @current.offset
 }
 
@@ -153,6 +152,7 @@ pub proof fn fits_later(numbering: Numbering, older: History, history: History) 
   prove every i in 0..=numbering.past.size {
     is_span_of(numbering.span(i), numbering.end_of(i, history), numbering.ledger, history.stream)
   } by {
+    // A span is fixed by the rank and the number where it starts, and neither has moved.
     span = numbering.span(i)
     ranks_stay(older.stream, history.stream, span.top, span.first_position)
     numbers_stay(
@@ -195,6 +195,7 @@ pub proof fn current_span_is_last(numbering: Numbering, history: History, positi
     ledger.number_at(history.stream, position) < numbering.current.first_number
   }
 
+  // The current span starts at the ledger's number for its first position, and numbers only rise.
   span_numbers(numbering, history, numbering.past.size, position)
   numbers_rise(ledger, history.stream, position, numbering.current.first_position)
 }

@@ -318,6 +318,7 @@ pub fn Relay.report(edit self, id: Id, report: Report) fails Refusal {
   next = numbering.next_number(@history)
   highest = unwrap(report.highest, near: next)
 
+  // The reported number has a position, which is before the last switch only if the number is.
   proof no_gaps(numbering.ledger, @history.stream, @history.end, highest)
   prove every position in 0..numbering.current.first_position {
     not numbering.ledger.has_number(@history.stream, position)
@@ -463,13 +464,6 @@ fn Relay.forward_newest(self, packet: Packet, place: history.Place, send: fn(Id,
       times_sent(id) == Int(listener.ledger().has_number(@history.stream, at))
     }
   } except [send]
-
-  prove every _, listener in @listeners {
-    listener.ledger().has_number(@history.stream, at)
-      == listener.numbering.current.top.includes(packet.layer)
-  } by {
-    span_at_is_right(listener.numbering, @history, at)
-  }
 
   for done, top in Layer.all {
     invariant has_sent_only_owed(@listeners, @history, at)

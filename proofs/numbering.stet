@@ -65,8 +65,6 @@ proof fn span_leads_back(numbering: Numbering, history: History, i: Int, number:
     if position < span.first_position {
       ranks_rise(stream, span.top, position, span.first_position)
     }
-
-    span_numbers(numbering, history, i, position)
   }
 }
 

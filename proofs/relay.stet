@@ -32,7 +32,6 @@ proof fn one_position(
 
   claim listener.is_only_position_of(history, position, number)
 
-  numbers_rise(ledger, stream, position, history.end)
   prove ledger.number_at(stream, position) == number
   prove every other in 0..history.end {
     if ledger.has_number(stream, other) and ledger.number_at(stream, other) == number {

@@ -1,11 +1,21 @@
 # Notes
 
 ## Open questions about the spec
+- **Should delay cost a layer, as loss does?** Here it doesn't until it's a whole check of the links
+  long. So a link with a deep queue keeps a layer that it can't carry, and its sound comes late. On
+  a simulated link with little room beyond sound, 7% of the sound was over 2 seconds late with a
+  queue of 3 seconds, and nearly all of it with a queue of 10. The alternative is to drop a layer
+  when reports fall further and further behind, which needs a limit on acceptable delay.
+- **Should a listener climb while the source sends no sound?** Here they can't, since they're sent
+  nothing to report on. Someone who joins while the microphone is off sees no picture until it's
+  on. The alternative is to try the picture blind, or to have the source always send some sound.
 - **Is sound ever given up?** The spec calls it the last thing given up. Here it never is, even on
   a link that can't carry it, since a listener who is sent nothing has nothing to report on and
   could never recover. The caller can make such a listener leave.
 - **Is a safe point for one layer or for all?** Here it's for all: any layer may start or stop just
-  before a marked packet. Dropping a layer waits for one too.
+  before a marked packet. Dropping a layer waits for one too. One that arrives after a later packet
+  switches nobody, so a source whose safe points are always overtaken never switches anyone. The
+  alternative is to hold packets back until their order is known, which delays everyone.
 - **What does a listener see of a packet that the relay itself never got?** That's real loss, of an
   unknown layer, so it keeps a number for every listener. If it turns up late in a layer that a
   listener wasn't getting, that listener is sent an empty filler to close the gap.
@@ -23,20 +33,19 @@
 7. Another listener's link or reports never change my layers.
 
 ## Other rules
-- A safe point that arrives after a later packet switches nobody.
 - A late packet goes out under the layers that each listener had at its place in the stream, and not
   to anyone who joined after that place. It isn't counted in such a newcomer's loss either.
 - The first copy of a packet wins. A packet from before the first one that the relay saw is too old.
 - A number in a request or a report means the nearest one with those 16 bits. So a request that's
-  delayed by 65,536 packets gets the newer packet that now has its number.
+  delayed by 65,536 packets gets the newer packet that now has its number. Likewise, a packet from
+  the source that's over 32,768 behind is taken for one far ahead.
 - A report that shows no newer number than an earlier one is ignored.
-- Loss is judged on at least 20 packets, so smaller reports are added together. A listener therefore
-  can't climb from sound while the source sends no sound.
+- Loss is judged on at least 20 packets, so smaller reports are added together.
 - A late packet can't count as lost until the listener reports a packet that was sent after it.
   Until then, it may put off the link's own loss to a later report.
-- A report of a number that has left the history gives the link the benefit of the doubt too. It may
-  be excused as many packets as the source ever had missing at once, up to that history's start.
-  Just after a dropped layer, the source's earlier losses may excuse as many as the report lags by.
+- A report of a number that has left the history gives the link the benefit of the doubt too: the
+  source's losses from before the history's start, even those that were resent, may put off the
+  link's own. Just after a dropped layer, they may excuse as many packets as the report lags by.
 - After a layer is dropped, loss among the packets from before the drop no longer counts.
 - A listener is silent if their reports are at least 20 numbers short of where they were at the
   previous check of the links, unless the source has paused since. What the source lost after its
@@ -45,4 +54,5 @@
   the newest, and over 20 are strays. A stray is too old, or differs from the kept packet with its
   number. That comparison is the only use made of a payload's bytes.
 - What was lost in a restart leaves no gap, and can't be repaired.
-- A listener who leaves and joins again is a newcomer, and can't repair what they had before.
+- A listener who leaves and joins again is a newcomer, and can't repair what they had before. A
+  request from before they left is read in their new numbers, so give them a new `first_sequence`.

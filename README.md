@@ -54,11 +54,11 @@ asha #1 first item
 | `report(id, report)` | Takes the highest number that a listener has seen and how many packets they've received in all, and chooses their layers. |
 | `repair(id, sequence)` | Returns `resend` with the original. Otherwise it's `given_up` (the original, in a layer since dropped, and best not sent), `missing` (the relay never had it), `expired` or `never_sent`. |
 | `check_links()` | Drops to sound anyone whose reports have stopped, and picks up a source whose numbers are out of step. |
-| `missing()` | Lists the packets to ask the source for. |
+| `missing()` | Lists the packets to ask the source for, among its last 16,384. |
 | `restart_source()` | Says that the source is starting new numbers. The listeners' numbers carry on. |
 | `top_layer(id)`, `wants_safe_point()` | Say what a listener is getting, and whether anyone is waiting to switch. |
 
-`join`, `report` and `repair` fail with a `Refusal` for an id that's taken or unknown, or a report of a number that wasn't sent. A listener's message can cause any of those, so a server should catch it. The relay trusts whatever is pushed, so check that a packet is from your source first.
+`join`, `report` and `repair` fail with a `Refusal` for an id that's taken or unknown, or a report of a number that the listener wasn't given. A listener's message can cause any of those, so a server should catch it. The relay trusts whatever is pushed, so check that a packet is from your source first.
 
 A packet that's missing when later ones arrive keeps a number for every listener, since it may be real loss. If it then arrives in a layer that a listener wasn't getting, they're sent a **filler**: send it as an empty packet with that number.
 
@@ -67,7 +67,7 @@ A packet that's missing when later ones arrive keeps a number for every listener
 - One report with over 10% loss, or five in a row with over 2%, costs a layer. If what got through wouldn't hold the basic picture either, the listener goes straight to sound. Sound is never dropped.
 - A listener whose reports stop goes straight to sound too.
 - Each time a top layer is lost in one of those ways, the wait before trying it again is four times as long, up to 120 reports. Each clean report with that layer takes one off the wait.
-- Packets that never reached the relay aren't held against a listener's link.
+- Packets that never reached the relay, or reached it late, aren't held against a listener's link.
 
 ## The demo
     stet build demo/main.stet -o tmp/demo && tmp/demo
@@ -94,22 +94,25 @@ A listener costs a few hundred bytes, and a few words more for each recent switc
 ## What's proved, and what's tested
 These are proved of `Relay`'s own calls, after any series of earlier ones:
 - **Layers.** A listener always has one top layer. The newest packet is sent, once and unchanged but for its number, to just those whose top is its layer or higher. So everyone gets sound, and nobody gets detail without the picture.
-- **Late packets.** A packet that was jumped over is accepted until it leaves the history or the source restarts. It's sent once to everyone who had joined by its place in the stream: as itself if they had its layer there, which is always so for sound, and otherwise as a filler. A duplicate, or a packet that's too old, is sent to nobody. `missing()` lists just the packets that are still awaited.
+- **Late packets.** A packet that was jumped over is accepted until it leaves the history or the source restarts. It's sent once to everyone who had joined by its place in the stream: as itself if they had its layer there, which is always so for sound, and otherwise as a filler. A duplicate, or a packet that's too old, is sent to nobody. `missing()` lists just the packets that are still awaited among the last 16,384. If the source resends one of them before 16,384 more have come, its number can't be taken for a new one.
 - **Switches.** A listener's top layer changes only at a safe point that's the newest packet, and then to what their own policy chose. No call changes the layers that they had earlier in the stream.
 - **No gaps.** Each newest packet that a listener is sent has their next number, after one for each packet that the source's numbers jumped over. A skipped packet uses up none.
 - **Repairs.** While a packet is in the history, asking for its number gives the source's number for it and just what `push` sent, whatever has happened since, as long as the listener hasn't left. After that the answer is `expired`, or `never_sent` once the listener is over 32,768 numbers further on. It's never another packet, until 65,536 numbers have passed and the number is given out again.
 - **Neighbors.** Joining, leaving and reporting change nothing of any other listener's, or of the history. `check_links` lowers a listener's choice just when they've been silent themselves.
-- **The policy's limits.** Once loss has been measured, over 10% always chooses a lower layer than the one being sent, unless that's sound. Over 2% never raises the choice, 2% or less never lowers it, and it's never raised more than one layer above what's being sent.
+- **Reports.** A report is accepted just when it names one of the listener's last 32,768 numbers. It never raises their choice more than one layer above what's being sent, and raises it only if that number is from their last switch or later.
+- **Repeats.** A copy of a packet that's been kept since the last restart changes nothing, so it never counts toward a restart. `check_links` leaves the history alone unless it has counted over 20 strays, and no new packet, since the last check.
+
+These limits are proved of the policy alone. That `report` hands it the right loss, and every sample that it should, is only tested. Over 10% loss always chooses a lower layer than the one being sent, unless that's sound. Over 2% never raises the choice, and 2% or less never lowers it.
 
 The first sending reads one set of tables and a repair reads another, so it's also proved that they agree: the routes and the planned switches with each listener's numbering, and the history's tracks with its slots. The claims are in relay.stet, in terms that promises.stet and ledger.stet define. `stet prove` in a program that imports the package proves part of this again, which takes some 15 seconds the first time.
 
 Where the proofs stop:
 - They cover calls that return. Indexes and sums are checked at run time, and that no call panics is only tested, with nonsense reports among the inputs.
 - They're made for the types of id and the `send` closures that this project uses. They see `send` only through the helper `deliver`, so that nothing else calls it is only tested.
-- They take a packet's 16-bit number to mean the nearest one to the newest. Noticing that a source is out of step, and restarting it, is only tested.
+- They take a packet's 16-bit number to mean the nearest one to the newest. That a source which is out of step does get restarted is only tested.
 
 These are only tested:
-- That reports lead to the right choice. That covers measuring loss, telling a link's loss from the source's, finding silence, the waits between tries, and what an overloaded link keeps. The tests include reports that lag, and listeners who join after the source has lost packets.
+- That reports lead to the right choice. That covers measuring loss, telling a link's loss from the source's, finding silence, the waits between tries, and what an overloaded link keeps. The tests include reports that lag, resends that overtake them, pauses in the stream, links too full to report, and listeners who join after the source has lost packets.
 - That a listener is sent the very same stream alone as among others.
 - That each payload is stored once, through switches, late packets and repairs, and the figures for speed and memory.
 

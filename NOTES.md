@@ -6,22 +6,6 @@
   a simulated link with little room beyond sound, 7% of the sound was over 2 seconds late with a
   queue of 3 seconds, and nearly all of it with a queue of 10. The alternative is to drop a layer
   when reports fall further and further behind, which needs a limit on acceptable delay.
-- **Should a listener climb while the source sends no sound?** Here they can't, since they're sent
-  nothing to report on. Someone who joins while the microphone is off sees no picture until it's
-  on. The alternative is to try the picture blind, or to have the source always send some sound.
-- **Is sound ever given up?** The spec calls it the last thing given up. Here it never is, even on
-  a link that can't carry it, since a listener who is sent nothing has nothing to report on and
-  could never recover. The caller can make such a listener leave.
-- **Is a safe point for one layer or for all?** Here it's for all: any layer may start or stop just
-  before a marked packet. Dropping a layer waits for one too. One that arrives after a later packet
-  switches nobody, so a source whose safe points are always overtaken never switches anyone. The
-  alternative is to hold packets back until their order is known, which delays everyone.
-- **What does a listener see of a packet that the relay itself never got?** That's real loss, of an
-  unknown layer, so it keeps a number for every listener. If it turns up late in a layer that a
-  listener wasn't getting, that listener is sent an empty filler to close the gap.
-- **What's in a reception report?** Here it's what an RTCP report gives: the highest number seen and
-  a count of packets received. That can't show spare room on a link, so the relay finds room by
-  trying the next layer, and a try that fails overloads the link until the next safe point.
 
 ## Rules that must always hold
 1. I'm never sent a layer without the layers beneath it.
@@ -33,6 +17,16 @@
 7. Another listener's link or reports never change my layers.
 
 ## Other rules
+- Nobody climbs while they're sent nothing, since they have nothing to report on.
+- Sound is never given up, even on a link that can't carry it. The caller can make such a listener
+  leave.
+- A safe point is for all layers: any of them may start or stop just before it. One that arrives
+  after a later packet switches nobody.
+- A packet that the relay never got keeps a number for every listener. If it turns up late in a
+  layer that a listener wasn't getting, they're sent an empty filler.
+- A report needs only its two numbers: the highest number seen, and a count of packets received.
+- Silence lengthens the wait for the layer that the listener was being sent, and not for one that
+  they were still waiting to try.
 - A late packet goes out under the layers that each listener had at its place in the stream, and not
   to anyone who joined after that place. It isn't counted in such a newcomer's loss either.
 - The first copy of a packet wins. A packet from before the first one that the relay saw is too old.

@@ -60,6 +60,8 @@ asha #1 first item
 
 `join`, `report` and `repair` fail with a `Refusal` for an id that's taken or unknown, or a report of a number that the listener wasn't given. A listener's message can cause any of those, so a server should catch it. The relay trusts whatever is pushed, so check that a packet is from your source first.
 
+Have the source keep sending sound, even with the microphone off. Nobody climbs while they're sent nothing, so someone who joined during a silence would otherwise get no picture until it ended.
+
 A packet that's missing when later ones arrive keeps a number for every listener, since it may be real loss. If it then arrives in a layer that a listener wasn't getting, they're sent a **filler**: send it as an empty packet with that number.
 
 ## How layers are chosen

@@ -35,6 +35,16 @@ pub type Policy {
 
 pub fn Policy.new() -> Policy { Policy {} }
 
+// Whether the waits are what an overload at `top` makes of an earlier policy's: four times as long
+// for that layer, unless it had already been given up, and the same for the others.
+pub spec fn Policy.has_backed_off(self, before: Policy, top: Layer) -> Bool {
+  every layer: Layer {
+    wait = before.waits[Int(layer)]
+    is_blamed = layer == top and Int(before.choice) >= Int(top)
+    @waits[Int(layer)] == if is_blamed { min(4 * wait, 120) } else { wait }
+  }
+}
+
 // Takes in a report. `top` is what the listener is being sent, which differs from the choice while
 // they wait for a safe point.
 pub fn Policy.judge(edit self, top: Layer, reception: Reception) {
@@ -68,7 +78,7 @@ pub fn Policy.judge(edit self, top: Layer, reception: Reception) {
 
 // Gives up the layers above `keep`, and waits longer before trying `top` again.
 pub fn Policy.back_off(edit self, top: Layer, keep: Layer) {
-  claim Int(@choice) == min(Int(old @choice), Int(keep))
+  claim Int(@choice) == min(Int(old @choice), Int(keep)) and @has_backed_off(old self, top)
 
   // Only the first complaint about a layer counts against it. More may come before it's dropped.
   if @choice.includes(top) {

@@ -70,11 +70,11 @@ spec fn Listener.has_switched(self, before: Listener, position: Int) -> Bool {
     and @ledger().continues(before.ledger(), position)
 }
 
-// Whether a check of the links has dropped a listener to sound if they were silent themselves, and
-// has otherwise left their policy alone.
+// Whether a check of the links has dropped a listener to sound, and blamed the layer that they were
+// being sent, if they were silent themselves, and has otherwise left their policy alone.
 spec fn Listener.is_checked(self, before: Listener, history: History) -> Bool {
   if before.meter.is_silent(before.next_number(history)) {
-    @policy.choice == :sound
+    @policy.choice == :sound and @policy.has_backed_off(before.policy, before.ledger().top)
   } else {
     identical(@policy, before.policy)
   }

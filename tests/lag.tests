@@ -1,0 +1,70 @@
+// A listener who loses nothing, and whose reports lag by as much as a test says.
+
+import relay { Layer, Packet, Relay, Report }
+
+type Call {
+  relay: Relay<Int>,
+  next: u16 = 65_000,
+  received: u32 = 0,
+  // For each round so far, the report that names the listener's last packet of it.
+  rounds: List<Report> = [],
+}
+
+fn Call.new() -> Call {
+  var call = Call { relay: Relay() }
+  call.relay.join(0)
+  call
+}
+
+// Returns the report that the listener could make after this packet, if they were sent it.
+fn Call.push(edit self, layer: Layer, is_safe_point: Bool = false) -> Report? {
+  payload = List.filled([20, 80, 100][Int(layer)], u8(0))
+  var highest: u16? = none
+  @relay.push(Packet { sequence: @next, layer, payload, is_safe_point }, (_, delivery) => {
+    highest = delivery.sequence()
+    @received += 1
+  })
+
+  @next +%= 1
+  Report { highest: try highest, received: @received }
+}
+
+// A second has 50 rounds of sound, picture and detail. Returns the first letter of its top layer.
+fn Call.stream_second(edit self, has_safe_point: Bool = true) -> Text {
+  for round in 0..50 {
+    var last = @push(:sound, is_safe_point: has_safe_point and round == 0)
+    for layer in [Layer.picture, :detail] { last = @push(layer) else last }
+    @rounds.push(last else panic("everyone is sent the sound"))
+  }
+
+  top = @relay.top_layer(0) else panic("the listener has joined")
+  top.name[..1]
+}
+
+fn Call.report(edit self, lag: Size) { @relay.report(0, @rounds[@rounds.size - 1 - lag]) }
+
+// Makes each report, and streams a second after it. Returns the top layers of those seconds.
+fn Call.run(edit self, lags: [Size]) -> Text {
+  var tops = Text()
+  for lag in lags {
+    @report(lag)
+    tops.add(@stream_second())
+  }
+
+  tops
+}
+
+test "silence lengthens the wait for the layer being sent, and not for one still to be tried" {
+  var call = Call()
+  _ = call.stream_second()
+  expect call.run([0, 0, 0]) == "spp"
+  call.report(0)
+  expect call.relay.wants_safe_point()
+
+  for _ in 0..2 {
+    expect call.stream_second(has_safe_point: false) == "p"
+    call.relay.check_links()
+  }
+
+  expect call.stream_second() + call.run([0; 9]) == "sssssssssp"
+}

@@ -45,6 +45,8 @@ pub type History {
   // three, as its layer wasn't known when the packets after it were numbered.
   numbered: [Track; 3] = [Track(), Track(), Track()],
   holes: Track = Track(),
+  // The packets of sound that have arrived, whether in order or late.
+  sound: Track = Track(),
   // The largest `holes_then` of any position that's no longer kept.
   pub readonly most_holes_then: Size = 0,
   // The holes since the newest packet of sound. A listener may have been sent nothing after them.
@@ -65,6 +67,10 @@ pub type History {
   claim every position in @holes.items() { @end - @slots.size <= position < @end }
   claim every position in @end - @slots.size..@end {
     @holes.items().has(position) == (slot_in(@slots, @capacity, position).layer is none)
+  }
+  claim every position in @sound.items() { @end - @slots.size <= position < @end }
+  claim every position in @end - @slots.size..@end {
+    @sound.items().has(position) == (slot_in(@slots, @capacity, position).layer == :sound)
   }
   // Within a series, the source's numbers go up by one for each position.
   claim every position in max(@end - @slots.size, @series_start)..@end {
@@ -239,6 +245,14 @@ pub fn History.holes_before(self, position: Size) -> Size { @holes.count_before(
 // What `holes_before` said of a position when it was the newest.
 pub fn History.holes_then(self, position: Size) -> Size { @slot(position).holes_then }
 
+// How many packets of sound have ever been stored.
+pub fn History.sound_count(self) -> Size { @sound.count() }
+
+// Counts the packets of sound that are kept, from a position on. A hole isn't one.
+pub fn History.sound_from(self, position: Size) -> Size {
+  @sound.count() - @sound.count_before(position)
+}
+
 pub fn History.place(self, position: Size) -> Place {
   require @start() <= position <= @end
   claim result.is_in(self) and result.position == position
@@ -311,6 +325,7 @@ fn History.append(edit self, sequence: u16, layer: Layer?) {
     }
 
     @holes.forget(oldest)
+    @sound.forget(oldest)
   }
 
   spec start = @end + 1 - @slots.size
@@ -333,6 +348,7 @@ fn History.append(edit self, sequence: u16, layer: Layer?) {
     @holes.add(@end)
     @holes_since_sound += 1
   } else if layer == :sound {
+    @sound.add(@end)
     @holes_since_sound = 0
   }
 
@@ -364,5 +380,8 @@ fn History.fill(edit self, position: Size, packet: Packet) {
   slot.payload.clear()
   slot.payload.extend(packet.payload)
   @bytes[Int(packet.layer)] += packet.payload.size
-  if was_hole { @holes.remove(position) }
+  if was_hole {
+    @holes.remove(position)
+    if packet.layer == :sound { @sound.insert(position) }
+  }
 }

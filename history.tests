@@ -64,3 +64,19 @@ test "each layer's bytes count every payload once, whether it came in order or l
   _ = history.store(Packet { sequence: 3, layer: :detail, payload: [0; 700] })
   expect history.bytes == [65, 400, 700]
 }
+
+test "sound is counted once it has arrived, and for as long as it's kept" {
+  var history = History.new(5)
+  _ = history.put(0, :sound)
+  _ = history.put(1, :picture)
+  _ = history.put(4, :sound)
+  expect [0, 1, 4, 5].map(position => history.sound_from(position)) == [2, 1, 1, 0]
+
+  _ = history.put(2, :sound)
+  _ = history.put(2, :sound)
+  _ = history.put(3, :detail)
+  expect [0, 2, 3].map(position => history.sound_from(position)) == [3, 2, 1]
+
+  _ = history.put(7, :picture)
+  expect history.sound_from(0) == 1 and history.sound_count() == 3
+}

@@ -55,6 +55,18 @@ pub fn Track.forget(edit self, position: Size) {
   }
 }
 
+// Puts a position on the track as if it had been added in its turn, so later ranks go up by one.
+pub fn Track.insert(edit self, position: Size) {
+  proved require not @items().has(position)
+  claim every other: Size {
+    @items().has(other) == (other == position or (old self).items().has(other))
+  }
+
+  claim @count() == (old self).count() + 1
+
+  @positions.insert(@count_before(position) - @forgotten, position)
+}
+
 // Takes a position off the track as if it had never been added, so later ranks go down by one.
 pub fn Track.remove(edit self, position: Size) {
   proved require @items().has(position)

@@ -26,3 +26,10 @@ test "removing a position closes up the ranks" {
   track.remove(4)
   expect track.count() == 2 and track.position_at(1) == 9
 }
+
+test "inserting a position opens up the ranks" {
+  var track = track_of([3, 4, 9])
+  track.forget(3)
+  track.insert(6)
+  expect track.count() == 4 and track.kept() == [4, 6, 9] and track.position_at(3) == 9
+}

@@ -1,0 +1,82 @@
+// A phone on a link that queues what it can't carry, as mobile links do. Time is in ticks of 20 ms.
+
+import relay { Layer, Packet, Relay, Report }
+
+const ticks_a_second = 50
+
+// Sound takes 40 kbit/s, the picture 200 more, and detail another 600.
+const bytes_a_tick: [Size; 3] = [100, 500, 1500]
+
+data Queued { sequence: u16, layer: Layer, sent_at: Int, bits_left: Int }
+
+type Call {
+  relay: Relay<Int>,
+  kbps: Int,
+  // The link loses a packet only if it already holds this much.
+  queue_seconds: Int,
+  queue: Deque<Queued> = Deque(),
+  queued_bits: Int = 0,
+  next: u16 = 65_000,
+  report: Report? = none,
+  sound_sent: Int = 0,
+  // For each packet of sound that has come, how many ticks it took.
+  delays: List<Int> = [],
+  tops: List<Layer> = [],
+}
+
+fn Call.send(edit self, now: Int) {
+  payload = [u8(0); 1500]
+  for layer in Layer.all {
+    size = bytes_a_tick[Int(layer)]
+    is_safe_point = layer == :sound and now % ticks_a_second == 0
+    packet = Packet { sequence: @next, layer, payload: payload[..size], is_safe_point }
+    @next +%= 1
+    @relay.push(packet, (_, delivery) => {
+      @sound_sent += Int(delivery is :packet(sent) and sent.layer == :sound)
+      if @queued_bits >= @queue_seconds * @kbps * 1000 { return }
+      bits_left = 8 * size
+      @queue.push_back(Queued { sequence: delivery.sequence(), layer, sent_at: now, bits_left })
+      @queued_bits += bits_left
+    })
+  }
+}
+
+fn Call.carry(edit self, now: Int) {
+  var room = @kbps * 1000 / ticks_a_second
+  while room > 0 {
+    edit head = @queue.first() else break
+    carried = min(room, head.bits_left)
+    head.bits_left -= carried
+    room -= carried
+    @queued_bits -= carried
+    if head.bits_left == 0 and @queue.pop_front() is some(packet) {
+      @report = Report { highest: packet.sequence, received: (@report?.received else 0) + 1 }
+      if packet.layer == :sound { @delays.push(now - packet.sent_at) }
+    }
+  }
+}
+
+// The phone reports once a second, and the links are checked every five.
+fn five_minutes(kbps: Int, queue_seconds: Int) -> Call {
+  var call = Call { relay: Relay(), kbps, queue_seconds }
+  call.relay.join(0)
+  for second in 1..=300 {
+    for now in (second - 1) * ticks_a_second..second * ticks_a_second {
+      call.send(now)
+      call.carry(now)
+    }
+
+    call.tops.push(call.relay.top_layer(0) else panic("the phone has joined"))
+    if call.report is some(report) { call.relay.report(0, report) }
+    if second % 5 == 0 { call.relay.check_links() }
+  }
+
+  call
+}
+
+test "a link that queues its overload loses the detail, and its sound stays on time" {
+  call = five_minutes(kbps: 700, queue_seconds: 3)
+  late = call.delays.count(delay => delay > 2 * ticks_a_second)
+  expect (late, call.delays.size) == (0, 300 * ticks_a_second)
+  expect call.tops.count(top => top == :detail) <= 30
+}

@@ -22,6 +22,9 @@ type Call {
   // For each packet of sound that has come, how many ticks it took.
   delays: List<Int> = [],
   tops: List<Layer> = [],
+  // The seconds in which the link was sent more than it carries, while its sound was over a second
+  // late and getting later.
+  swamped_seconds: Int = 0,
 }
 
 fn Call.send(edit self, now: Int) {
@@ -56,17 +59,23 @@ fn Call.carry(edit self, now: Int) {
   }
 }
 
+fn Call.delay(self) -> Int { @delays.last() else 0 }
+
 // The phone reports once a second, and the links are checked every five.
 fn five_minutes(kbps: Int, queue_seconds: Int) -> Call {
   var call = Call { relay: Relay(), kbps, queue_seconds }
   call.relay.join(0)
   for second in 1..=300 {
+    delay_before = call.delay()
     for now in (second - 1) * ticks_a_second..second * ticks_a_second {
       call.send(now)
       call.carry(now)
     }
 
-    call.tops.push(call.relay.top_layer(0) else panic("the phone has joined"))
+    top = call.relay.top_layer(0) else panic("the phone has joined")
+    call.tops.push(top)
+    is_overloaded = [40, 240, 840][Int(top)] > kbps
+    call.swamped_seconds += Int(is_overloaded and call.delay() > max(delay_before, ticks_a_second))
     if call.report is some(report) { call.relay.report(0, report) }
     if second % 5 == 0 { call.relay.check_links() }
   }
@@ -79,4 +88,14 @@ test "a link that queues its overload loses the detail, and its sound stays on t
   late = call.delays.count(delay => delay > 2 * ticks_a_second)
   expect (late, call.delays.size) == (0, 300 * ticks_a_second)
   expect call.tops.count(top => top == :detail) <= 30
+}
+
+type Kbps = Int where 40 <= it <= 900
+
+test "a link that falls behind is soon relieved, and is sent all the sound, whatever it queues" (
+  kbps: Kbps,
+) {
+  call = five_minutes(kbps, queue_seconds: each(2, 10, 300))
+  expect call.swamped_seconds <= 15
+  expect call.sound_sent == 300 * ticks_a_second
 }

@@ -1,11 +1,7 @@
 # Notes
 
 ## Open questions about the spec
-- **Should delay cost a layer, as loss does?** Here it doesn't until it's a whole check of the links
-  long. So a link with a deep queue keeps a layer that it can't carry, and its sound comes late. On
-  a simulated link with little room beyond sound, 7% of the sound was over 2 seconds late with a
-  queue of 3 seconds, and nearly all of it with a queue of 10. The alternative is to drop a layer
-  when reports fall further and further behind, which needs a limit on acceptable delay.
+None.
 
 ## Rules that must always hold
 1. I'm never sent a layer without the layers beneath it.
@@ -15,6 +11,10 @@
 5. When I ask for a number again, I get the packet that had that number, and never another.
 6. Each payload is stored once, however many of us are listening.
 7. Another listener's link or reports never change my layers.
+8. If my link falls further and further behind, I lose detail or picture, and I'm still sent all the
+   sound. The relay sees that only as far back as its history goes, and only with a limit on lag.
+9. One slow report, or a steady delay, never costs me a layer. Delay is measured in packets of sound.
+10. With the limit on lag off, only loss and silence decide my layers.
 
 ## Other rules
 - Nobody climbs while they're sent nothing, since they have nothing to report on.
@@ -34,7 +34,15 @@
   delayed by 65,536 packets gets the newer packet that now has its number. Likewise, a packet from
   the source that's over 32,768 behind is taken for one far ahead.
 - A report that shows no newer number than an earlier one is ignored.
-- Loss is judged on at least 20 packets, so smaller reports are added together.
+- Loss is judged on at least 20 packets, so smaller reports are added together. Lag is judged on
+  each report at once, however small.
+- Sound that came late counts toward lag, and toward the sound between two reports, once it has
+  come. A duplicate, or a packet that's too old, never does.
+- A report of a number that has left the history lags by all the sound that's in the history.
+- A late packet counts as sent at its place in the stream. So if that's before a dropped layer, a
+  report that names it can't help to cost another.
+- If a report costs a layer both for loss and for lag, the listener keeps the lower of what the two
+  would leave.
 - A late packet can't count as lost until the listener reports a packet that was sent after it.
   Until then, it may put off the link's own loss to a later report.
 - A report of a number that has left the history gives the link the benefit of the doubt too: the

@@ -48,7 +48,7 @@ asha #1 first item
 
 | Call | What it does |
 |-|-|
-| `Relay<Id>.new(capacity)` | Keeps the source's last `capacity` packets: 2,048 by default, and at most 32,768, which is half of what 16 bits can number. |
+| `Relay<Id>.new(capacity, lag_limit)` | Keeps the source's last `capacity` packets: 2,048 by default, and at most 32,768, which is half of what 16 bits can number. `lag_limit` is in packets of sound: 25 by default, which is half a second at 50 a second. With `none`, lag counts for nothing. |
 | `join(id, first_sequence)`, `leave(id)` | Adds or removes a listener. Their numbers start at 0 by default. |
 | `push(packet, send)` | Stores a packet, and calls `send` for each listener who gets something. It returns `newest`, `late`, `duplicate` or `too_old`. |
 | `report(id, report)` | Takes the highest number that a listener has seen and how many packets they've received in all, and chooses their layers. |
@@ -67,9 +67,16 @@ A packet that's missing when later ones arrive keeps a number for every listener
 ## How layers are chosen
 - Two reports in a row with at most 2% loss earn a try at the next layer. One that shows nothing since the listener last switched earns nothing.
 - One report with over 10% loss, or five in a row with over 2%, costs a layer. If what got through wouldn't hold the basic picture either, the listener goes straight to sound. Sound is never dropped.
+- A report's **lag** is how many packets of sound in the history come after the packet that it names. It's **behind** if that's more than `lag_limit` above the least lag of the listener's reports since they joined, so a link that's merely far away isn't.
+- A report that's behind earns nothing and shortens no wait. It ends a run of clean reports, and withdraws a climb that's waiting for a safe point. Its loss counts as usual.
+- Two reports in a row that are behind, the second with the greater lag, cost a layer, if both name packets sent since the listener last dropped one. The share that got through is then the sound that reached the relay between them, less the growth in lag, over that same sound. If it wouldn't hold the basic picture, the listener goes straight to sound.
 - A listener whose reports stop goes straight to sound too.
-- Each time a top layer is lost in one of those ways, the wait before trying it again is four times as long, up to 120 reports. Each clean report with that layer takes one off the wait.
-- Packets that never reached the relay, or reached it late, aren't held against a listener's link.
+- Each time a top layer is lost in one of those ways, the wait before trying it again is four times as long, up to 120 reports. Loss and lag together lengthen it once. Each clean report with that layer takes one off the wait.
+- Packets that never reached the relay, or reached it late, aren't held against a listener's link as loss.
+
+Lag has two limits:
+- **The relay can't tell a slow report from a slow link.** Reports that take longer and longer to come back cost a layer, even if the packets arrive on time.
+- **It can't see lag beyond its history.** A report of an older packet lags by just the sound that's kept, so its lag stops growing. Give it a `capacity` that holds several seconds of all the layers, and more than your farthest listener's delay. The default holds over ten seconds at 200 packets a second.
 
 ## The demo
     stet build demo/main.stet -o tmp/demo && tmp/demo

@@ -19,7 +19,7 @@ pub type Meter {
   // `through`, in the newest report.
   acknowledged: Size,
   // A sample that begins before this number isn't used.
-  counts_from: Size = 0,
+  pub readonly counts_from: Size = 0,
   // The listener's next number at the last check for silence.
   checked: Size = 0,
   // They have to report this number, or a later one, by the next check.
@@ -28,13 +28,16 @@ pub type Meter {
 
 pub fn Meter.new(start: Totals) -> Meter { Meter { baseline: start, acknowledged: start.through } }
 
+// Whether a report shows a newer number than any before it.
+pub fn Meter.is_new(self, totals: Totals) -> Bool { totals.through > @acknowledged }
+
 // Returns the reception since the last sample, once there's enough of it to judge by.
 //
 // There may have been up to `unsure` more holes when the report was made, such as those whose
 // packets were still on their way. The sample takes only as many of them as it needs to explain
 // what's missing. If that hides the link's own loss, a later sample shows it.
 pub fn Meter.read(edit self, totals: Totals, unsure: Size = 0) -> Reception? {
-  if totals.through <= @acknowledged { return none }
+  if not @is_new(totals) { return none }
   @acknowledged = totals.through
 
   before = @baseline

@@ -1,9 +1,9 @@
 // Chooses one listener's top layer from how well they've been receiving.
 //
-// Loss shows that a link is too full, but nothing shows that it has room. So a listener who is
-// receiving well tries the next layer, and each time that a layer overloads their link, they wait
-// longer before they try it again. Waits are counted in reports, which should come every second
-// or so.
+// Loss or a growing lag shows that a link is too full, but nothing shows that it has room. So a
+// listener who is receiving well tries the next layer, and each time that a layer overloads their
+// link, they wait longer before they try it again. Waits are counted in reports, which should come
+// every second or so.
 
 import ./layers { Layer }
 
@@ -23,6 +23,10 @@ type Wait = Int where shortest_wait <= it <= longest_wait
 // What happened between two reports: how many packets the listener was sent, how many of them were
 // lost, and how many bytes the source sent in each layer.
 pub data Reception { sent: Size, lost: Size, bytes: [Size; 3] } where lost <= sent
+
+// What a report's lag shows. A link is falling behind if it was behind at the last report too, and
+// its lag has grown. Its reception is then of the sound alone, with that growth counted as lost.
+pub type Pace = on_time | behind | falling_behind(Reception)
 
 pub type Policy {
   pub readonly choice: Layer = :sound,
@@ -45,14 +49,17 @@ pub spec fn Policy.has_backed_off(self, before: Policy, top: Layer) -> Bool {
   }
 }
 
-// Takes in a report. `top` is what the listener is being sent, which differs from the choice while
-// they wait for a safe point.
-pub fn Policy.judge(edit self, top: Layer, reception: Reception) {
+// Takes in a report, which has no reception if its loss isn't to be judged. `top` is what the
+// listener is being sent, which differs from the choice while they wait for a safe point.
+pub fn Policy.judge(edit self, top: Layer, reception: Reception?, pace: Pace = :on_time) {
   // A link that loses over a tenth is relieved of a layer, if it has any but sound.
-  claim if reception.lost * 10 > reception.sent { @choice == :sound or Int(@choice) < Int(top) }
+  claim if reception is some(sample) and sample.lost * 10 > sample.sent {
+    @choice == :sound or Int(@choice) < Int(top)
+  }
 
-  // A link that loses over a fiftieth is never given more, and one that doesn't never gets less.
-  claim if reception.lost * 50 > reception.sent {
+  // A link that loses over a fiftieth, or is behind, is never given more. Any other never gets
+  // less.
+  claim if pace is not :on_time or (reception is some(sample) and sample.lost * 50 > sample.sent) {
     Int(@choice) <= min(Int(top), Int(old @choice))
   } else {
     Int(@choice) >= Int(old @choice)
@@ -61,18 +68,19 @@ pub fn Policy.judge(edit self, top: Layer, reception: Reception) {
   // Layers are tried one at a time.
   claim @choice == old @choice or Int(@choice) <= Int(top) + 1
 
-  if reception.is_clean() {
-    @strained = 0
-    if @choice == top { @count_clean_report() }
-    return
+  match reception {
+    some(sample) if sample.is_clean() => {
+      @strained = 0
+      if pace is :on_time and @choice == top { @count_clean_report() }
+    }
+    some(sample) => @count_lossy_report(top, sample)
+    none => {}
   }
 
-  @clean = 0
-  @strained += 1
-  if reception.loses_over(heavy_loss_percent) or @strained >= strain_limit {
-    @back_off(top, keep: reception.layer_to_keep(top))
-  } else {
-    @choice = lower_of(@choice, top)
+  match pace {
+    :on_time => {}
+    :behind => @hold_at(top)
+    :falling_behind(sound) => @back_off(top, keep: sound.layer_to_keep(top))
   }
 }
 
@@ -100,6 +108,21 @@ fn Policy.count_clean_report(edit self) {
     @choice = next
     @clean = 0
   }
+}
+
+fn Policy.count_lossy_report(edit self, top: Layer, reception: Reception) {
+  @strained += 1
+  if reception.loses_over(heavy_loss_percent) or @strained >= strain_limit {
+    @back_off(top, keep: reception.layer_to_keep(top))
+  } else {
+    @hold_at(top)
+  }
+}
+
+// Ends a run of clean reports, and withdraws a climb that's waiting for a safe point.
+fn Policy.hold_at(edit self, top: Layer) {
+  @choice = lower_of(@choice, top)
+  @clean = 0
 }
 
 pub fn Reception.is_clean(self) -> Bool { not @loses_over(clean_loss_percent) }

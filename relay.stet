@@ -7,13 +7,14 @@ pub module
 
 part promises, proofs/relay
 
+import ./gauge { Gauge, Reading }
 import ./history { History }
 import ./layers
 import ./ledger { Ledger, holes_have_numbers, no_gaps, numbers_rise, numbers_stay }
 import ./meter { Meter, Totals }
 import ./numbering { Numbering, current_span_is_last, fits_later, span_at_is_right }
 import ./packets { delivery_of }
-import ./policy { Policy }
+import ./policy { Pace, Policy }
 import ./sequence { unwrap }
 
 pub type Layer = layers.Layer
@@ -27,6 +28,7 @@ const most_stray_packets = 20
 // An Id is whatever the caller knows a listener by, such as an address.
 pub type Relay<Id: Key + Copy + Owned> {
   history: History,
+  lag_limit: Size?,
   listeners: Map<Id, Listener> = Map(),
   // The listeners by their top layer, each with the offset of their current span. Forwarding the
   // newest packet reads only this, and never visits a listener who doesn't get that packet.
@@ -54,7 +56,12 @@ pub type Relay<Id: Key + Copy + Owned> {
     }
   }
 
-type Listener { numbering: Numbering, meter: Meter, policy: Policy = Policy() }
+type Listener {
+  numbering: Numbering,
+  meter: Meter,
+  gauge: Gauge = Gauge(),
+  policy: Policy = Policy(),
+}
 
 // Whether the routes have every listener, just once, under their own top layer and offset.
 spec fn are_routes_of<Id: Key + Copy + Owned>(
@@ -116,10 +123,15 @@ Refusal is Shown {
 }
 
 // The relay keeps the source's last `capacity` packets, to place late ones and to make repairs.
-pub fn Relay.new(capacity: Capacity = 2048) -> Relay<Id> {
+//
+// A report is behind if it lags by over `lag_limit` packets of sound more than that listener's
+// reports did at their best. The default is half a second at 50 packets a second. With none, lag
+// counts for nothing.
+pub fn Relay.new(capacity: Capacity = 2048, lag_limit: Size? = 25) -> Relay<Id> {
   claim result.history.capacity == capacity and result.listeners.is_empty()
+  claim result.lag_limit == lag_limit
 
-  Relay { history: History(capacity) }
+  Relay { history: History(capacity), lag_limit }
 }
 
 // Adds a listener, who gets sound from the next packet on.
@@ -328,24 +340,37 @@ pub fn Relay.report(edit self, id: Id, report: Report) fails Refusal {
   }
 
   // A hole that was filled after the reported packet went out may or may not be in the report.
-  (fewest_holes, most_holes) = match numbering.origin(@history, highest) {
-    :kept(position, _) => (@history.holes_before(position), @history.holes_then(position))
+  (unreported, fewest_holes, most_holes) = match numbering.origin(@history, highest) {
+    :kept(position, _) =>
+      (position + 1, @history.holes_before(position), @history.holes_then(position))
     :expired => {
       // Each number from the reported one on could have been a hole.
       fewest = @history.holes_before(@history.start()) - (next - highest)
-      (max(fewest, 0), @history.most_holes_then)
+      (@history.start(), max(fewest, 0), @history.most_holes_then)
     }
     :never_sent => fail :impossible_report
   }
 
   totals = @totals(highest + 1, fewest_holes, report.received)
   edit listener = @listeners[id]
-  reception = listener.meter.read(totals, unsure: most_holes - fewest_holes) else return
+  if not listener.meter.is_new(totals) { return }
+  var reception = listener.meter.read(totals, unsure: most_holes - fewest_holes)
   span = listener.numbering.current
 
   // A report that lags may end before the last climb, and then it can't vouch for the new layer.
-  if highest < span.first_number and reception.is_clean() { return }
-  listener.policy.judge(span.top, reception)
+  if highest < span.first_number and reception is some(sample) and sample.is_clean() {
+    reception = none
+  }
+
+  pace: Pace = if @lag_limit is some(limit) {
+    lag = @history.sound_from(unreported)
+    reading = Reading { highest, lag, sound: @history.sound_count(), bytes: @history.bytes }
+    listener.gauge.read(reading, limit, listener.meter.counts_from)
+  } else {
+    :on_time
+  }
+
+  listener.policy.judge(span.top, reception, pace)
   listener.plan_switch(id, edit @switches)
 }
 

@@ -10,8 +10,8 @@ type Call {
   rounds: List<Report> = [],
 }
 
-fn Call.new() -> Call {
-  var call = Call { relay: Relay() }
+fn Call.new(take relay: Relay<Int> = Relay()) -> Call {
+  var call = Call { relay }
   call.relay.join(0)
   call
 }
@@ -52,6 +52,67 @@ fn Call.run(edit self, lags: [Size]) -> Text {
   }
 
   tops
+}
+
+// The listener is on detail after four reports with no lag, and has a second of it to report.
+fn on_detail(take relay: Relay<Int> = Relay()) -> Call {
+  var call = Call(relay)
+  expect call.stream_second() + call.run([0, 0, 0, 0]) == "ssppd"
+  call
+}
+
+fn from_detail(lags: List<Size>) -> Text {
+  var call = on_detail()
+  call.run(lags)
+}
+
+// It takes two reports over the limit, and growth. The share that got through says what's kept.
+test from_detail {
+  [10, 20, 30, 40]     => "dddp"
+  [26, 27]             => "dp"
+  [25, 26, 26]         => "ddd"
+  [40, 0]              => "dd"
+  [40, 35, 30, 25]     => "dddd"
+  [30, 55]             => "dp"
+  [30, 56]             => "ds"
+  [30, 55, 70, 80, 81] => "dppps"
+}
+
+test "the caller may give another limit, or none" {
+  var call = on_detail(Relay(lag_limit: each(30, none)))
+  expect call.run([10, 20, 30, 40]) == "dddd"
+}
+
+test "with no limit, a lag that goes on growing costs nothing" {
+  var call = on_detail(Relay(lag_limit: none))
+  expect call.run(List.filled_by(15, i => 10 * (i + 1))) == "d".repeat(15)
+}
+
+test "lag from before a drop costs no more, and the wait to try again is as long as for loss" {
+  var call = on_detail()
+  expect call.run([30, 55, 70, 80, 60, 40]) == "dppppp"
+  expect call.run([20; 8]) == "pppppppd"
+}
+
+test "a report that's behind earns nothing, and ends a run of clean ones" {
+  var call = Call()
+  _ = call.stream_second()
+  expect call.run([0, 30, 30, 0, 0]) == "ssssp"
+}
+
+test "a link that's merely far away climbs as it would with no limit" {
+  var call = Call(each(Relay(), Relay(lag_limit: none)))
+  for _ in 0..3 { _ = call.stream_second() }
+  expect call.run([100; 12]) == "sppppddddddd"
+}
+
+test "packets that never reached the relay aren't lag" {
+  var call = on_detail()
+  for jump in [u16(500), 1000] {
+    call.next +%= jump
+    _ = call.push(:sound)
+    expect call.run([0]) == "d"
+  }
 }
 
 test "silence lengthens the wait for the layer being sent, and not for one still to be tried" {

@@ -16,8 +16,8 @@ type Call {
   on_link: Deque<u16> = Deque(),
 }
 
-fn Call.new(capacity: Capacity = 2048) -> Call {
-  Call { relay: Relay(capacity), report: Report { highest: 65_535, received: 0 } }
+fn Call.new(capacity: Capacity = 2048, lag_limit: Size? = 25) -> Call {
+  Call { relay: Relay(capacity, lag_limit), report: Report { highest: 65_535, received: 0 } }
 }
 
 fn Call.push(edit self, sequence: u16, is_link_up: Bool, layer: Layer = :sound) {
@@ -232,11 +232,12 @@ test "the source's loss isn't held against the link when a report is older than 
   expect call.hand_in(call.report) == 0
 }
 
+// With a limit on lag it may, since a slow report looks like a slow link.
 test "a perfect link never loses a layer, whatever the source loses and however reports lag" (
   seed: u16,
 ) {
   var rng = random.new(seed)
-  var call = Call(each(1, 30, 100, 2048)), on_their_way = Deque<Report>()
+  var call = Call(each(1, 30, 100, 2048), lag_limit: none), on_their_way = Deque<Report>()
   for _ in 0..rng.below(4) {
     call.stream(1)
     call.lose_at_source(u16(rng.below(61)))

@@ -1,0 +1,40 @@
+// Tells from one listener's reports whether their link is falling behind.
+//
+// The relay has no clock, so time is measured in packets of sound, which every listener is sent.
+
+import ./policy { Pace, Reception }
+
+// How things stood when a report came. Its `lag` is the sound in the history after the packet that
+// it names. `sound` and `bytes` are running totals of what has reached the relay.
+pub data Reading { highest: Size, lag: Size, sound: Size, bytes: [Size; 3] }
+
+pub type Gauge {
+  // So much of the lag is only distance.
+  pub readonly least_lag: Size? = none,
+  // The last report, if it was behind.
+  pub readonly behind: Reading? = none,
+}
+
+pub fn Gauge.new() -> Gauge { Gauge {} }
+
+// Takes each report that shows a newer number. The numbers before `counts_from` were sent with a
+// layer that has since been dropped, so their delay isn't blamed on the layers that remain.
+pub fn Gauge.read(edit self, reading: Reading, limit: Size, counts_from: Size) -> Pace {
+  least_lag = min(@least_lag else reading.lag, reading.lag)
+  @least_lag = least_lag
+  if reading.lag - least_lag <= limit {
+    @behind = none
+    return :on_time
+  }
+
+  before = replace(edit @behind, reading) else return :behind
+  if reading.lag <= before.lag or before.highest < counts_from { return :behind }
+
+  var bytes = reading.bytes
+  for layer, earlier in before.bytes { bytes[layer] -= earlier }
+  :falling_behind(Reception {
+    sent: reading.sound - before.sound,
+    lost: reading.lag - before.lag,
+    bytes,
+  })
+}

@@ -115,6 +115,108 @@ test "packets that never reached the relay aren't lag" {
   }
 }
 
+test "reports that are too small to judge loss by count for lag at once" {
+  var call = on_detail()
+  _ = call.stream_second()
+  call.report(30)
+
+  // Each of these shows one more round, and the last comes two packets of sound later.
+  call.report(29)
+  for _ in 0..2 { _ = call.push(:sound) }
+  expect not call.relay.wants_safe_point()
+  call.report(28)
+  expect call.relay.wants_safe_point()
+}
+
+test "a report that shows nothing newer neither makes a pair nor breaks one" {
+  var call = on_detail()
+  expect call.run([30]) == "d"
+  call.report(each(80, 90))
+  expect not call.relay.wants_safe_point()
+  expect call.run([40]) == "p"
+}
+
+test "a report that's behind withdraws a climb, and doesn't lengthen the wait for it" {
+  var call = Call()
+  _ = call.stream_second()
+  expect call.run([0]) == "s"
+  call.report(0)
+  _ = call.stream_second(has_safe_point: false)
+  expect call.relay.wants_safe_point()
+  expect call.run([30, 0, 0]) == "ssp"
+}
+
+// Just after a drop, says how many clean reports it takes to bring detail back. The first report
+// spans the drop, so it isn't judged.
+fn Call.reports_until_detail(edit self) -> Int {
+  _ = @run([0])
+  for count in 1..=200 {
+    if @run([0]) == "d" { return count }
+  }
+
+  panic("detail never came back")
+}
+
+test "a report that's behind shortens no wait" {
+  (lag, wait) = each((25, 4 * (8 - 4)), (26, 4 * (8 - 1)))
+  var call = on_detail()
+  expect call.run([30, 40]) == "dp" and call.reports_until_detail() == 8
+  expect call.run([lag, lag, lag, 0, 40, 50]) == "dddddp"
+  expect call.reports_until_detail() == wait
+}
+
+// From now on, the listener's reports show that so many more packets were lost.
+fn Call.lose(edit self, count: u32) {
+  @received -= count
+  for edit report in @rounds { report.received -= min(count, report.received) }
+}
+
+test "the loss in a report that's behind counts as in any other" {
+  var call = on_detail()
+  call.lose(7)
+  expect call.run([30]) == "p"
+}
+
+test "a report that's behind and has no loss ends a run of light loss" {
+  var call = on_detail()
+  for (lag, lost) in [(0, 5), (0, 5), (0, 5), (0, 5), (30, 0), (0, 10)] {
+    call.lose(u32(lost))
+    expect call.run([lag]) == "d"
+  }
+}
+
+test "loss and lag in one report lengthen the wait once, and leave the lower of their layers" {
+  (lag, lost, top) = each((40, 30, "p"), (40, 100, "s"), (56, 10, "s"))
+  var call = on_detail()
+  expect call.run([30]) == "d"
+  call.lose(u32(lost))
+  expect call.run([lag]) == top
+
+  // From sound, the picture takes two reports first.
+  expect call.reports_until_detail() == if top == "p" { 8 } else { 10 }
+}
+
+test "lag stops growing where the history ends" {
+  // These hold 30 and 31 packets of sound.
+  (capacity, tops) = each((90, "dd"), (93, "dp"))
+  var call = on_detail(Relay(capacity))
+  expect call.run([30, 50]) == tops
+}
+
+test "one slow report, or a delay that then stays the same, never costs a layer" {
+  lag = each(0..50)
+  expect from_detail([lag, 0, 0]) == "ddd" and from_detail(List.filled(8, lag)) == "d".repeat(8)
+}
+
+test "a pause that lets a distant listener catch up lowers their least lag for good" {
+  var call = Call()
+  _ = call.stream_second()
+  call.report(40)
+  call.report(0)
+  _ = call.stream_second()
+  expect call.run([40; 8]) == "s".repeat(8)
+}
+
 test "silence lengthens the wait for the layer being sent, and not for one still to be tried" {
   var call = Call()
   _ = call.stream_second()

@@ -19,13 +19,31 @@ data Entry { sequence: u16, packet: Sent?, series: Int }
 // One of a listener's numbers: the entry that it was given to, and their layers at the time.
 data Given { entry: Int, layers: List<Layer> }
 
-data Member { first: u16, layers: List<Layer>, planned: List<Layer>, given: List<Given> }
+// A report that was heeded: which of the listener's numbers it named, and how many packets the
+// relay had stored by then.
+data Heard { given: Int, lag: Int, is_behind: Bool, stored: Int }
 
-pub type Model { capacity: Int, entries: List<Entry>, members: Map<Int, Member>, series: Int }
-
-pub fn Model.new(capacity: Int) -> Model {
-  Model { capacity, entries: [], members: Map(), series: 0 }
+data Member {
+  first: u16,
+  layers: List<Layer>,
+  planned: List<Layer>,
+  given: List<Given>,
+  reports: List<Heard> = [],
+  // How many numbers they'd been given when they last dropped a layer.
+  dropped_at: Int = 0,
 }
+
+pub type Model {
+  capacity: Int,
+  lag_limit: Int?,
+  entries: List<Entry> = [],
+  members: Map<Int, Member> = Map(),
+  series: Int = 0,
+  // The packets in the order that they came.
+  stored: List<Sent> = [],
+}
+
+pub fn Model.new(capacity: Int, lag_limit: Int?) -> Model { Model { capacity, lag_limit } }
 
 pub fn Model.has(self, id: Int) -> Bool { @members.has(id) }
 
@@ -52,6 +70,43 @@ pub fn Model.next_sequence(self, id: Int) -> u16 {
   u16.wrap(@members[id].first + @members[id].given.size)
 }
 
+pub fn Model.planned(self, id: Int) -> Layer? { @members[id].planned.last() }
+
+pub fn Model.numbers_given(self, id: Int) -> Int { @members[id].given.size }
+
+// Takes a report that shows no loss, of the number that's so far back from the listener's newest.
+// Returns whether it may earn them a layer, which the model leaves to the relay.
+pub fn Model.report(edit self, id: Int, back: Int) -> Bool {
+  edit member = @members[id]
+  given = member.given.size - 1 - back
+  if member.reports.any(earlier => earlier.given >= given) { return false }
+
+  later = @entries[member.given[given].entry + 1..].last_items(@capacity)
+  lag = later.count(entry => entry.packet?.layer == :sound)
+  is_behind = @lag_limit is some(limit) and member.reports.any(earlier => lag > earlier.lag + limit)
+  last = member.reports.last()
+  member.reports.push(Heard { given, lag, is_behind, stored: @stored.size })
+  if not is_behind { return true }
+
+  var keep = member.layers.size
+  if last is some(first)
+      and first.is_behind
+      and lag > first.lag
+      and first.given >= member.dropped_at {
+    between = @stored[first.stored..]
+    sound = between.count(packet => packet.layer == :sound)
+    all_bytes = between.sum(bytes_of)
+    basic_bytes = between.filter(packet => packet.layer != :detail).sum(bytes_of)
+    holds_picture = all_bytes * (sound - (lag - first.lag)) >= basic_bytes * sound
+    keep = if holds_picture { max(keep - 1, 1) } else { 1 }
+  }
+
+  member.planned.truncate(keep)
+  false
+}
+
+fn bytes_of(packet: Sent) -> Int { "{packet.serial}".size }
+
 pub fn Model.missing(self) -> List<u16> {
   @entries.last_items(min(@capacity, 16_384))
     .filter(entry => entry.packet is none and entry.series == @series)
@@ -66,9 +121,13 @@ pub fn Model.push(edit self, packet: Sent) -> (Fate, List<Output>) {
   }
 
   if packet.is_safe_point {
-    for _, edit member in @members { member.layers = member.planned }
+    for _, edit member in @members {
+      if member.planned.size < member.layers.size { member.dropped_at = member.given.size }
+      member.layers = member.planned
+    }
   }
 
+  @stored.push(packet)
   (:newest, @add(packet.sequence, packet))
 }
 
@@ -89,6 +148,7 @@ fn Model.push_old(edit self, packet: Sent) -> (Fate, List<Output>) {
     if @entries[at].sequence != packet.sequence or @entries[at].series != @series { continue }
     if @entries[at].packet is not none { return (:duplicate, []) }
     @entries[at].packet = packet
+    @stored.push(packet)
     return (:late, @outputs_for(at))
   }
 

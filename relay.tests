@@ -174,6 +174,7 @@ test "a restarted source carries on each listener's numbers, and can't fill an o
 // With so few listeners and such short jumps, the steps often run into each other.
 type Member = Int where 0 <= it <= 2
 type Jump = Int where -12 <= it <= 4
+type Back = Int where 0 <= it <= 12
 
 type Step =
   | next(Layer, Bool)
@@ -181,13 +182,14 @@ type Step =
   | join(Member, u16)
   | leave(Member)
   | plan(Member, Layer)
+  | report(Member, Back)
   | restart(u16)
 
 // The real relay and the model, which are given the same steps.
 type Pair { relay: Relay<Int>, model: Model, newest: u16, serial: Int = 0 }
 
-fn Pair.new(capacity: Capacity, newest: u16) -> Pair {
-  Pair { relay: Relay(capacity), model: Model(capacity), newest }
+fn Pair.new(capacity: Capacity, newest: u16, lag_limit: Size? = 0) -> Pair {
+  Pair { relay: Relay(capacity, lag_limit), model: Model(capacity, lag_limit), newest }
 }
 
 fn output_of(id: Int, delivery: Delivery) -> Output {
@@ -210,6 +212,22 @@ fn Pair.push(edit self, jump: Int, layer: Layer, is_safe_point: Bool) {
   expect outputs.sorted_by(output => output.id) == expected
 }
 
+// The report counts so many packets that it can't show loss, and only its lag can cost a layer.
+fn Pair.report(edit self, id: Int, back: Int) {
+  highest = @model.next_sequence(id) -% u16(back + 1)
+  received = u32(1000 * (@model.numbers_given(id) - back))
+  @relay.report(id, Report { highest, received })
+  may_earn = @model.report(id, back)
+
+  choice = @relay.listeners[id].policy.choice
+  planned = @model.planned(id) else panic("everyone has sound")
+  if may_earn and Int(choice) == Int(planned) + 1 {
+    @model.plan(id, choice)
+  } else {
+    expect choice == planned
+  }
+}
+
 fn Pair.step(edit self, step: Step) {
   match step {
     :next(layer, is_safe_point) => @push(1, layer, is_safe_point)
@@ -226,6 +244,7 @@ fn Pair.step(edit self, step: Step) {
       @relay.plan_switch(id, top)
       @model.plan(id, top)
     }
+    :report(id, back) => if @model.has(id) and back < @model.numbers_given(id) { @report(id, back) }
     :restart(newest) => {
       @relay.restart_source()
       @model.restart_source()
@@ -270,14 +289,14 @@ test "it sends and repairs as the model does" (
   }
 }
 
-fn random_step(edit rng: random.Rng) -> Step {
+fn random_step(edit rng: random.Rng, may_plan: Bool = true) -> Step {
   layer = Layer.all[rng.below(3)]
   id = rng.below(3)
   match rng.below(200) {
     0 => :leave(id)
     1 => :restart(u16.wrap(rng.next()))
     2..=9 => :join(id, 65_535 - u16(rng.below(50)))
-    10..=49 => :plan(id, layer)
+    10..=49 if may_plan => :plan(id, layer)
     50..=99 => :jump(rng.between(-12, 4), layer, rng.chance(0.3))
     else => :next(layer, rng.chance(0.3))
   }
@@ -290,6 +309,20 @@ test "it keeps to the model on long runs" {
   for _ in 0..1500 {
     pair.step(random_step(edit rng))
     pair.compare_repairs(depth: 42)
+  }
+}
+
+// Here the listener's reports fall behind and catch up by turns, and most switches are their doing.
+test "it judges lag as the model does" (seed: u16) {
+  var rng = random.new(seed), back = 0
+  var pair = Pair(each(4, 25, 100), 65_400, lag_limit: each(0, 3, none))
+  pair.step(:join(0, 65_500))
+  for _ in 0..60 {
+    for _ in 0..rng.below(12) { pair.step(random_step(edit rng, may_plan: false)) }
+    if rng.chance(0.2) { pair.step(:plan(0, :detail)) }
+    back = if rng.chance(0.15) { 0 } else { max(back + rng.between(-3, 5), 0) }
+    if pair.model.has(0) and back < pair.model.numbers_given(0) { pair.report(0, back) }
+    pair.compare_repairs(depth: 0)
   }
 }
 

@@ -20,6 +20,9 @@ pub fn Gauge.new() -> Gauge { Gauge {} }
 // Takes each report that shows a newer number. The numbers before `counts_from` were sent with a
 // layer that has since been dropped, so their delay isn't blamed on the layers that remain.
 pub fn Gauge.read(edit self, reading: Reading, limit: Size, counts_from: Size) -> Pace {
+  // One slow report is never held against a link, and nor is a lag that's steady or shrinking.
+  claim if result is :falling_behind(_) { (old @behind) is some(last) and last.lag < reading.lag }
+
   least_lag = min(@least_lag else reading.lag, reading.lag)
   @least_lag = least_lag
   if reading.lag - least_lag <= limit {

@@ -131,6 +131,15 @@ pub spec fn History.awaits(self, sequence: u16) -> Bool {
   }
 }
 
+// How many of the kept positions, from this one on, have a packet of sound.
+pub spec fn History.kept_sound(self, position: Int) -> Int {
+  decreases @end - position
+
+  if position >= @end { return 0 }
+  first = max(position, @start())
+  Int(@slot_at(first).layer == :sound) + @kept_sound(first + 1)
+}
+
 // Whether this history only adds to an older one. It may have filled a hole or forgotten its oldest
 // positions, but it hasn't changed a packet.
 pub spec fn History.continues(self, older: History) -> Bool {
@@ -250,7 +259,11 @@ pub fn History.sound_count(self) -> Size { @sound.count() }
 
 // Counts the packets of sound that are kept, from a position on. A hole isn't one.
 pub fn History.sound_from(self, position: Size) -> Size {
-  @sound.count() - @sound.count_before(position)
+  claim result == @kept_sound(position)
+
+  before = @sound.count_before(position)
+  proof sound_counts(self, position, before - @sound.forgotten)
+  @sound.count() - before
 }
 
 pub fn History.place(self, position: Size) -> Place {

@@ -17,7 +17,7 @@ pub type Meter {
   // Where the sample that's being gathered begins.
   baseline: Totals,
   // `through`, in the newest report.
-  acknowledged: Size,
+  pub readonly acknowledged: Size,
   // A sample that begins before this number isn't used.
   pub readonly counts_from: Size = 0,
   // The listener's next number at the last check for silence.

@@ -65,6 +65,21 @@ pub fn Policy.judge(edit self, top: Layer, reception: Reception?, pace: Pace = :
     Int(@choice) >= Int(old @choice)
   }
 
+  // A link that's falling behind is relieved too, and its wait grows once, whatever its loss.
+  claim if pace is :falling_behind(_) {
+    (@choice == :sound or Int(@choice) < Int(top))
+      and (top == :sound or @has_backed_off(old self, top))
+  }
+
+  // One that's merely behind shortens no wait, and unless it has loss, keeps what it's being sent.
+  claim if pace is :behind {
+    @clean == 0 and every layer in 0..3 { @waits[layer] >= (old @waits)[layer] }
+  }
+
+  claim if pace is :behind and (reception is not some(sample) or sample.lost * 50 <= sample.sent) {
+    Int(@choice) == min(Int(top), Int(old @choice)) and @waits == old @waits
+  }
+
   // Layers are tried one at a time.
   claim @choice == old @choice or Int(@choice) <= Int(top) + 1
 

@@ -57,6 +57,44 @@ spec fn is_safe_to_ask_for(history: History, sequence: u16) -> Bool {
   every more in 0..=16_384 { i16.wrap(sequence - (newest + more)) <= 0 }
 }
 
+// Whether a report with this lag is behind.
+spec fn Listener.is_behind(self, lag: Int, limit: Size?) -> Bool {
+  limit is some(most) and @gauge.least_lag is some(least) and lag > least + most
+}
+
+// Whether it's also the second in a row, with the greater lag, since the listener's last drop.
+spec fn Listener.is_falling_behind(self, lag: Int, limit: Size?) -> Bool {
+  @is_behind(lag, limit)
+    and @gauge.behind is some(first)
+    and first.lag < lag
+    and first.highest >= @meter.counts_from
+}
+
+// Whether a listener is as a report of this position should leave them, as far as its lag goes.
+spec fn Listener.has_judged_lag(
+  self,
+  before: Listener,
+  history: History,
+  position: Int,
+  limit: Size?,
+) -> Bool {
+  number = before.ledger().number_at(history.stream, position)
+  if number < before.meter.acknowledged { return identical(self, before) }
+
+  lag = history.kept_sound(position + 1)
+  choice = Int(@policy.choice)
+  top = Int(before.ledger().top)
+  (limit is none
+      or (@gauge.least_lag is some(least) and least == min(before.gauge.least_lag else lag, lag)))
+    and if before.is_behind(lag, limit) {
+      (@gauge.behind is some(last) and last.lag == lag and last.highest == number)
+        and choice <= min(top, Int(before.policy.choice))
+        and (not before.is_falling_behind(lag, limit) or choice <= max(top - 1, 0))
+    } else {
+      limit is none or @gauge.behind is none
+    }
+}
+
 spec fn have_same_ids<Id: Key + Copy + Owned>(a: Map<Id, Listener>, b: Map<Id, Listener>) -> Bool {
   (every id, _ in a { b.has(id) }) and every id, _ in b { a.has(id) }
 }
@@ -65,6 +103,7 @@ spec fn have_same_ids<Id: Key + Copy + Owned>(a: Map<Id, Listener>, b: Map<Id, L
 // before.
 spec fn Listener.has_switched(self, before: Listener, position: Int) -> Bool {
   identical(@policy, before.policy)
+    and identical(@gauge, before.gauge)
     and @numbering.current.top == before.policy.choice
     and @numbering.current.first_position <= position
     and @ledger().continues(before.ledger(), position)
@@ -73,11 +112,12 @@ spec fn Listener.has_switched(self, before: Listener, position: Int) -> Bool {
 // Whether a check of the links has dropped a listener to sound, and blamed the layer that they were
 // being sent, if they were silent themselves, and has otherwise left their policy alone.
 spec fn Listener.is_checked(self, before: Listener, history: History) -> Bool {
-  if before.meter.is_silent(before.next_number(history)) {
-    @policy.choice == :sound and @policy.has_backed_off(before.policy, before.ledger().top)
-  } else {
-    identical(@policy, before.policy)
-  }
+  identical(@gauge, before.gauge)
+    and if before.meter.is_silent(before.next_number(history)) {
+      @policy.choice == :sound and @policy.has_backed_off(before.policy, before.ledger().top)
+    } else {
+      identical(@policy, before.policy)
+    }
 }
 
 // Whether a relay only adds to an older one. It has the same packets, as far as it has kept them,

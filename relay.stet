@@ -47,6 +47,13 @@ pub type Relay<Id: Key + Copy + Owned> {
   // No call changes what a number stands for.
   claim every pub method { @continues(old self) }
   claim every pub method except [join, leave] { have_same_ids(@listeners, old @listeners) }
+  claim every pub method { @lag_limit == old @lag_limit }
+  // Only a report can change what's known of a listener's lag.
+  claim every pub method except [report] {
+    every id, listener in @listeners {
+      listener.gauge == ((old @listeners).get(id)?.gauge else Gauge())
+    }
+  }
   // Only a packet from the source can change anyone's layers or numbers.
   claim every pub method except [push] {
     @history.end == old @history.end and every id, listener in @listeners {
@@ -326,6 +333,26 @@ pub fn Relay.report(edit self, id: Id, report: Report) fails Refusal {
     }
   }
 
+  // A report that's behind earns nothing, and a second with a greater lag costs a layer.
+  claim if (old @listeners).get(id) is some(was) and @listeners.get(id) is some(listener) {
+    every position in 0..@history.end {
+      if was.knows_as(@history, position, report.highest) {
+        listener.has_judged_lag(was, @history, position, @lag_limit)
+      }
+    }
+  }
+
+  // Lag is held against a listener in no other case, and so never with the limit off.
+  claim before Policy.judge(_, _, _, pace) {
+    (old @listeners).get(id) is some(was) and every position in 0..(old @history).end {
+      lag = (old @history).kept_sound(position + 1)
+      if was.knows_as(old @history, position, report.highest) {
+        (pace is :on_time) == not was.is_behind(lag, old @lag_limit)
+          and (pace is :falling_behind(_)) == was.is_falling_behind(lag, old @lag_limit)
+      }
+    }
+  }
+
   numbering = @listeners.get(id)?.numbering else fail :not_joined
   next = numbering.next_number(@history)
   highest = unwrap(report.highest, near: next)
@@ -339,6 +366,14 @@ pub fn Relay.report(edit self, id: Id, report: Report) fails Refusal {
     current_span_is_last(numbering, @history, position)
   }
 
+  prove every position in 0..@history.end {
+    if @listeners[id].knows_as(@history, position, report.highest) {
+      @listeners[id].is_only_position_of(@history, position, highest)
+    }
+  } by {
+    one_position(@listeners[id], @history, report.highest, highest, position)
+  }
+
   // A hole that was filled after the reported packet went out may or may not be in the report.
   (unreported, fewest_holes, most_holes) = match numbering.origin(@history, highest) {
     :kept(position, _) =>
@@ -349,6 +384,13 @@ pub fn Relay.report(edit self, id: Id, report: Report) fails Refusal {
       (@history.start(), max(fewest, 0), @history.most_holes_then)
     }
     :never_sent => fail :impossible_report
+  }
+
+  prove every position in 0..@history.end {
+    if @listeners[id].knows_as(@history, position, report.highest) {
+      numbering.ledger.number_at(@history.stream, position) == highest
+        and @history.kept_sound(position + 1) == @history.kept_sound(unreported)
+    }
   }
 
   totals = @totals(highest + 1, fewest_holes, report.received)

@@ -50,3 +50,19 @@ proof fn track_ranks(
 
   claim count == rank(stream, top, position)
 }
+
+// `at` is how many of the kept packets of sound come before this position.
+proof fn sound_counts(history: History, position: Int, at: Int) {
+  spec sound = history.sound.items()
+
+  require 0 <= at <= sound.size
+  require at == 0 or sound[at - 1] < position
+  require at == sound.size or sound[at] >= position
+  decreases history.end - position
+
+  claim history.kept_sound(position) == sound.size - at
+
+  if position < history.end {
+    sound_counts(history, position + 1, at + Int(at < sound.size and sound[at] == position))
+  }
+}

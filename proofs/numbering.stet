@@ -50,7 +50,6 @@ proof fn span_leads_back(numbering: Numbering, history: History, i: Int, number:
     number < ledger.number_at(stream, history.start())
   }
 
-  span_numbers(numbering, history, i, end)
   span_numbers(numbering, history, i, history.start())
   if end <= history.start() { numbers_rise(ledger, stream, end, history.start()) }
 

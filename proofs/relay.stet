@@ -33,13 +33,6 @@ proof fn one_position(
   claim listener.is_only_position_of(history, position, number)
 
   prove ledger.number_at(stream, position) == number
-  prove every other in 0..history.end {
-    if ledger.has_number(stream, other) and ledger.number_at(stream, other) == number {
-      other == position
-    }
-  } by {
-    numbers_rise(ledger, stream, min(position, other), max(position, other))
-  }
 }
 
 spec fn differ_only_in_meters<Id: Key + Copy + Owned>(

@@ -41,6 +41,12 @@ pub fn Track.count_before(self, position: Size) -> Size {
     if @position_at(rank) is some(other) { (rank < result) == (other < position) }
   }
 
+  // Most calls are about the newest packet, which needs no search.
+  last = @positions.size - 1
+  if last > 0 and @positions[last - 1] < position {
+    return @forgotten + last + Int(@positions[last] < position)
+  }
+
   @forgotten + @positions.size.partition_point(i => @positions[i] < position)
 }
 

@@ -13,7 +13,8 @@ None.
 7. Another listener's link or reports never change my layers.
 8. If my link falls further and further behind, I lose detail or picture, and I'm still sent all the
    sound. The relay sees that only as far back as its history goes, and only with a limit on lag.
-9. One slow report, or a steady delay, never costs me a layer. Delay is measured in packets of sound.
+9. One slow report, or a steady delay, never costs me a layer. Delay is measured in packets of sound,
+   so a distant listener's is steady only while the sound reaches the relay at a steady rate.
 10. With the limit on lag off, only loss and silence decide my layers.
 
 ## Other rules

@@ -71,12 +71,16 @@ A packet that's missing when later ones arrive keeps a number for every listener
 - A report that's behind earns nothing and shortens no wait. It ends a run of clean reports, and withdraws a climb that's waiting for a safe point. Its loss counts as usual.
 - Two reports in a row that are behind, the second with the greater lag, cost a layer, if both name packets sent since the listener last dropped one. The share that got through is then the sound that reached the relay between them, less the growth in lag, over that same sound. If it wouldn't hold the basic picture, the listener goes straight to sound.
 - A listener whose reports stop goes straight to sound too.
-- Each time a top layer is lost in one of those ways, the wait before trying it again is four times as long, up to 120 reports. Loss and lag together lengthen it once. Each clean report with that layer takes one off the wait.
+- Each time a top layer is lost in one of those ways, the wait before trying it again is four times as long, up to 120 reports. Loss and lag together lengthen it once. Each clean report with that layer takes one off the wait, unless it's behind.
 - Packets that never reached the relay, or reached it late, aren't held against a listener's link as loss.
 
 Lag has two limits:
 - **The relay can't tell a slow report from a slow link.** Reports that take longer and longer to come back cost a layer, even if the packets arrive on time.
 - **It can't see lag beyond its history.** A report of an older packet lags by just the sound that's kept, so its lag stops growing. Give it a `capacity` that holds several seconds of all the layers, and more than your farthest listener's delay. The default holds over ten seconds at 200 packets a second.
+
+Two things follow from those rules:
+- **Distant listeners need steady sound.** While the source's sound pauses or is lost, lag shrinks, and that lowers a listener's least lag for as long as they stay. If their usual lag is more than `lag_limit` above that, its return can cost them a layer, and they won't climb again until they rejoin. A limit above your farthest listener's usual lag avoids that.
+- **A lag that isn't growing costs nothing, however long it is.** After a failed try, a link with little room to spare drains slowly. With a deep queue, a simulated 250 kbit/s phone kept the 240 kbit/s picture, and had 58% of its sound over two seconds late. At 300 kbit/s that was 12%, and at 600 or 700, none.
 
 ## The demo
     stet build demo/main.stet -o tmp/demo && tmp/demo
@@ -97,8 +101,8 @@ A listener costs a few hundred bytes, and a few words more for each recent switc
 
 | Listeners | A delivery | A report | A repair | Peak memory |
 |-:|-:|-:|-:|-:|
-| 2,000 | 2.4 ns | 45 ns | 110 ns | 48 MB, of which 39 MB is payloads |
-| 100,000 | 2.1 ns | 66 ns | 150 ns | 104 MB |
+| 2,000 | 2.5 ns | 60 ns | 170 ns | 48 MB, of which 39 MB is payloads |
+| 100,000 | 2.2 ns | 100 ns | 215 ns | 110 MB |
 
 ## What's proved, and what's tested
 These are proved of `Relay`'s own calls, after any series of earlier ones:
@@ -107,13 +111,14 @@ These are proved of `Relay`'s own calls, after any series of earlier ones:
 - **Switches.** A listener's top layer changes only at a safe point that's the newest packet, and then to what their own policy chose. No call changes the layers that they had earlier in the stream.
 - **No gaps.** Each newest packet that a listener is sent has their next number, after one for each packet that the source's numbers jumped over. A skipped packet uses up none.
 - **Repairs.** While a packet is in the history, asking for its number gives the source's number for it and just what `push` sent, whatever has happened since, as long as the listener hasn't left. After that the answer is `expired`, or `never_sent` once the listener is over 32,768 numbers further on. It's never another packet, until 65,536 numbers have passed and the number is given out again.
-- **Neighbors.** Joining, leaving and reporting change nothing of any other listener's, or of the history. `check_links` lowers a listener's choice just when they've been silent themselves.
+- **Neighbors.** Joining, leaving and reporting change nothing of any other listener's, or of the history. `check_links` lowers a listener's choice just when they've been silent themselves. It then lengthens the wait for the layer that they were being sent, unless it was already due to be dropped, and changes no other wait.
 - **Reports.** A report is accepted just when it names one of the listener's last 32,768 numbers. It never raises their choice more than one layer above what's being sent, and raises it only if that number is from their last switch or later.
+- **Lag.** A report's lag is the count of sound in the history after the packet that it names, and only a listener's own reports change their least lag. A report that's behind never raises their choice, and withdraws a waiting climb. A second in a row with a greater lag chooses a lower layer than is being sent, unless that's sound or the first is from before the last drop. The policy is told that a link is behind, or falling behind, in just those cases, and so never with the limit off. That the relay keeps track of the last drop, and of the newest number reported, is only tested.
 - **Repeats.** A copy of a packet that's been kept since the last restart changes nothing, so it never counts toward a restart. `check_links` leaves the history alone unless it has counted over 20 strays, and no new packet, since the last check.
 
-These limits are proved of the policy alone. That `report` hands it the right loss, and every sample that it should, is only tested. Over 10% loss always chooses a lower layer than the one being sent, unless that's sound. Over 2% never raises the choice, and 2% or less never lowers it.
+These limits are proved of the policy alone. That `report` hands it the right loss, and every sample that it should, is only tested. Over 10% loss always chooses a lower layer than the one being sent, unless that's sound. Over 2% never raises the choice. With 2% or less, a report that isn't behind never lowers it, and one that's behind but not falling behind only withdraws a climb. So one slow report, or a steady lag, costs no layer. Falling behind lengthens the wait for a layer that wasn't already due to be dropped, once, with or without loss, and a report that's merely behind shortens none.
 
-The first sending reads one set of tables and a repair reads another, so it's also proved that they agree: the routes and the planned switches with each listener's numbering, and the history's tracks with its slots. The claims are in relay.stet, in terms that promises.stet and ledger.stet define. `stet prove` in a program that imports the package proves part of this again, which takes some 15 seconds the first time.
+The first sending reads one set of tables and a repair reads another, so it's also proved that they agree: the routes and the planned switches with each listener's numbering, and the history's tracks with its slots. The claims are in relay.stet, in terms that promises.stet and ledger.stet define. `stet prove` in a program that imports the package proves part of this again, which takes some 25 seconds the first time.
 
 Where the proofs stop:
 - They cover calls that return. Indexes and sums are checked at run time, and that no call panics is only tested, with nonsense reports among the inputs.
@@ -121,8 +126,8 @@ Where the proofs stop:
 - They take a packet's 16-bit number to mean the nearest one to the newest. That a source which is out of step does get restarted is only tested.
 
 These are only tested:
-- That reports lead to the right choice. That covers measuring loss, telling a link's loss from the source's, finding silence, the waits between tries, and what an overloaded link keeps. The tests include reports that lag, resends that overtake them, pauses in the stream, links too full to report, and listeners who join after the source has lost packets.
+- That reports lead to the right choice. That covers measuring loss, telling a link's loss from the source's, finding silence, the count of reports between tries, and what an overloaded link keeps. The tests include reports that lag, links that queue up to five minutes, resends that overtake them, pauses in the stream, links too full to report, and listeners who join after the source has lost packets.
 - That a listener is sent the very same stream alone as among others.
 - That each payload is stored once, through switches, late packets and repairs, and the figures for speed and memory.
 
-Sending and repairs are also compared with a plain model that records every number for every listener, on generated and long random runs with loss, reordering, duplicates, restarts and wrapping.
+Sending, repairs and the judging of lag are also compared with a plain model that records every number and report for every listener, on generated and long random runs with loss, reordering, duplicates, restarts and wrapping.

@@ -217,6 +217,29 @@ test "a pause that lets a distant listener catch up lowers their least lag for g
   expect call.run([40; 8]) == "s".repeat(8)
 }
 
+test "so does a spell of lost sound at the source, and the lag's return then costs a layer" {
+  var call = Call()
+  for _ in 0..4 { _ = call.stream_second() }
+  expect call.run([150; 12]).ends_with("d")
+
+  // For three seconds, every other packet of sound is lost before the relay.
+  for _ in 0..3 {
+    call.report(150)
+    for round in 0..50 {
+      if round % 2 == 0 {
+        _ = call.push(:sound, is_safe_point: round == 0)
+      } else {
+        call.next +%= 1
+      }
+
+      _ = call.push(:picture)
+      call.rounds.push(call.push(:detail) else panic("the listener has detail"))
+    }
+  }
+
+  expect call.run([150; 30]) == "ddd" + "p".repeat(27)
+}
+
 test "silence lengthens the wait for the layer being sent, and not for one still to be tried" {
   var call = Call()
   _ = call.stream_second()

@@ -10,12 +10,16 @@ None.
 4. A packet that was skipped on purpose leaves no gap in my numbers.
 5. When I ask for a number again, I get the packet that had that number, and never another.
 6. Each payload is stored once, however many of us are listening.
-7. Another listener's link or reports never change my layers.
+7. Nobody else's link, reports, budget or repairs change what I'm sent.
 8. If my link falls further and further behind, I lose detail or picture, and I'm still sent all the
-   sound. The relay sees that only as far back as its history goes, and only with a limit on lag.
+   sound. The relay sees that only as far back as its history goes, and only with a limit on lag. A
+   queue that barely changes for ten reports passes for distance.
 9. One slow report, or a steady delay, never costs me a layer. Delay is measured in packets of sound,
-   so a distant listener's is steady only while the sound reaches the relay at a steady rate.
-10. With the limit on lag off, only loss and silence decide my layers.
+   so a distant listener's is steady only while the sound reaches the relay at a steady rate. Once it
+   has been steady again for ten reports, it no longer keeps me from climbing.
+10. With the limit on lag off, only loss, silence and my own budget decide my layers.
+11. Whenever a safe point sets my layers, they fit my budget.
+12. No resend of picture or detail exceeds my spare, and no budget costs me any sound.
 
 ## Other rules
 - Nobody climbs while they're sent nothing, since they have nothing to report on.
@@ -59,3 +63,16 @@ None.
 - What was lost in a restart leaves no gap, and can't be repaired.
 - A listener who leaves and joins again is a newcomer, and can't repair what they had before. A
   request from before they left is read in their new numbers, so give them a new `first_sequence`.
+- A late packet of sound counts toward the 50 in a second, and the packet that ends a second belongs
+  to it. If that packet is a safe point, it goes by the costs from before that second ended.
+- A climb that no longer fits the budget is withdrawn at the next safe point, though the listener
+  isn't waiting to switch. One that still fits goes ahead, even without a tenth to spare.
+- A layer that's dropped for a budget is dropped like any other: loss and lag from before the drop no
+  longer count, and a request for it is answered as given up.
+- Until the first second ends, a listener with a budget has no spare, so any resend of picture or
+  detail is over budget.
+- A resend uses up spare when it's answered, whether or not the caller sends it. Spare isn't carried
+  over to the next second, and nor is what sound and fillers took beyond it.
+- A listener who leaves loses their budget, and the count of their resends.
+- The tenth report in a row that's behind is still the first of a pair. If the next is behind even
+  the new least lag, that costs a layer. A report that's ignored isn't one of the ten.

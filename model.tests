@@ -36,14 +36,19 @@ data Member {
 pub type Model {
   capacity: Int,
   lag_limit: Int?,
+  sound_per_second: Int,
   entries: List<Entry> = [],
   members: Map<Int, Member> = Map(),
   series: Int = 0,
   // The packets in the order that they came.
   stored: List<Sent> = [],
+  // How many had come when each second ended.
+  second_ends: List<Int> = [],
 }
 
-pub fn Model.new(capacity: Int, lag_limit: Int?) -> Model { Model { capacity, lag_limit } }
+pub fn Model.new(capacity: Int, lag_limit: Int?, sound_per_second: Int) -> Model {
+  Model { capacity, lag_limit, sound_per_second }
+}
 
 pub fn Model.has(self, id: Int) -> Bool { @members.has(id) }
 
@@ -107,6 +112,24 @@ pub fn Model.report(edit self, id: Int, back: Int) -> Bool {
 
 fn bytes_of(packet: Sent) -> Int { "{packet.serial}".size }
 
+fn size_of(packet: Sent) -> Int { bytes_of(packet) + 40 }
+
+fn Model.store(edit self, packet: Sent) {
+  @stored.push(packet)
+  this_second = @stored[(@second_ends.last() else 0)..]
+  if this_second.count(each => each.layer == :sound) == @sound_per_second {
+    @second_ends.push(@stored.size)
+  }
+}
+
+pub fn Model.cost(self, top: Layer) -> Int? {
+  end = try @second_ends.last()
+  start = @second_ends.get(@second_ends.size - 6) else 0
+  seconds = min(@second_ends.size, 5)
+  total = @stored[start..end].filter(packet => Int(packet.layer) <= Int(top)).sum(size_of)
+  (total + seconds - 1) / seconds
+}
+
 pub fn Model.missing(self) -> List<u16> {
   @entries.last_items(min(@capacity, 16_384))
     .filter(entry => entry.packet is none and entry.series == @series)
@@ -127,7 +150,7 @@ pub fn Model.push(edit self, packet: Sent) -> (Fate, List<Output>) {
     }
   }
 
-  @stored.push(packet)
+  @store(packet)
   (:newest, @add(packet.sequence, packet))
 }
 
@@ -148,7 +171,7 @@ fn Model.push_old(edit self, packet: Sent) -> (Fate, List<Output>) {
     if @entries[at].sequence != packet.sequence or @entries[at].series != @series { continue }
     if @entries[at].packet is not none { return (:duplicate, []) }
     @entries[at].packet = packet
-    @stored.push(packet)
+    @store(packet)
     return (:late, @outputs_for(at))
   }
 

@@ -7,6 +7,7 @@ pub module
 
 part promises, proofs/relay
 
+import ./costs { Tally }
 import ./gauge { Gauge, Reading }
 import ./history { History }
 import ./layers
@@ -21,6 +22,7 @@ pub type Layer = layers.Layer
 pub type Packet = packets.Packet
 pub type Delivery = packets.Delivery
 pub type Capacity = history.Capacity
+pub type PacketRate = costs.PacketRate
 
 // A source that has paused may still resend a few packets that are too old to recognize.
 const most_stray_packets = 20
@@ -29,6 +31,7 @@ const most_stray_packets = 20
 pub type Relay<Id: Key + Copy + Owned> {
   history: History,
   lag_limit: Size?,
+  tally: Tally,
   listeners: Map<Id, Listener> = Map(),
   // The listeners by their top layer, each with the offset of their current span. Forwarding the
   // newest packet reads only this, and never visits a listener who doesn't get that packet.
@@ -134,11 +137,19 @@ Refusal is Shown {
 // A report is behind if it lags by over `lag_limit` packets of sound more than that listener's
 // reports did at their best. The default is half a second at 50 packets a second. With none, lag
 // counts for nothing.
-pub fn Relay.new(capacity: Capacity = 2048, lag_limit: Size? = 25) -> Relay<Id> {
+//
+// For costs, a packet's size is its payload plus `header_size`, and a second ends each time that
+// `sound_per_second` packets of sound have been accepted.
+pub fn Relay.new(
+  capacity: Capacity = 2048,
+  lag_limit: Size? = 25,
+  header_size: Size = 40,
+  sound_per_second: PacketRate = 50,
+) -> Relay<Id> {
   claim result.history.capacity == capacity and result.listeners.is_empty()
   claim result.lag_limit == lag_limit
 
-  Relay { history: History(capacity), lag_limit }
+  Relay { history: History(capacity), lag_limit, tally: Tally(header_size, sound_per_second) }
 }
 
 // Adds a listener, who gets sound from the next packet on.
@@ -175,6 +186,10 @@ pub fn Relay.top_layer(self, id: Id) -> Layer? {
 
   @listeners.get(id)?.numbering.current.top
 }
+
+// What a layer and those beneath it take, in bytes a second, averaged over the last five seconds.
+// Returns none until the first second has ended.
+pub fn Relay.cost(self, layer: Layer) -> Size? { (try @tally.costs)[Int(layer)] }
 
 // Whether any listener is waiting to switch. A source that can make a safe point on demand can be
 // asked for one.
@@ -282,11 +297,13 @@ pub fn Relay.push(edit self, packet: Packet, send: fn(Id, Delivery)) -> ignorabl
       }
 
       @forward_newest(packet, place, send)
+      @tally.add(packet)
       :newest
     }
     // Even if it's a safe point, it's too late to switch: the packets after it have their numbers.
     :late(position) => {
       @forward_late(packet, @history.place(position), send)
+      @tally.add(packet)
       :late
     }
     :duplicate => {

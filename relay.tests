@@ -188,8 +188,13 @@ type Step =
 // The real relay and the model, which are given the same steps.
 type Pair { relay: Relay<Int>, model: Model, newest: u16, serial: Int = 0 }
 
+// Seconds are short, so that many pass in a run.
 fn Pair.new(capacity: Capacity, newest: u16, lag_limit: Size? = 0) -> Pair {
-  Pair { relay: Relay(capacity, lag_limit), model: Model(capacity, lag_limit), newest }
+  Pair {
+    relay: Relay(capacity, lag_limit, sound_per_second: 2),
+    model: Model(capacity, lag_limit, sound_per_second: 2),
+    newest,
+  }
 }
 
 fn output_of(id: Int, delivery: Delivery) -> Output {
@@ -210,6 +215,7 @@ fn Pair.push(edit self, jump: Int, layer: Layer, is_safe_point: Bool) {
   (fate, expected) = @model.push(Sent { sequence, layer, serial: @serial, is_safe_point })
   expect arrival.name == fate.name
   expect outputs.sorted_by(output => output.id) == expected
+  for top in Layer.all { expect @relay.cost(top) == @model.cost(top) }
 }
 
 // The report counts so many packets that it can't show loss, and only its lag can cost a layer.

@@ -1,0 +1,52 @@
+// What each layer of the stream costs a listener, in bytes a second.
+//
+// The relay has no clock, so a second is a fixed count of packets of sound.
+
+import ./layers { Layer }
+import ./packets { Packet }
+
+const seconds_averaged = 5
+
+pub type PacketRate = Int where it >= 1
+
+// For each top layer, the cost of that layer and those beneath it.
+pub type Costs = [Size; 3]
+
+pub type Tally {
+  pub readonly header_size: Size,
+  sound_per_second: PacketRate,
+  // How many seconds have ended.
+  pub readonly seconds: Size = 0,
+  // There are none until the first has.
+  pub readonly costs: Costs? = none,
+  // The packets of sound in this second so far, and the size of each layer's packets.
+  sound: Size = 0,
+  sizes: [Size; 3] = [0; 3],
+  // A ring of those sizes for the last whole seconds.
+  recent: [[Size; 3]; seconds_averaged] = [[0; 3]; seconds_averaged],
+}
+
+pub fn Tally.new(header_size: Size, sound_per_second: PacketRate) -> Tally {
+  Tally { header_size, sound_per_second }
+}
+
+// Counts a packet that the relay has accepted.
+pub fn Tally.add(edit self, packet: Packet) {
+  @sizes[Int(packet.layer)] += @header_size + packet.payload.size
+  @sound += Int(packet.layer == :sound)
+  if @sound == @sound_per_second { @end_second() }
+}
+
+fn Tally.end_second(edit self) {
+  @recent[@seconds % seconds_averaged] = replace(edit @sizes, [0; 3])
+  @seconds += 1
+  @sound = 0
+
+  var costs: Costs = [0; 3], total = 0
+  for layer in Layer.all {
+    total += @recent.sum(sizes => sizes[Int(layer)])
+    costs[Int(layer)] = total.ceil_div(min(@seconds, seconds_averaged))
+  }
+
+  @costs = costs
+}

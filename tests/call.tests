@@ -1,0 +1,85 @@
+// One listener, who joins at the start and loses nothing, and a source whose layers cost 3,000,
+// 9,000 and 16,000 bytes a second.
+
+import relay { Arrival, Layer, Packet, Relay, Report }
+
+pub data Call {
+  relay: Relay<Int>,
+  payload_sizes: [Size; 3] = [20, 80, 100],
+  next: u16 = 65_000,
+  // How many packets `stream` has sent.
+  streamed: Size = 0,
+  // What the listener would report now, and what they'd have reported at the end of each round.
+  latest: Report = Report { highest: 65_535, received: 0 },
+  rounds: List<Report> = [],
+  // The listener's number for their newest packet of each layer.
+  numbers: [u16; 3] = [0; 3],
+}
+
+pub fn Call.new(take relay: Relay<Int> = Relay()) -> Call {
+  var call = Call { relay }
+  call.relay.join(0)
+  call
+}
+
+// Pushes a packet outside the rounds.
+pub fn Call.push(
+  edit self,
+  sequence: u16,
+  layer: Layer,
+  size: Size,
+  is_safe_point: Bool = false,
+) -> ignorable Arrival {
+  payload = List.filled(size, u8(0))
+  arrival = @relay.push(Packet { sequence, layer, payload, is_safe_point }, (_, delivery) => {
+    @numbers[Int(layer)] = delivery.sequence()
+    @latest.received += 1
+    if i16.wrap(delivery.sequence() -% @latest.highest) > 0 {
+      @latest.highest = delivery.sequence()
+    }
+  })
+
+  if arrival == :newest { @next = sequence +% 1 }
+  arrival
+}
+
+// A round is picture, detail and sound. A second has 50 rounds, and starts with a safe point.
+pub fn Call.stream(edit self, packets: Size) {
+  for _ in 0..packets {
+    layer = [Layer.picture, :detail, :sound][@streamed % 3]
+    @push(@next, layer, @payload_sizes[Int(layer)], is_safe_point: @streamed % 150 == 0)
+    @streamed += 1
+    if layer == :sound { @rounds.push(@latest) }
+  }
+}
+
+// Returns the first letter of the top layer in each second.
+pub fn Call.stream_seconds(edit self, seconds: Size = 1) -> ignorable Text {
+  var tops = Text()
+  for _ in 0..seconds {
+    @stream(150)
+    tops.add((@relay.top_layer(0) else panic("the listener has joined")).name[..1])
+  }
+
+  tops
+}
+
+pub fn Call.report(edit self, lag: Size = 0) { @relay.report(0, @rounds[@rounds.size - 1 - lag]) }
+
+// Makes each report, and streams a second after it. Returns the top layers of those seconds.
+pub fn Call.run(edit self, lags: [Size]) -> Text {
+  var tops = Text()
+  for lag in lags {
+    @report(lag)
+    tops.add(@stream_seconds())
+  }
+
+  tops
+}
+
+// Five seconds have passed, with a report after each of the first four.
+pub fn on_detail() -> Call {
+  var call = Call()
+  expect call.stream_seconds() + call.run([0; 4]) == "ssppd"
+  call
+}

@@ -1,0 +1,61 @@
+import relay { Layer, Relay }
+import ./call { Call, on_detail }
+
+fn Call.costs(self) -> List<Size> { Layer.all.filter_map(layer => @relay.cost(layer)) }
+
+test "there are no costs until the first second ends" {
+  var call = Call()
+  call.stream(149)
+  expect call.costs().is_empty()
+  call.stream(1)
+  expect call.costs() == [3000, 9000, 16_000]
+}
+
+test "the caller may give another size of header, or another length of second" {
+  var bare = Call(Relay(header_size: 0)), brief = Call(Relay(sound_per_second: 25))
+  bare.stream(150)
+  brief.stream(150)
+  expect bare.costs() == [1000, 5000, 10_000] and brief.costs() == [1500, 4500, 8000]
+}
+
+test "a cost is rounded up, leaves out duplicates, and remembers five seconds" {
+  var call = on_detail()
+  extra = call.next
+  expect call.push(extra, :detail, 1) == :newest and call.push(extra, :detail, 1) == :duplicate
+  call.stream_seconds(each(1, 5))
+  expect call.costs() == [3000, 9000, 16_009]
+  call.stream_seconds(5)
+  expect call.costs() == [3000, 9000, 16_000]
+}
+
+test "before five seconds, a cost is the average of as many as there are" {
+  var call = Call()
+  call.stream_seconds()
+  call.payload_sizes[Int(Layer.picture)] = 180
+  call.stream_seconds(2)
+  expect call.costs() == [3000, 12_334, 19_334]
+}
+
+test "a late packet counts when it comes and can end a second, but one that's too old never does" {
+  var call = Call(Relay(sound_per_second: 3))
+  call.push(10, :sound, 20)
+  call.push(13, :sound, 20)
+  expect call.push(9, :sound, 20) == :too_old and call.costs().is_empty()
+  expect call.push(11, :sound, 20) == :late and call.costs() == [180, 180, 180]
+
+  expect call.push(12, :picture, 60) == :late and call.costs() == [180, 180, 180]
+  for _ in 0..3 { call.push(call.next, :sound, 20) }
+  expect call.costs() == [180, 230, 230]
+}
+
+test "restarting the source resets neither the costs nor the second" {
+  var call = Call()
+  call.stream(150 + 75)
+  call.relay.restart_source()
+  call.next = 7
+  call.payload_sizes[Int(Layer.detail)] = 200
+  call.stream(74)
+  expect call.costs() == [3000, 9000, 16_000]
+  call.stream(1)
+  expect call.costs() == [3000, 9000, 17_250]
+}

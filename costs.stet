@@ -7,10 +7,29 @@ import ./packets { Packet }
 
 const seconds_averaged = 5
 
+// Without a margin, a layer whose cost hovers around a budget would flicker on and off.
+const climb_margin_percent = 10
+
 pub type PacketRate = Int where it >= 1
 
 // For each top layer, the cost of that layer and those beneath it.
 pub type Costs = [Size; 3]
+
+// The highest layer that a listener with this budget may be sent.
+pub fn highest_fitting(budget: Size?, costs: Costs?) -> Layer { highest_within(budget, costs, 0) }
+
+// The highest layer that their reports may earn.
+pub fn highest_earnable(budget: Size?, costs: Costs?) -> Layer {
+  highest_within(budget, costs, climb_margin_percent)
+}
+
+fn highest_within(budget: Size?, costs: Costs?, margin_percent: u8) -> Layer {
+  bytes = budget else return :detail
+  [_, picture, detail] = costs else return :sound
+  room = i128(bytes) * 100
+  scale = i128(margin_percent) + 100
+  if picture * scale > room { :sound } else if detail * scale > room { :picture } else { :detail }
+}
 
 pub type Tally {
   pub readonly header_size: Size,

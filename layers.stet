@@ -13,3 +13,7 @@ pub fn Layer.includes(self, layer: Layer) -> Bool {
 
   Int(layer) <= Int(self)
 }
+
+pub fn lower_of(a: Layer, b: Layer) -> Layer {
+  if a.includes(b) { b } else { a }
+}

@@ -5,7 +5,7 @@
 // link, they wait longer before they try it again. Waits are counted in reports, which should come
 // every second or so.
 
-import ./layers { Layer }
+import ./layers { Layer, lower_of }
 
 // Loss up to the first of these is normal for a radio link. Above the second, a layer goes at once.
 const clean_loss_percent = 2
@@ -50,8 +50,15 @@ pub spec fn Policy.has_backed_off(self, before: Policy, top: Layer) -> Bool {
 }
 
 // Takes in a report, which has no reception if its loss isn't to be judged. `top` is what the
-// listener is being sent, which differs from the choice while they wait for a safe point.
-pub fn Policy.judge(edit self, top: Layer, reception: Reception?, pace: Pace = :on_time) {
+// listener is being sent, which differs from the choice while they wait for a safe point. No
+// layer above `earnable` is tried.
+pub fn Policy.judge(
+  edit self,
+  top: Layer,
+  reception: Reception?,
+  pace: Pace = :on_time,
+  earnable: Layer = :detail,
+) {
   // A link that loses over a tenth is relieved of a layer, if it has any but sound.
   claim if reception is some(sample) and sample.lost * 10 > sample.sent {
     @choice == :sound or Int(@choice) < Int(top)
@@ -86,7 +93,7 @@ pub fn Policy.judge(edit self, top: Layer, reception: Reception?, pace: Pace = :
   match reception {
     some(sample) if sample.is_clean() => {
       @strained = 0
-      if pace is :on_time and @choice == top { @count_clean_report() }
+      if pace is :on_time and @choice == top { @count_clean_report(earnable) }
     }
     some(sample) => @count_lossy_report(top, sample)
     none => {}
@@ -108,18 +115,23 @@ pub fn Policy.back_off(edit self, top: Layer, keep: Layer) {
     @waits[Int(top)] = min(@waits[Int(top)] * backoff, longest_wait)
   }
 
+  @cut_to(keep)
+}
+
+// Gives up the layers above `keep` without blaming the link, and starts counting reports afresh.
+pub fn Policy.cut_to(edit self, keep: Layer) {
   @choice = lower_of(@choice, keep)
   @clean = 0
   @strained = 0
 }
 
-fn Policy.count_clean_report(edit self) {
+fn Policy.count_clean_report(edit self, earnable: Layer) {
   // A layer that's carried well slowly earns back its short wait.
   for layer in 0..=Int(@choice) { @waits[layer] = max(@waits[layer] - 1, shortest_wait) }
 
   next = Layer.all.get(Int(@choice) + 1) else return
   @clean += 1
-  if @clean >= @waits[Int(next)] {
+  if @clean >= @waits[Int(next)] and earnable.includes(next) {
     @choice = next
     @clean = 0
   }
@@ -151,8 +163,4 @@ fn Reception.layer_to_keep(self, top: Layer) -> Layer {
   with_detail = with_picture + @bytes[2]
   fits = with_picture * @sent <= with_detail * (@sent - @lost)
   if top == :detail and fits { :picture } else { :sound }
-}
-
-fn lower_of(a: Layer, b: Layer) -> Layer {
-  if a.includes(b) { b } else { a }
 }

@@ -7,10 +7,10 @@ pub module
 
 part promises, proofs/relay
 
-import ./costs { Tally }
+import ./costs { Tally, highest_earnable, highest_fitting }
 import ./gauge { Gauge, Reading }
 import ./history { History }
-import ./layers
+import ./layers { lower_of }
 import ./ledger { Ledger, holes_have_numbers, no_gaps, numbers_rise, numbers_stay }
 import ./meter { Meter, Totals }
 import ./numbering { Numbering, current_span_is_last, fits_later, span_at_is_right }
@@ -36,8 +36,9 @@ pub type Relay<Id: Key + Copy + Owned> {
   // The listeners by their top layer, each with the offset of their current span. Forwarding the
   // newest packet reads only this, and never visits a listener who doesn't get that packet.
   routes: [Map<Id, u16>; 3] = [Map(), Map(), Map()],
-  // The listeners who will switch at the next safe point, and the top layer that each will get.
-  switches: Map<Id, Layer> = Map(),
+  // These are kept apart from the listeners, so that the end of a second reads little memory.
+  budgets: Map<Id, Size> = Map(),
+  plan: Plan<Id> = Plan {},
   // How many packets since the last check of the links were too old, or had another one's number.
   strays: Size = 0,
   // The end of the history at that check.
@@ -45,8 +46,8 @@ pub type Relay<Id: Key + Copy + Owned> {
 }
   claim every _, listener in @listeners { listener.numbering.fits(@history) }
   claim are_routes_of(@routes, @listeners)
-  claim every id, _ in @switches { @listeners.has(id) }
-  claim every id, listener in @listeners { @switches.get(id) == listener.pending_switch() }
+  claim every id, _ in @plan.switches { @listeners.has(id) }
+  claim every id, listener in @listeners { @plan.switches.get(id) == listener.pending_switch() }
   // No call changes what a number stands for.
   claim every pub method { @continues(old self) }
   claim every pub method except [join, leave] { have_same_ids(@listeners, old @listeners) }
@@ -71,6 +72,15 @@ type Listener {
   meter: Meter,
   gauge: Gauge = Gauge(),
   policy: Policy = Policy(),
+}
+
+// What the next safe point will do.
+type Plan<Id: Key + Copy + Owned> {
+  // The listeners who will switch, and the top layer that each will get.
+  switches: Map<Id, Layer> = Map(),
+  // The listeners whose choice doesn't fit their budget, and the layer that it will be cut to. One
+  // who was only waiting to climb is here without a switch.
+  cuts: Map<Id, Layer> = Map(),
 }
 
 // Whether the routes have every listener, just once, under their own top layer and offset.
@@ -176,8 +186,23 @@ pub fn Relay.leave(edit self, id: Id) -> ignorable Bool {
 
   listener = @listeners.swap_remove(id) else return false
   @routes[Int(listener.numbering.current.top)].swap_remove(id)
-  @switches.swap_remove(id)
+  @budgets.swap_remove(id)
+  @plan.switches.swap_remove(id)
+  @plan.cuts.swap_remove(id)
   true
+}
+
+// Gives a listener a budget in bytes a second, or with none, clears it. From the next safe point,
+// they're sent only the layers whose cost fits it, and always the sound.
+pub fn Relay.set_budget(edit self, id: Id, budget: Size?) fails Refusal {
+  listener = @listeners.get(id) else fail :not_joined
+  if budget is some(bytes) { @budgets[id] = bytes } else { @budgets.swap_remove(id) }
+  @plan.update(id, listener, highest_fitting(budget, @tally.costs))
+}
+
+pub fn Relay.budget(self, id: Id) -> Size? fails Refusal {
+  if not @listeners.has(id) { fail :not_joined }
+  @budgets.get(id)
 }
 
 // The highest layer that a listener is being sent. They're sent all those beneath it too.
@@ -196,7 +221,7 @@ pub fn Relay.cost(self, layer: Layer) -> Size? { (try @tally.costs)[Int(layer)] 
 pub fn Relay.wants_safe_point(self) -> Bool {
   claim result == any _, listener in @listeners { listener.pending_switch() is not none }
 
-  not @switches.is_empty()
+  not @plan.switches.is_empty()
 }
 
 // Takes a packet from the source, and calls `send` once for each listener who should get something.
@@ -289,7 +314,11 @@ pub fn Relay.push(edit self, packet: Packet, send: fn(Id, Delivery)) -> ignorabl
   match stored {
     :newest(position) => {
       place = @history.place(position)
-      if packet.is_safe_point { @make_switches(place) }
+      if packet.is_safe_point {
+        @make_cuts()
+        @make_switches(place)
+      }
+
       prove every id, listener in @listeners {
         (old @listeners).get(id) is some(was) and listener.follows_on_from(was, before, @history)
       } by {
@@ -297,13 +326,13 @@ pub fn Relay.push(edit self, packet: Packet, send: fn(Id, Delivery)) -> ignorabl
       }
 
       @forward_newest(packet, place, send)
-      @tally.add(packet)
+      @add_to_costs(packet)
       :newest
     }
     // Even if it's a safe point, it's too late to switch: the packets after it have their numbers.
     :late(position) => {
       @forward_late(packet, @history.place(position), send)
-      @tally.add(packet)
+      @add_to_costs(packet)
       :late
     }
     :duplicate => {
@@ -360,7 +389,7 @@ pub fn Relay.report(edit self, id: Id, report: Report) fails Refusal {
   }
 
   // Lag is held against a listener in no other case, and so never with the limit off.
-  claim before Policy.judge(_, _, _, pace) {
+  claim before Policy.judge(_, _, _, pace, _) {
     (old @listeners).get(id) is some(was) and every position in 0..(old @history).end {
       lag = (old @history).kept_sound(position + 1)
       if was.knows_as(old @history, position, report.highest) {
@@ -429,8 +458,9 @@ pub fn Relay.report(edit self, id: Id, report: Report) fails Refusal {
     :on_time
   }
 
-  listener.policy.judge(span.top, reception, pace)
-  listener.plan_switch(id, edit @switches)
+  budget = @budgets.get(id)
+  listener.policy.judge(span.top, reception, pace, highest_earnable(budget, @tally.costs))
+  @plan.update(id, listener, highest_fitting(budget, @tally.costs))
 }
 
 // Call this every five seconds or so. It deals with two faults that only show as time passes.
@@ -468,7 +498,7 @@ pub fn Relay.check_links(edit self) {
     next = listener.numbering.next_number(@history)
     if listener.meter.check_for_silence(next, last_holes: @history.holes_since_sound) {
       listener.policy.back_off(listener.numbering.current.top, keep: :sound)
-      listener.plan_switch(id, edit @switches)
+      @plan.update(id, listener, highest_fitting(@budgets.get(id), @tally.costs))
     }
   }
 }
@@ -619,13 +649,34 @@ fn Relay.totals(self, through: Size, holes: Size, received: u32) -> Totals {
   Totals { through, holes, received, bytes: @history.bytes }
 }
 
-// Call this when a listener's policy may have made a new choice, for the next safe point to act on.
-fn Listener.plan_switch<Id: Key + Copy + Owned>(self, id: Id, edit switches: Map<Id, Layer>) {
-  if @policy.choice == @numbering.current.top {
-    switches.swap_remove(id)
-  } else {
-    switches[id] = @policy.choice
+// Call this after a packet has been forwarded, since a safe point goes by the costs from before it.
+fn Relay.add_to_costs(edit self, packet: Packet) {
+  before = @tally.costs
+  @tally.add(packet)
+  if @tally.costs == before { return }
+
+  for id, budget in @budgets {
+    fitting = highest_fitting(budget, @tally.costs)
+    if fitting != highest_fitting(budget, before) { @plan.update(id, @listeners[id], fitting) }
   }
+}
+
+// Call this when a listener's choice, or the highest layer that fits their budget, may have
+// changed.
+fn Plan.update(edit self, id: Id, listener: Listener, fitting: Layer) {
+  top = lower_of(listener.policy.choice, fitting)
+  if top == listener.numbering.current.top {
+    @switches.swap_remove(id)
+  } else {
+    @switches[id] = top
+  }
+
+  if top == listener.policy.choice { @cuts.swap_remove(id) } else { @cuts[id] = top }
+}
+
+fn Relay.make_cuts(edit self) {
+  for id, top in @plan.cuts { @listeners[id].policy.cut_to(top) }
+  @plan.cuts.clear()
 }
 
 fn Relay.make_switches(edit self, place: history.Place) {
@@ -639,7 +690,7 @@ fn Relay.make_switches(edit self, place: history.Place) {
     listener.has_switched((old @listeners)[id], place.position)
   }
 
-  for id, top in @switches {
+  for id, top in @plan.switches {
     invariant have_same_ids(@listeners, old @listeners)
     invariant every other, each in @listeners {
       if _rest.has(other) {
@@ -654,7 +705,7 @@ fn Relay.make_switches(edit self, place: history.Place) {
     }
 
     invariant are_routes_of(@routes, @listeners)
-    invariant every other, _ in @switches { @listeners.has(other) }
+    invariant every other, _ in @plan.switches { @listeners.has(other) }
     invariant every other, each in @listeners { each.pending_switch() == _rest.get(other) }
 
     edit listener = @listeners[id]
@@ -667,5 +718,5 @@ fn Relay.make_switches(edit self, place: history.Place) {
     @routes[Int(top)][id] = u16.wrap(span.offset)
   }
 
-  @switches.clear()
+  @plan.switches.clear()
 }

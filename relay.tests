@@ -24,7 +24,7 @@ fn describe(delivery: Delivery) -> Text {
 fn Relay.plan_switch(edit self, id: Id, top: Layer) {
   edit listener = @listeners[id]
   listener.policy = policy.choosing(top)
-  listener.plan_switch(id, edit @switches)
+  @plan.update(id, listener, highest_fitting(@budgets.get(id), @tally.costs))
 }
 
 // Everyone will have their layer from the first safe point on.

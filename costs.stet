@@ -3,7 +3,7 @@
 // The relay has no clock, so a second is a fixed count of packets of sound.
 
 import ./layers { Layer }
-import ./packets { Packet }
+import ./packets { Delivery, Packet }
 
 const seconds_averaged = 5
 
@@ -31,6 +31,20 @@ fn highest_within(budget: Size?, costs: Costs?, margin_percent: u8) -> Layer {
   if picture * scale > room { :sound } else if detail * scale > room { :picture } else { :detail }
 }
 
+// The size of one listener's resends in a second, which is known by how many ended before it. So
+// the end of a second needn't visit anyone to clear it.
+pub type Resends { second: Size = 0, size: Size = 0 }
+
+pub fn Resends.new() -> Resends { Resends {} }
+
+pub fn Resends.size_in(self, second: Size) -> Size {
+  if second == @second { @size } else { 0 }
+}
+
+pub fn Resends.add(edit self, second: Size, size: Size) {
+  self = Resends { second, size: @size_in(second) + size }
+}
+
 pub type Tally {
   pub readonly header_size: Size,
   sound_per_second: PacketRate,
@@ -47,6 +61,10 @@ pub type Tally {
 
 pub fn Tally.new(header_size: Size, sound_per_second: PacketRate) -> Tally {
   Tally { header_size, sound_per_second }
+}
+
+pub fn Tally.size_of(self, delivery: Delivery) -> Size {
+  @header_size + if delivery is :packet(packet) { packet.payload.size } else { 0 }
 }
 
 // Counts a packet that the relay has accepted.

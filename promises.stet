@@ -37,7 +37,9 @@ spec fn Listener.is_owed(self, history: History, position: Int, delivery: Delive
 spec fn Listener.is_repair(self, history: History, position: Int, answer: Repair) -> Bool {
   slot = history.slot_at(position)
   match answer {
-    :resend(original, delivery) | :given_up(original, delivery) => {
+    :resend(original, delivery)
+        | :given_up(original, delivery)
+        | :over_budget(original, delivery) => {
       is_dropped = delivery is :packet(packet) and Int(packet.layer) > Int(@ledger().top)
       original == slot.sequence
         and @is_owed(history, position, delivery)
@@ -167,9 +169,16 @@ pub proof fn a_repair_finds_the_original<Id: Key + Copy + Owned>(
   require then.listeners.has(id), now.listeners.has(id), now.continues(then)
   require was.is_owed(then.history, position, sent)
 
-  claim if now.repair(id, sent.sequence()) returns answer {
+  claim if listener.answer(
+    sent.sequence(),
+    now.history,
+    now.tally,
+    now.budgets.get(id),
+  ) returns answer {
     if position >= now.history.start() {
-      answer is :resend(original, again) | :given_up(original, again)
+      answer is :resend(original, again)
+          | :given_up(original, again)
+          | :over_budget(original, again)
         and original == then.history.slot_at(position).sequence
         and again == sent
     } else if age <= 32_768 {

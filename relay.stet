@@ -7,7 +7,7 @@ pub module
 
 part promises, proofs/relay
 
-import ./costs { Tally, highest_earnable, highest_fitting }
+import ./costs { Resends, Tally, highest_earnable, highest_fitting }
 import ./gauge { Gauge, Reading }
 import ./history { History }
 import ./layers { lower_of }
@@ -72,6 +72,7 @@ type Listener {
   meter: Meter,
   gauge: Gauge = Gauge(),
   policy: Policy = Policy(),
+  resends: Resends = Resends(),
 }
 
 // What the next safe point will do.
@@ -119,6 +120,8 @@ pub type Arrival = newest | late | duplicate | too_old
 // - `resend` has the original packet's number, and what to send.
 // - `given_up` has the same, for a packet in a layer that the listener has since dropped. It's best
 //   not sent: a link that was overloaded asks for many, and they crowd out the layers that remain.
+// - `over_budget` has the same, for picture or detail that's larger than what the listener's budget
+//   has to spare in this second. Don't send it. They may ask again.
 // - `missing` has the number of a packet that the relay hasn't had either. If the source sends it
 //   again, `push` will forward it.
 // - `expired` means that the packet has left the history, or that it's missing and can't be asked
@@ -126,6 +129,7 @@ pub type Arrival = newest | late | duplicate | too_old
 pub type Repair =
   | resend(u16, Delivery)
   | given_up(u16, Delivery)
+  | over_budget(u16, Delivery)
   | missing(u16)
   | expired
   | never_sent
@@ -503,58 +507,74 @@ pub fn Relay.check_links(edit self) {
   }
 }
 
-// Maps a number in a listener's series back to the source's packet. The answer is what was sent
-// with that number the first time, even if the listener's layers have changed since.
-pub fn Relay.repair(self, id: Id, sequence: u16) -> Repair fails Refusal {
-  from self
+// Maps a number in a listener's series back to the source's packet, and calls `reply` once with the
+// answer. That's what was sent with the number the first time, even if the listener's layers have
+// changed since. A `resend` uses up some of their spare, and its payload is only lent to `reply`.
+pub fn Relay.repair(edit self, id: Id, sequence: u16, reply: fn(Repair)) fails Refusal {
   claim fails == not @listeners.has(id)
 
+  edit listener = @listeners.get(id) else fail :not_joined
+  answer = listener.answer(sequence, @history, @tally, @budgets.get(id))
+  if answer is :resend(_, delivery) {
+    listener.resends.add(@tally.seconds, @tally.size_of(delivery))
+  }
+
+  reply(answer)
+}
+
+fn Listener.answer(self, sequence: u16, history: History, tally: Tally, budget: Size?) -> Repair {
+  from history
+  proved require @numbering.fits(history)
+
   // The answer is about the very position that was given this number, however long ago that was.
-  claim if succeeds and @listeners.get(id) is some(asker) {
-    every position in 0..@history.end {
-      if asker.knows_as(@history, position, sequence) {
-        asker.is_repair(@history, position, result)
-      }
-    }
+  claim every position in 0..history.end {
+    if @knows_as(history, position, sequence) { @is_repair(history, position, result) }
   }
 
-  claim if succeeds and @listeners.get(id) is some(asker) {
-    result is :never_sent
-      or any position in 0..@history.end { asker.knows_as(@history, position, sequence) }
-  }
+  claim result is :never_sent
+    or any position in 0..history.end { @knows_as(history, position, sequence) }
+  claim if result is :missing(original) { is_safe_to_ask_for(history, original) }
 
-  claim if succeeds and result is :missing(original) { is_safe_to_ask_for(@history, original) }
-
-  listener = @listeners.get(id) else fail :not_joined
-  number = unwrap(sequence, near: listener.numbering.next_number(@history))
-  prove every position in 0..@history.end {
-    if listener.knows_as(@history, position, sequence) {
-      listener.is_only_position_of(@history, position, number)
-    }
+  number = unwrap(sequence, near: @numbering.next_number(history))
+  prove every position in 0..history.end {
+    if @knows_as(history, position, sequence) { @is_only_position_of(history, position, number) }
   } by {
-    one_position(listener, @history, sequence, number, position)
+    one_position(self, history, sequence, number, position)
   }
 
-  proof no_gaps(listener.ledger(), @history.stream, @history.end, number)
-  proof numbers_rise(listener.ledger(), @history.stream, @history.start(), @history.end)
+  proof no_gaps(@ledger(), history.stream, history.end, number)
+  proof numbers_rise(@ledger(), history.stream, history.start(), history.end)
 
-  match listener.numbering.origin(@history, number) {
+  match @numbering.origin(history, number) {
     :kept(position, top) => {
-      original = @history.sequence_at(position)
-      match @history.packet_at(position) {
+      original = history.sequence_at(position)
+      match history.packet_at(position) {
         some(packet) => {
           delivery = delivery_of(packet, top, sequence)
-          is_given_up =
-            delivery is :packet(_) and not listener.numbering.current.top.includes(packet.layer)
-          if is_given_up { :given_up(original, delivery) } else { :resend(original, delivery) }
+          if delivery is :filler(_) or packet.layer == :sound {
+            :resend(original, delivery)
+          } else if not @numbering.current.top.includes(packet.layer) {
+            :given_up(original, delivery)
+          } else if @can_spare(tally.size_of(delivery), tally, budget) {
+            :resend(original, delivery)
+          } else {
+            :over_budget(original, delivery)
+          }
         }
-        none if position >= @history.requests_start() => :missing(original)
+        none if position >= history.requests_start() => :missing(original)
         none => :expired
       }
     }
     :expired => :expired
     :never_sent => :never_sent
   }
+}
+
+// Until there are costs, a budget allows only sound.
+fn Listener.can_spare(self, size: Size, tally: Tally, budget: Size?) -> Bool {
+  bytes = budget else return true
+  costs = tally.costs else return false
+  size <= bytes - costs[Int(@numbering.current.top)] - @resends.size_in(tally.seconds)
 }
 
 // The source's numbers for the packets that haven't arrived and could still be used, oldest first,

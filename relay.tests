@@ -104,10 +104,17 @@ test "a listener who leaves is sent nothing, and comes back as a newcomer" {
   expect relay.top_layer("ann") == :sound
 }
 
-fn ask(relay: Relay<Text>, id: Str, sequence: u16) -> Text {
-  match relay.repair(id, sequence) {
+fn ask(edit relay: Relay<Text>, id: Str, sequence: u16) -> Text {
+  var answers = List<Text>()
+  relay.repair(id, sequence, answer => answers.push(describe_repair(answer)))
+  answers.join(", ")
+}
+
+fn describe_repair(answer: Repair) -> Text {
+  match answer {
     :resend(original, delivery) => "{describe(delivery)} from {original}"
     :given_up(original, delivery) => "{describe(delivery)} from {original}, given up"
+    :over_budget(original, delivery) => "{describe(delivery)} from {original}, over budget"
     :missing(original) => "missing {original}"
     :expired => "expired"
     :never_sent => "never sent"
@@ -118,9 +125,10 @@ test "one number leads to a different original for each listener" {
   var relay = relay_with([("ann", :sound), ("bo", :picture)])
   _ = play(edit relay, 10, :picture, is_safe_point: true)
   _ = play(edit relay, 11, :sound)
-  expect ask(relay, "ann", 0) == "0=11 from 11" and ask(relay, "bo", 0) == "0=10 from 10"
-  expect ask(relay, "ann", 1) == "never sent" and ask(relay, "ann", 65_535) == "never sent"
-  expect ask(relay, "cy", 0) fails :not_joined
+  expect ask(edit relay, "ann", 0) == "0=11 from 11" and ask(edit relay, "bo", 0) == "0=10 from 10"
+  expect ask(edit relay, "ann", 1) == "never sent"
+    and ask(edit relay, "ann", 65_535) == "never sent"
+  expect ask(edit relay, "cy", 0) fails :not_joined
 }
 
 test "a repair reaches back across a switch, and says if its layer has been given up" {
@@ -129,23 +137,23 @@ test "a repair reaches back across a switch, and says if its layer has been give
   relay.plan_switch("ann", :sound)
   _ = play(edit relay, 11, :detail, is_safe_point: true)
   _ = play(edit relay, 12, :sound)
-  expect ask(relay, "ann", 0) == "0=10 from 10, given up"
-  expect ask(relay, "ann", 1) == "1=12 from 12"
+  expect ask(edit relay, "ann", 0) == "0=10 from 10, given up"
+  expect ask(edit relay, "ann", 1) == "1=12 from 12"
 }
 
 test "a repair of a packet that the relay never had names the source's number" {
   var relay = relay_with([("ann", :sound)])
   _ = play(edit relay, 10, :sound)
   _ = play(edit relay, 12, :sound)
-  expect ask(relay, "ann", 1) == "missing 11" and relay.missing() == [11]
+  expect ask(edit relay, "ann", 1) == "missing 11" and relay.missing() == [11]
   _ = play(edit relay, 11, :detail)
-  expect ask(relay, "ann", 1) == "1=filler from 11" and relay.missing().is_empty()
+  expect ask(edit relay, "ann", 1) == "1=filler from 11" and relay.missing().is_empty()
 }
 
 test "a repair never gets the packet that took over its slot" {
   var relay = relay_with([("ann", :sound)], capacity: 2)
   for sequence in 0..3 { _ = play(edit relay, u16(sequence), :sound) }
-  expect ask(relay, "ann", 0) == "expired" and ask(relay, "ann", 1) == "1=1 from 1"
+  expect ask(edit relay, "ann", 0) == "expired" and ask(edit relay, "ann", 1) == "1=1 from 1"
 }
 
 test "all of the largest history can be repaired, after the numbers have wrapped" {
@@ -155,10 +163,10 @@ test "all of the largest history can be repaired, after the numbers have wrapped
   }
 
   for n in 70_000 - 32_768..70_000 {
-    expect relay.repair("ann", u16.wrap(n)) is :resend(original, _) and original == u16.wrap(n + 9)
+    expect ask(edit relay, "ann", u16.wrap(n)) == "{u16.wrap(n)}= from {u16.wrap(n + 9)}"
   }
 
-  expect ask(relay, "ann", u16.wrap(70_000)) == "never sent"
+  expect ask(edit relay, "ann", u16.wrap(70_000)) == "never sent"
 }
 
 test "a restarted source carries on each listener's numbers, and can't fill an older hole" {
@@ -168,7 +176,7 @@ test "a restarted source carries on each listener's numbers, and can't fill an o
   relay.restart_source()
   expect play(edit relay, 12, :sound) == "ann 3=12"
   expect play(edit relay, 10, :sound) == "" and relay.missing().is_empty()
-  expect ask(relay, "ann", 0) == "0=10 from 10" and ask(relay, "ann", 1) == "expired"
+  expect ask(edit relay, "ann", 0) == "0=10 from 10" and ask(edit relay, "ann", 1) == "expired"
 }
 
 // With so few listeners and such short jumps, the steps often run into each other.
@@ -234,6 +242,20 @@ fn Pair.report(edit self, id: Int, back: Int) {
   }
 }
 
+fn Pair.repair(edit self, id: Int, sequence: u16) {
+  var answers = List<Answer>()
+  @relay.repair(id, sequence, answer => answers.push(match answer {
+    :resend(original, delivery) => :resend(original, output_of(id, delivery))
+    :given_up(original, delivery) => :given_up(original, output_of(id, delivery))
+    :over_budget(_, _) => panic("nobody has a budget")
+    :missing(original) => :missing(original)
+    :expired => :expired
+    :never_sent => :never_sent
+  }))
+
+  expect answers == [@model.repair(id, sequence)]
+}
+
 fn Pair.step(edit self, step: Step) {
   match step {
     :next(layer, is_safe_point) => @push(1, layer, is_safe_point)
@@ -260,23 +282,12 @@ fn Pair.step(edit self, step: Step) {
 }
 
 // Asks for each of a listener's latest numbers, and for a few that are still to come.
-fn Pair.compare_repairs(self, depth: Int) {
+fn Pair.compare_repairs(edit self, depth: Int) {
   expect @relay.missing() == @model.missing()
   for id in 0..=2 {
     expect @relay.top_layer(id) == @model.top(id)
     if not @model.has(id) { continue }
-    for back in -2..=depth {
-      sequence = @model.next_sequence(id) -% u16.wrap(back)
-      answer: Answer = match @relay.repair(id, sequence) {
-        :resend(original, delivery) => :resend(original, output_of(id, delivery))
-        :given_up(original, delivery) => :given_up(original, output_of(id, delivery))
-        :missing(original) => :missing(original)
-        :expired => :expired
-        :never_sent => :never_sent
-      }
-
-      expect answer == @model.repair(id, sequence)
-    }
+    for back in -2..=depth { @repair(id, @model.next_sequence(id) -% u16.wrap(back)) }
   }
 }
 
@@ -378,8 +389,10 @@ test "however the source's packets are reordered, a listener ends up with a whol
     expect got.has(u16(number))
     n = got[u16(number)] else continue
     played.push(n)
-    expect relay.repair("ann", u16(number)) is :resend(original, _) | :given_up(original, _)
-      and original == u16.wrap(n - 50)
+    relay.repair("ann", u16(number), answer => {
+      expect answer is :resend(original, _) | :given_up(original, _)
+        and original == u16.wrap(n - 50)
+    })
   }
 
   expect played.is_sorted()
@@ -428,7 +441,7 @@ test "a packet that the relay asked for isn't taken for a new one when it comes"
   asked = relay.missing()
   for sequence in 32_769..32_800 { _ = play(edit relay, u16(sequence), :sound) }
   for sequence in asked { _ = play(edit relay, sequence, :sound) }
-  expect ask(relay, "ann", 32_799) == "32799=32799 from 32799"
+  expect ask(edit relay, "ann", 32_799) == "32799=32799 from 32799"
   expect relay.missing().is_empty()
 }
 
@@ -437,6 +450,6 @@ test "a hole is asked for until it's 16,384 packets old, and can be filled after
   _ = play(edit relay, 0, :sound)
   _ = play(edit relay, 16_385, :sound)
   expect relay.missing().first() == 2
-  expect ask(relay, "ann", 1) == "expired" and ask(relay, "ann", 2) == "missing 2"
+  expect ask(edit relay, "ann", 1) == "expired" and ask(edit relay, "ann", 2) == "missing 2"
   expect play(edit relay, 1, :sound) == "ann 1=1"
 }

@@ -36,7 +36,9 @@ fn Meeting.stream(edit self, tick: Int) {
 fn Meeting.answer_phones(edit self, tick: Int) {
   for id, edit phone in @phones {
     for sequence in phone.tick() {
-      if @relay.repair(id, sequence) is :resend(_, delivery) { phone.send(delivery) }
+      @relay.repair(id, sequence, answer => {
+        if answer is :resend(_, delivery) { phone.send(delivery) }
+      })
     }
 
     // The phones report once a second, each at its own moment.

@@ -56,15 +56,15 @@ fn Crowd.report_round(edit self, seen_before: [u32]) -> Int {
   @seen.size
 }
 
-fn Crowd.repair_round(self, round: Int) -> Int {
+fn Crowd.repair_round(edit self, round: Int) -> Int {
   for id, seen in @seen {
     back = 1 + (id * 31 + round * 977) % min(seen, 8000)
-    match @relay.repair(u32(id), u16.wrap(seen - back)) {
+    @relay.repair(u32(id), u16.wrap(seen - back), answer => match answer {
       :resend(original, :packet(packet)) | :given_up(original, :packet(packet)) => {
         if packet.payload.le16(0) != original { panic("a repair had another packet's payload") }
       }
       else => panic("a packet in the history wasn't repaired")
-    }
+    })
   }
 
   @seen.size

@@ -25,7 +25,7 @@ test "once the history is full, forwarding and repairing allocate nothing" {
   var relay = relay_with(500)
   push_some(edit relay, 0, 200)
   expect sim.bytes_allocated(() => push_some(edit relay, 200, 200)) == 0
-  expect sim.bytes_allocated(() => { _ = relay.repair(7, 390) }) == 0
+  expect sim.bytes_allocated(() => relay.repair(7, 390, _ => {})) == 0
 }
 
 // What a busy meeting has done so far. A listener's id is their index in `reports`.
@@ -71,7 +71,9 @@ fn Busy.stream_round(edit self, payload: [u8]) {
   @next += 90
   for id, report in @reports {
     @relay.report(id, report)
-    if @relay.repair(id, report.highest) is :resend(_, :packet(_)) { @repairs += 1 }
+    @relay.repair(id, report.highest, answer => {
+      @repairs += Int(answer is :resend(_, :packet(_)))
+    })
   }
 }
 

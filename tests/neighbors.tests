@@ -28,7 +28,7 @@ fn Room.disturb(edit self, edit rng: random.Rng) {
   match rng.below(12) {
     0 => if @relay.leave(id) { @highest[id] = 65_535 }
     1..=3 => @relay.join(id) catch :already_joined {}
-    4 => _ = @relay.repair(id, sequence) catch :not_joined {}
+    4 => @relay.repair(id, sequence, _ => {}) catch :not_joined {}
     else => @relay.report(id, Report { highest: sequence, received }) catch :not_joined
       | :impossible_report {}
   }

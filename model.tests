@@ -11,7 +11,13 @@ pub data Output { id: Int, sequence: u16, serial: Int? }
 
 pub type Fate = newest | late | duplicate | too_old
 
-pub type Answer = resend(u16, Output) | given_up(u16, Output) | missing(u16) | expired | never_sent
+pub type Answer =
+  | resend(u16, Output)
+  | given_up(u16, Output)
+  | over_budget(u16, Output)
+  | missing(u16)
+  | expired
+  | never_sent
 
 // One of the source's numbers, and its packet if that has arrived.
 data Entry { sequence: u16, packet: Sent?, series: Int }
@@ -31,6 +37,9 @@ data Member {
   reports: List<Heard> = [],
   // How many numbers they'd been given when they last dropped a layer.
   dropped_at: Int = 0,
+  budget: Int? = none,
+  // The sizes of their resends in this second.
+  resent: List<Int> = [],
 }
 
 pub type Model {
@@ -66,6 +75,23 @@ pub fn Model.plan(edit self, id: Int, top: Layer) {
     :picture => [:sound, :picture]
     :detail => [:sound, :picture, :detail]
   }
+}
+
+pub fn Model.set_budget(edit self, id: Int, budget: Int?) { @members[id].budget = budget }
+
+// The layers that a safe point would give a listener now.
+fn Model.due(self, id: Int) -> List<Layer> {
+  @members[id].planned.filter(layer => layer == :sound or @affords(id, layer, tenths: 10))
+}
+
+// Whether a listener's budget is at least so many tenths of a layer's cost.
+pub fn Model.affords(self, id: Int, layer: Layer, tenths: Int) -> Bool {
+  budget = @members[id].budget else return true
+  @cost(layer) is some(cost) and budget * 10 >= cost * tenths
+}
+
+pub fn Model.is_anyone_waiting(self) -> Bool {
+  @members.any((id, member) => @due(id) != member.layers)
 }
 
 pub fn Model.top(self, id: Int) -> Layer? { (try @members.get(id)).layers.last() }
@@ -119,6 +145,7 @@ fn Model.store(edit self, packet: Sent) {
   this_second = @stored[(@second_ends.last() else 0)..]
   if this_second.count(each => each.layer == :sound) == @sound_per_second {
     @second_ends.push(@stored.size)
+    for _, edit member in @members { member.resent.clear() }
   }
 }
 
@@ -144,6 +171,7 @@ pub fn Model.push(edit self, packet: Sent) -> (Fate, List<Output>) {
   }
 
   if packet.is_safe_point {
+    for id in @members.keys() { @members[id].planned = @due(id) }
     for _, edit member in @members {
       if member.planned.size < member.layers.size { member.dropped_at = member.given.size }
       member.layers = member.planned
@@ -195,7 +223,14 @@ fn Model.output(self, id: Int, at: Int) -> Output {
   Output { id, sequence: u16.wrap(@members[id].first + at), serial }
 }
 
-pub fn Model.repair(self, id: Int, sequence: u16) -> Answer {
+// Returns none for a listener with no budget.
+fn Model.spare(self, id: Int) -> Int? {
+  budget = try @members[id].budget
+  cost = @cost(@top(id) else panic("everyone has sound")) else return 0
+  budget - cost - @members[id].resent.sum()
+}
+
+pub fn Model.repair(edit self, id: Int, sequence: u16) -> Answer {
   back = Int(@next_sequence(id) -% sequence)
   at = @members[id].given.size - back
   if back == 0 or back > 32_768 or at < 0 { return :never_sent }
@@ -206,11 +241,13 @@ pub fn Model.repair(self, id: Int, sequence: u16) -> Answer {
   if entry.packet is some(packet) {
     output = @output(id, at)
     is_wanted = output.serial is none or @members[id].layers.has(packet.layer)
-    return if is_wanted {
-      :resend(entry.sequence, output)
-    } else {
-      :given_up(entry.sequence, output)
-    }
+    if not is_wanted { return :given_up(entry.sequence, output) }
+
+    size = if output.serial is none { 40 } else { size_of(packet) }
+    is_video = output.serial is not none and packet.layer != :sound
+    if is_video and size > (@spare(id) else size) { return :over_budget(entry.sequence, output) }
+    @members[id].resent.push(size)
+    return :resend(entry.sequence, output)
   }
 
   is_recent = @entries.size - index <= 16_384

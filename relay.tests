@@ -184,6 +184,9 @@ type Member = Int where 0 <= it <= 2
 type Jump = Int where -12 <= it <= 4
 type Back = Int where 0 <= it <= 12
 
+// A second of the pair's has some six packets of 42 bytes.
+type Budget = Int where 0 <= it <= 500
+
 type Step =
   | next(Layer, Bool)
   | jump(Jump, Layer, Bool)
@@ -191,6 +194,7 @@ type Step =
   | leave(Member)
   | plan(Member, Layer)
   | report(Member, Back)
+  | budget(Member, Budget?)
   | restart(u16)
 
 // The real relay and the model, which are given the same steps.
@@ -236,6 +240,7 @@ fn Pair.report(edit self, id: Int, back: Int) {
   choice = @relay.listeners[id].policy.choice
   planned = @model.planned(id) else panic("everyone has sound")
   if may_earn and Int(choice) == Int(planned) + 1 {
+    expect @model.affords(id, choice, tenths: 11)
     @model.plan(id, choice)
   } else {
     expect choice == planned
@@ -247,7 +252,7 @@ fn Pair.repair(edit self, id: Int, sequence: u16) {
   @relay.repair(id, sequence, answer => answers.push(match answer {
     :resend(original, delivery) => :resend(original, output_of(id, delivery))
     :given_up(original, delivery) => :given_up(original, output_of(id, delivery))
-    :over_budget(_, _) => panic("nobody has a budget")
+    :over_budget(original, delivery) => :over_budget(original, output_of(id, delivery))
     :missing(original) => :missing(original)
     :expired => :expired
     :never_sent => :never_sent
@@ -273,12 +278,18 @@ fn Pair.step(edit self, step: Step) {
       @model.plan(id, top)
     }
     :report(id, back) => if @model.has(id) and back < @model.numbers_given(id) { @report(id, back) }
+    :budget(id, budget) => if @model.has(id) {
+      @relay.set_budget(id, budget)
+      @model.set_budget(id, budget)
+    }
     :restart(newest) => {
       @relay.restart_source()
       @model.restart_source()
       @newest = newest
     }
   }
+
+  expect @relay.wants_safe_point() == @model.is_anyone_waiting()
 }
 
 // Asks for each of a listener's latest numbers, and for a few that are still to come.
@@ -340,6 +351,30 @@ test "it judges lag as the model does" (seed: u16) {
     back = if rng.chance(0.15) { 0 } else { max(back + rng.between(-3, 5), 0) }
     if pair.model.has(0) and back < pair.model.numbers_given(0) { pair.report(0, back) }
     pair.compare_repairs(depth: 0)
+  }
+}
+
+// Here budgets come and go around the costs, and requests are few enough to leave some spare.
+test "it keeps to budgets as the model does" (seed: u16) {
+  var rng = random.new(seed)
+  var pair = Pair(each(5, 40), 65_400, lag_limit: none)
+  for id in 0..=2 { pair.step(:join(id, 65_500)) }
+  for _ in 0..300 {
+    pair.step(random_step(edit rng))
+    id = rng.below(3)
+    if not pair.model.has(id) { continue }
+
+    // Half of the budgets are within a byte of a cost, or of a cost and a packet.
+    cost = pair.model.cost(Layer.all[rng.below(3)]) else 1
+    match rng.below(20) {
+      0 => pair.step(:budget(id, none))
+      1 => pair.step(:budget(id, rng.below(500)))
+      2 => pair.step(:budget(id, min(cost + 43 * rng.below(2) + rng.between(-1, 1), 500)))
+      3..=8 => pair.step(:report(id, 0))
+      else => pair.repair(id, pair.model.next_sequence(id) -% u16(rng.below(8)))
+    }
+
+    expect pair.relay.top_layer(id) == pair.model.top(id)
   }
 }
 

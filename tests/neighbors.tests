@@ -4,9 +4,16 @@ import random
 import relay { Delivery, Layer, Packet, Relay, Report }
 
 // A relay, with all that its listener 0 has been sent, and the newest number for each listener.
-type Room { relay: Relay<Int>, heard: List<(u16, Layer?)> = [], highest: [u16; 4] = [65_535; 4] }
+type Room {
+  relay: Relay<Int>,
+  heard: List<(u16, Layer?)> = [],
+  resent: List<(u16, Layer?)> = [],
+  highest: [u16; 4] = [65_535; 4],
+}
 
-fn Room.new(capacity: relay.Capacity) -> Room { Room { relay: Relay(capacity) } }
+fn Room.new(capacity: relay.Capacity) -> Room {
+  Room { relay: Relay(capacity, sound_per_second: 10) }
+}
 
 fn Room.push(edit self, packet: Packet) {
   @relay.push(packet, (id, delivery) => {
@@ -20,15 +27,28 @@ fn layer_of(delivery: Delivery) -> Layer? {
   if delivery is :packet(packet) { packet.layer } else { none }
 }
 
+// Listener 0 asks for one of their recent numbers, and hears it again if it's resent.
+fn Room.ask(edit self, back: u16) {
+  @relay.repair(0, @highest[0] -% back, answer => {
+    if answer is :resend(_, delivery) { @resent.push((delivery.sequence(), layer_of(delivery))) }
+  })
+}
+
+// The layers cost about 400, 800 and 1,200.
+fn random_budget(edit rng: random.Rng) -> Size? {
+  if rng.chance(0.3) { none } else { rng.below(2000) }
+}
+
 // Another listener comes, goes, or says something that may be true, stale or nonsense.
 fn Room.disturb(edit self, edit rng: random.Rng) {
   id = rng.between(1, 3)
   sequence = @highest[id] -% if rng.chance(0.1) { u16.wrap(rng.next()) } else { u16(rng.below(60)) }
   received = if rng.chance(0.3) { u32.wrap(rng.next()) } else { u32(sequence) + 1 }
-  match rng.below(12) {
+  match rng.below(15) {
     0 => if @relay.leave(id) { @highest[id] = 65_535 }
     1..=3 => @relay.join(id) catch :already_joined {}
-    4 => @relay.repair(id, sequence, _ => {}) catch :not_joined {}
+    4..=6 => @relay.repair(id, sequence, _ => {}) catch :not_joined {}
+    7 => @relay.set_budget(id, random_budget(edit rng)) catch :not_joined {}
     else => @relay.report(id, Report { highest: sequence, received }) catch :not_joined
       | :impossible_report {}
   }
@@ -39,13 +59,14 @@ test "a listener is sent the same alone as among others, whatever they and the s
 ) {
   var rng = random.new(seed)
   capacity = each(5, 300)
+  has_budget = each(false, true)
   var alone = Room(capacity), shared_room = Room(capacity), next: u16 = 65_400, lost = 0
   alone.relay.join(0)
   shared_room.relay.join(0)
 
-  for _ in 0..400 {
+  for _ in 0..470 {
     shared_room.disturb(edit rng)
-    match rng.below(40) {
+    match rng.below(47) {
       0 => {
         alone.relay.check_links()
         shared_room.relay.check_links()
@@ -59,6 +80,16 @@ test "a listener is sent the same alone as among others, whatever they and the s
 
         alone.relay.report(0, report)
         shared_room.relay.report(0, report)
+      }
+      6 => if has_budget {
+        budget = random_budget(edit rng)
+        alone.relay.set_budget(0, budget)
+        shared_room.relay.set_budget(0, budget)
+      }
+      7..=12 => {
+        back = u16(rng.below(5))
+        alone.ask(back)
+        shared_room.ask(back)
       }
       else => for _ in 0..3 {
         // One packet in five is out of order, which leaves holes, fills them or repeats a number.
@@ -77,5 +108,5 @@ test "a listener is sent the same alone as among others, whatever they and the s
     }
   }
 
-  expect shared_room.heard == alone.heard
+  expect shared_room.heard == alone.heard and shared_room.resent == alone.resent
 }

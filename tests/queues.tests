@@ -62,9 +62,10 @@ fn Call.carry(edit self, now: Int) {
 fn Call.delay(self) -> Int { @delays.last() else 0 }
 
 // The phone reports once a second, and the links are checked every five.
-fn five_minutes(kbps: Int, queue_seconds: Int) -> Call {
-  var call = Call { relay: Relay(), kbps, queue_seconds }
+fn five_minutes(kbps: Int, queue_seconds: Int, budget: Size? = none) -> Call {
+  var call = Call { relay: Relay(header_size: 0), kbps, queue_seconds }
   call.relay.join(0)
+  call.relay.set_budget(0, budget)
   for second in 1..=300 {
     delay_before = call.delay()
     for now in (second - 1) * ticks_a_second..second * ticks_a_second {
@@ -98,4 +99,22 @@ test "a link that falls behind is soon relieved, and is sent all the sound, what
   call = five_minutes(kbps, queue_seconds: each(2, 10, 300))
   expect call.swamped_seconds <= 15
   expect call.sound_sent == 300 * ticks_a_second
+}
+
+test "a budget saves a slow phone's sound from tries at the picture" {
+  (budget, late_or_lost) = each((none, 860), (some(60_000 / 8), 0))
+  call = five_minutes(kbps: 60, queue_seconds: 3, budget)
+  on_time = call.delays.count(delay => delay <= 2 * ticks_a_second)
+  expect 300 * ticks_a_second - on_time == late_or_lost
+}
+
+test "with its rate as its budget, a link is never overloaded, and gets what it has room for" (
+  kbps: Kbps,
+) {
+  call = five_minutes(kbps, queue_seconds: 3, budget: kbps * 1000 / 8)
+  expect call.delays == List.filled(300 * ticks_a_second, 0)
+
+  // The first second ends before its last packet of picture, so at the second report the picture
+  // costs 238 kbit/s, and not 240. It's earned with a tenth more than that.
+  expect call.tops.last() == if kbps >= 262 { Layer.picture } else { :sound }
 }

@@ -4,15 +4,22 @@
 
 import ./policy { Pace, Reception }
 
+// A lag that has held for this many reports is taken for distance.
+const reports_to_settle = 10
+
 // How things stood when a report came. Its `lag` is the sound in the history after the packet that
 // it names. `sound` and `bytes` are running totals of what has reached the relay.
 pub data Reading { highest: Size, lag: Size, sound: Size, bytes: [Size; 3] }
+
+// Reports in a row that were behind, all within the limit of the first one's lag.
+pub data Run { first_lag: Size, count: Size }
 
 pub type Gauge {
   // So much of the lag is only distance.
   pub readonly least_lag: Size? = none,
   // The last report, if it was behind.
   pub readonly behind: Reading? = none,
+  pub readonly run: Run? = none,
 }
 
 pub fn Gauge.new() -> Gauge { Gauge {} }
@@ -27,9 +34,11 @@ pub fn Gauge.read(edit self, reading: Reading, limit: Size, counts_from: Size) -
   @least_lag = least_lag
   if reading.lag - least_lag <= limit {
     @behind = none
+    @run = none
     return :on_time
   }
 
+  @count_toward_distance(reading.lag, limit)
   before = replace(edit @behind, reading) else return :behind
   if reading.lag <= before.lag or before.highest < counts_from { return :behind }
 
@@ -40,4 +49,20 @@ pub fn Gauge.read(edit self, reading: Reading, limit: Size, counts_from: Size) -
     lost: reading.lag - before.lag,
     bytes,
   })
+}
+
+// A pause in the source's sound lets a distant listener catch up, and lowers their least lag.
+// Without this, they'd be behind for good once the sound was back.
+fn Gauge.count_toward_distance(edit self, lag: Size, limit: Size) {
+  run = match @run {
+    some(last) if (lag - last.first_lag).abs() <= limit => Run { ..last, count: last.count + 1 }
+    else => Run { first_lag: lag, count: 1 }
+  }
+
+  if run.count < reports_to_settle {
+    @run = run
+  } else {
+    @least_lag = lag
+    @run = none
+  }
 }

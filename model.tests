@@ -35,6 +35,10 @@ data Member {
   planned: List<Layer>,
   given: List<Given>,
   reports: List<Heard> = [],
+  // The lags of their reports since one was last taken for distance, starting with that one.
+  lags: List<Int> = [],
+  // The lags of the reports in a row that are being counted toward that.
+  steady: List<Int> = [],
   // How many numbers they'd been given when they last dropped a layer.
   dropped_at: Int = 0,
   budget: Int? = none,
@@ -114,10 +118,24 @@ pub fn Model.report(edit self, id: Int, back: Int) -> Bool {
 
   later = @entries[member.given[given].entry + 1..].last_items(@capacity)
   lag = later.count(entry => entry.packet?.layer == :sound)
-  is_behind = @lag_limit is some(limit) and member.reports.any(earlier => lag > earlier.lag + limit)
+  is_behind = @lag_limit is some(limit) and member.lags.any(earlier => lag > earlier + limit)
   last = member.reports.last()
   member.reports.push(Heard { given, lag, is_behind, stored: @stored.size })
-  if not is_behind { return true }
+  member.lags.push(lag)
+  if not is_behind {
+    member.steady.clear()
+    return true
+  }
+
+  if member.steady.first() is some(first) and (lag - first).abs() > (@lag_limit else 0) {
+    member.steady.clear()
+  }
+
+  member.steady.push(lag)
+  if member.steady.size == 10 {
+    member.lags = [lag]
+    member.steady.clear()
+  }
 
   var keep = member.layers.size
   if last is some(first)

@@ -354,6 +354,19 @@ test "it judges lag as the model does" (seed: u16) {
   }
 }
 
+// Here each lag lasts long enough that it may be taken for distance.
+test "it judges distance as the model does" (seed: u16) {
+  var rng = random.new(seed), back = 0
+  var pair = Pair(100, 65_400, lag_limit: each(0, 3))
+  pair.step(:join(0, 65_500))
+  for _ in 0..120 {
+    for i in 0..6 { pair.step(:next(:sound, i == 0)) }
+    if rng.chance(0.08) { back = rng.below(13) }
+    if rng.chance(0.1) { back = (back + rng.between(-2, 2)).clamp(0, 12) }
+    pair.step(:report(0, back))
+  }
+}
+
 // Here budgets come and go around the costs, and requests are few enough to leave some spare.
 test "it keeps to budgets as the model does" (seed: u16) {
   var rng = random.new(seed)

@@ -208,13 +208,13 @@ test "one slow report, or a delay that then stays the same, never costs a layer"
   expect from_detail([lag, 0, 0]) == "ddd" and from_detail(List.filled(8, lag)) == "d".repeat(8)
 }
 
-test "a pause that lets a distant listener catch up lowers their least lag for good" {
+test "a pause that lets a distant listener catch up lowers their least lag for ten reports" {
   var call = Call()
   _ = call.stream_second()
   call.report(40)
   call.report(0)
   _ = call.stream_second()
-  expect call.run([40; 8]) == "s".repeat(8)
+  expect call.run([40; 14]) == "s".repeat(11) + "ppd"
 }
 
 test "so does a spell of lost sound at the source, and the lag's return then costs a layer" {
@@ -237,7 +237,8 @@ test "so does a spell of lost sound at the source, and the lag's return then cos
     }
   }
 
-  expect call.run([150; 30]) == "ddd" + "p".repeat(27)
+  // The third report is the first of ten that are behind, and then detail has its wait of eight.
+  expect call.run([150; 30]) == "ddd" + "p".repeat(8 + 8) + "d".repeat(11)
 }
 
 test "silence lengthens the wait for the layer being sent, and not for one still to be tried" {

@@ -7,28 +7,23 @@ import ./packets { Delivery, Packet }
 
 const seconds_averaged = 5
 
-// Without a margin, a layer whose cost hovers around a budget would flicker on and off.
-const climb_margin_percent = 10
-
 pub type PacketRate = Int where it >= 1
 
 // For each top layer, the cost of that layer and those beneath it.
 pub type Costs = [Size; 3]
 
 // The highest layer that a listener with this budget may be sent.
-pub fn highest_fitting(budget: Size?, costs: Costs?) -> Layer { highest_within(budget, costs, 0) }
-
-// The highest layer that their reports may earn.
-pub fn highest_earnable(budget: Size?, costs: Costs?) -> Layer {
-  highest_within(budget, costs, climb_margin_percent)
-}
-
-fn highest_within(budget: Size?, costs: Costs?, margin_percent: u8) -> Layer {
+pub fn highest_fitting(budget: Size?, costs: Costs?) -> Layer {
   bytes = budget else return :detail
   [_, picture, detail] = costs else return :sound
-  room = i128(bytes) * 100
-  scale = i128(margin_percent) + 100
-  if picture * scale > room { :sound } else if detail * scale > room { :picture } else { :detail }
+  if picture > bytes { :sound } else if detail > bytes { :picture } else { :detail }
+}
+
+// The highest layer that their reports may earn. It has to fit with a tenth of its cost to spare,
+// or a layer whose cost hovers around the budget would flicker on and off.
+pub fn highest_earnable(budget: Size?, costs: Costs?) -> Layer {
+  bytes = budget else return :detail
+  highest_fitting(bytes * 10 / 11, costs)
 }
 
 // The size of one listener's resends in a second, which is known by how many ended before it. So
@@ -67,11 +62,13 @@ pub fn Tally.size_of(self, delivery: Delivery) -> Size {
   @header_size + if delivery is :packet(packet) { packet.payload.size } else { 0 }
 }
 
-// Counts a packet that the relay has accepted.
-pub fn Tally.add(edit self, packet: Packet) {
+// Counts a packet that the relay has accepted, and returns whether it ended a second.
+pub fn Tally.add(edit self, packet: Packet) -> Bool {
   @sizes[Int(packet.layer)] += @header_size + packet.payload.size
   @sound += Int(packet.layer == :sound)
-  if @sound == @sound_per_second { @end_second() }
+  if @sound < @sound_per_second { return false }
+  @end_second()
+  true
 }
 
 fn Tally.end_second(edit self) {

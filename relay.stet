@@ -672,11 +672,11 @@ fn Relay.totals(self, through: Size, holes: Size, received: u32) -> Totals {
 // Call this after a packet has been forwarded, since a safe point goes by the costs from before it.
 fn Relay.add_to_costs(edit self, packet: Packet) {
   before = @tally.costs
-  @tally.add(packet)
-  if @tally.costs == before { return }
+  if not @tally.add(packet) { return }
 
+  after = @tally.costs
   for id, budget in @budgets {
-    fitting = highest_fitting(budget, @tally.costs)
+    fitting = highest_fitting(budget, after)
     if fitting != highest_fitting(budget, before) { @plan.update(id, @listeners[id], fitting) }
   }
 }

@@ -10,10 +10,26 @@ const seconds_averaged = 5
 pub type PacketRate = Int where it >= 1
 
 // For each top layer, the cost of that layer and those beneath it.
-pub type Costs = [Size; 3]
+pub type Costs = [Size; 3] where it[0] <= it[1] <= it[2]
+
+// Whether a listener with this budget may be sent a layer.
+pub spec fn fits(layer: Layer, budget: Size?, costs: Costs?) -> Bool {
+  layer == :sound
+    or budget is not some(bytes)
+    or (costs is some(known) and known[Int(layer)] <= bytes)
+}
+
+// Whether the budget is also at least a tenth above the layer's cost.
+pub spec fn has_room_for(layer: Layer, budget: Size?, costs: Costs?) -> Bool {
+  layer == :sound
+    or budget is not some(bytes)
+    or (costs is some(known) and 11 * known[Int(layer)] <= 10 * bytes)
+}
 
 // The highest layer that a listener with this budget may be sent.
 pub fn highest_fitting(budget: Size?, costs: Costs?) -> Layer {
+  claim every layer: Layer { (Int(layer) <= Int(result)) == fits(layer, budget, costs) }
+
   bytes = budget else return :detail
   [_, picture, detail] = costs else return :sound
   if picture > bytes { :sound } else if detail > bytes { :picture } else { :detail }
@@ -22,13 +38,17 @@ pub fn highest_fitting(budget: Size?, costs: Costs?) -> Layer {
 // The highest layer that their reports may earn. It has to fit with a tenth of its cost to spare,
 // or a layer whose cost hovers around the budget would flicker on and off.
 pub fn highest_earnable(budget: Size?, costs: Costs?) -> Layer {
+  claim every layer: Layer {
+    (Int(layer) <= Int(result)) == has_room_for(layer, budget, costs)
+  }
+
   bytes = budget else return :detail
   highest_fitting(bytes * 10 / 11, costs)
 }
 
 // The size of one listener's resends in a second, which is known by how many ended before it. So
 // the end of a second needn't visit anyone to clear it.
-pub type Resends { second: Size = 0, size: Size = 0 }
+pub type Resends { pub readonly second: Size = 0, pub readonly size: Size = 0 }
 
 pub fn Resends.new() -> Resends { Resends {} }
 
@@ -76,7 +96,7 @@ fn Tally.end_second(edit self) {
   @seconds += 1
   @sound = 0
 
-  var costs: Costs = [0; 3], total = 0
+  var costs: [Size; 3] = [0; 3], total = 0
   for layer in Layer.all {
     total += @recent.sum(sizes => sizes[Int(layer)])
     costs[Int(layer)] = total.ceil_div(min(@seconds, seconds_averaged))

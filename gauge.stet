@@ -12,23 +12,45 @@ const reports_to_settle = 10
 pub data Reading { highest: Size, lag: Size, sound: Size, bytes: [Size; 3] }
 
 // Reports in a row that were behind, all within the limit of the first one's lag.
-pub data Run { first_lag: Size, count: Size }
+data Run { first_lag: Size, count: Size }
 
 pub type Gauge {
   // So much of the lag is only distance.
   pub readonly least_lag: Size? = none,
   // The last report, if it was behind.
   pub readonly behind: Reading? = none,
-  pub readonly run: Run? = none,
+  run: Run? = none,
 }
 
 pub fn Gauge.new() -> Gauge { Gauge {} }
+
+// Whether the least lag and the run are what a report with this lag makes of an earlier gauge's.
+pub spec fn Gauge.has_tracked_distance(self, before: Gauge, lag: Int, limit: Int) -> Bool {
+  opaque
+  least = @least_lag else return false
+  if before.least_lag is not some(earlier) or lag <= earlier + limit {
+    least == min(before.least_lag else lag, lag) and @run is none
+  } else if before.run is some(run) and run.first_lag - limit <= lag <= run.first_lag + limit {
+    if run.count + 1 >= 10 {
+      least == lag and @run is none
+    } else {
+      @least_lag == before.least_lag and @has_run(run.first_lag, run.count + 1)
+    }
+  } else {
+    @least_lag == before.least_lag and @has_run(lag, 1)
+  }
+}
+
+spec fn Gauge.has_run(self, first_lag: Int, count: Int) -> Bool {
+  @run is some(run) and run.first_lag == first_lag and run.count == count
+}
 
 // Takes each report that shows a newer number. The numbers before `counts_from` were sent with a
 // layer that has since been dropped, so their delay isn't blamed on the layers that remain.
 pub fn Gauge.read(edit self, reading: Reading, limit: Size, counts_from: Size) -> Pace {
   // One slow report is never held against a link, and nor is a lag that's steady or shrinking.
   claim if result is :falling_behind(_) { (old @behind) is some(last) and last.lag < reading.lag }
+  claim @has_tracked_distance(old self, reading.lag, limit)
 
   least_lag = min(@least_lag else reading.lag, reading.lag)
   @least_lag = least_lag

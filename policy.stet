@@ -49,6 +49,11 @@ pub spec fn Policy.has_backed_off(self, before: Policy, top: Layer) -> Bool {
   }
 }
 
+// Whether this is an earlier policy with a lower choice, no run of reports, and the same waits.
+pub spec fn Policy.is_cut_from(self, before: Policy, keep: Layer) -> Bool {
+  @choice == keep and @clean == 0 and @strained == 0 and @waits == before.waits
+}
+
 // Takes in a report, which has no reception if its loss isn't to be judged. `top` is what the
 // listener is being sent, which differs from the choice while they wait for a safe point. No
 // layer above `earnable` is tried.
@@ -89,6 +94,7 @@ pub fn Policy.judge(
 
   // Layers are tried one at a time.
   claim @choice == old @choice or Int(@choice) <= Int(top) + 1
+  claim Int(@choice) <= max(Int(old @choice), Int(earnable))
 
   match reception {
     some(sample) if sample.is_clean() => {

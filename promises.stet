@@ -52,6 +52,48 @@ spec fn Listener.is_repair(self, history: History, position: Int, answer: Repair
   }
 }
 
+// Whether an answer is about the very position that was given this number, however long ago.
+spec fn Listener.is_answer(self, history: History, sequence: u16, answer: Repair) -> Bool {
+  (every position in 0..history.end {
+    if @knows_as(history, position, sequence) { @is_repair(history, position, answer) }
+  })
+    and (answer is :never_sent
+      or any position in 0..history.end { @knows_as(history, position, sequence) })
+    and if answer is :missing(original) { is_safe_to_ask_for(history, original) }
+}
+
+// Whether resending this would be picture or detail that's larger than the listener's spare.
+spec fn Listener.is_over_budget(self, delivery: Delivery, tally: Tally, budget: Size?) -> Bool {
+  delivery is :packet(packet)
+    and packet.layer != :sound
+    and budget is some(bytes)
+    and (tally.costs is not some(known)
+      or packet.payload.size + tally.header_size
+        > bytes - known[Int(@ledger().top)] - @resent(tally))
+}
+
+// The size of the listener's resends in the present second.
+spec fn Listener.resent(self, tally: Tally) -> Int {
+  if @resends.second == tally.seconds { @resends.size } else { 0 }
+}
+
+// Whether an answer holds back just what the listener's budget can't spare.
+spec fn Listener.keeps_to_budget(self, answer: Repair, tally: Tally, budget: Size?) -> Bool {
+  match answer {
+    :resend(_, delivery) => not @is_over_budget(delivery, tally, budget)
+    :over_budget(_, delivery) => @is_over_budget(delivery, tally, budget)
+    else => true
+  }
+}
+
+spec fn spare_used_by(answer: Repair, header_size: Int) -> Int {
+  match answer {
+    :resend(_, :packet(packet)) => packet.payload.size + header_size
+    :resend(_, :filler(_)) => header_size
+    else => 0
+  }
+}
+
 // Whether the source's answer for this number would still be taken for an old packet, even if
 // 16,384 new ones came first.
 spec fn is_safe_to_ask_for(history: History, sequence: u16) -> Bool {
@@ -86,8 +128,7 @@ spec fn Listener.has_judged_lag(
   lag = history.kept_sound(position + 1)
   choice = Int(@policy.choice)
   top = Int(before.ledger().top)
-  (limit is none
-      or (@gauge.least_lag is some(least) and least == min(before.gauge.least_lag else lag, lag)))
+  (limit is not some(most) or @gauge.has_tracked_distance(before.gauge, lag, most))
     and if before.is_behind(lag, limit) {
       (@gauge.behind is some(last) and last.lag == lag and last.highest == number)
         and choice <= min(top, Int(before.policy.choice))
@@ -101,12 +142,27 @@ spec fn have_same_ids<Id: Key + Copy + Owned>(a: Map<Id, Listener>, b: Map<Id, L
   (every id, _ in a { b.has(id) }) and every id, _ in b { a.has(id) }
 }
 
-// Whether a listener has had their policy's choice from this position on, and is otherwise as
-// before.
-spec fn Listener.has_switched(self, before: Listener, position: Int) -> Bool {
-  identical(@policy, before.policy)
-    and identical(@gauge, before.gauge)
-    and @numbering.current.top == before.policy.choice
+// The highest layer that fits a listener's budget, up to their policy's choice.
+spec fn Listener.due(self, budget: Size?, costs: Costs?) -> Layer {
+  if @policy.choice == :detail and fits(:detail, budget, costs) { return :detail }
+  if @policy.choice != :sound and fits(:picture, budget, costs) { :picture } else { :sound }
+}
+
+// Whether a listener's choice has become this layer, with no other change if it already was.
+spec fn Listener.has_choice_cut(self, before: Listener, top: Layer) -> Bool {
+  if top == before.policy.choice {
+    identical(@policy, before.policy)
+  } else {
+    @policy.is_cut_from(before.policy, top)
+  }
+}
+
+// Whether a listener has had this top layer from this position on, and their lag and their resends
+// are as before.
+spec fn Listener.has_switched(self, before: Listener, position: Int, top: Layer) -> Bool {
+  identical(@gauge, before.gauge)
+    and identical(@resends, before.resends)
+    and @numbering.current.top == top
     and @numbering.current.first_position <= position
     and @ledger().continues(before.ledger(), position)
 }
@@ -115,6 +171,7 @@ spec fn Listener.has_switched(self, before: Listener, position: Int) -> Bool {
 // being sent, if they were silent themselves, and has otherwise left their policy alone.
 spec fn Listener.is_checked(self, before: Listener, history: History) -> Bool {
   identical(@gauge, before.gauge)
+    and identical(@resends, before.resends)
     and if before.meter.is_silent(before.next_number(history)) {
       @policy.choice == :sound and @policy.has_backed_off(before.policy, before.ledger().top)
     } else {
@@ -132,10 +189,12 @@ spec fn Relay.continues(self, older: Relay<Id>) -> Bool {
   }
 }
 
-// Whether the history and all the listeners but one are just as they were.
+// Whether the history, and all the listeners but one and their budgets, are just as they were.
 spec fn Relay.changes_only(self, id: Id, older: Relay<Id>) -> Bool {
   identical(@history, older.history) and every other: Id {
-    other == id or identical(@listeners.get(other), older.listeners.get(other))
+    other == id
+      or (identical(@listeners.get(other), older.listeners.get(other))
+        and @budgets.get(other) == older.budgets.get(other))
   }
 }
 
@@ -152,8 +211,8 @@ spec fn has_sent_only_owed<Id: Key + Copy + Owned>(
 
 spec fn times_sent<Id: Key + Copy + Owned>(id: Id) -> Int { deliver<Id>(id).calls.size }
 
-// What `push` sent with a number is what `repair` gives for it, after any calls in between. If the
-// packet has left the history, the answer is `expired`, and never another packet.
+// What `push` sent with a number is the answer that `repair` finds for it, after any calls in
+// between. If the packet has left the history, the answer is `expired`, and never another packet.
 pub proof fn a_repair_finds_the_original<Id: Key + Copy + Owned>(
   then: Relay<Id>,
   now: Relay<Id>,

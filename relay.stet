@@ -7,7 +7,7 @@ pub module
 
 part promises, proofs/relay
 
-import ./costs { Resends, Tally, highest_earnable, highest_fitting }
+import ./costs { Costs, Resends, Tally, fits, has_room_for, highest_earnable, highest_fitting }
 import ./gauge { Gauge, Reading }
 import ./history { History }
 import ./layers { lower_of }
@@ -46,8 +46,11 @@ pub type Relay<Id: Key + Copy + Owned> {
 }
   claim every _, listener in @listeners { listener.numbering.fits(@history) }
   claim are_routes_of(@routes, @listeners)
-  claim every id, _ in @plan.switches { @listeners.has(id) }
-  claim every id, listener in @listeners { @plan.switches.get(id) == listener.pending_switch() }
+  claim every id, _ in @budgets { @listeners.has(id) }
+  claim @plan.names_only(@listeners)
+  claim every id, listener in @listeners {
+    @plan.is_right_for(id, listener, listener.due(@budgets.get(id), @tally.costs))
+  }
   // No call changes what a number stands for.
   claim every pub method { @continues(old self) }
   claim every pub method except [join, leave] { have_same_ids(@listeners, old @listeners) }
@@ -58,7 +61,15 @@ pub type Relay<Id: Key + Copy + Owned> {
       listener.gauge == ((old @listeners).get(id)?.gauge else Gauge())
     }
   }
-  // Only a packet from the source can change anyone's layers or numbers.
+  claim every pub method except [set_budget, leave] { identical(@budgets, old @budgets) }
+  // Only a repair uses up spare.
+  claim every pub method except [repair] {
+    every id, listener in @listeners {
+      listener.resends == ((old @listeners).get(id)?.resends else Resends())
+    }
+  }
+  // Only a packet from the source can change the costs, or anyone's layers or numbers.
+  claim every pub method except [push] { identical(@tally, old @tally) }
   claim every pub method except [push] {
     @history.end == old @history.end and every id, listener in @listeners {
       if (old @listeners).get(id) is some(before) {
@@ -99,9 +110,18 @@ spec fn are_routes_of<Id: Key + Copy + Owned>(
     }
 }
 
-// A listener waits to switch just when their policy's choice isn't what they're being sent.
-spec fn Listener.pending_switch(self) -> Layer? {
-  if @policy.choice == @numbering.current.top { none } else { @policy.choice }
+spec fn Plan.names_only(self, listeners: Map<Id, Listener>) -> Bool {
+  (every id, _ in @switches { listeners.has(id) }) and every id, _ in @cuts { listeners.has(id) }
+}
+
+// Whether the plan will give a listener the layer that's due, both as their top and their choice.
+spec fn Plan.is_right_for(self, id: Id, listener: Listener, due: Layer) -> Bool {
+  @switches.get(id) == change_to(due, listener.numbering.current.top)
+    and @cuts.get(id) == change_to(due, listener.policy.choice)
+}
+
+spec fn change_to(due: Layer, present: Layer) -> Layer? {
+  if due == present { none } else { due }
 }
 
 // What a listener has received, in running totals such as RTCP's. One should come every second or
@@ -161,7 +181,7 @@ pub fn Relay.new(
   sound_per_second: PacketRate = 50,
 ) -> Relay<Id> {
   claim result.history.capacity == capacity and result.listeners.is_empty()
-  claim result.lag_limit == lag_limit
+  claim result.lag_limit == lag_limit and result.tally.header_size == header_size
 
   Relay { history: History(capacity), lag_limit, tally: Tally(header_size, sound_per_second) }
 }
@@ -170,6 +190,7 @@ pub fn Relay.new(
 pub fn Relay.join(edit self, id: Id, first_sequence: u16 = 0) fails Refusal {
   claim fails == (old @listeners).has(id)
   claim @changes_only(id, old self) and (succeeds or identical(self, old self))
+  claim if succeeds { not @budgets.has(id) }
   claim if succeeds {
     @listeners.get(id) is some(listener)
       and listener.ledger()
@@ -199,12 +220,20 @@ pub fn Relay.leave(edit self, id: Id) -> ignorable Bool {
 // Gives a listener a budget in bytes a second, or with none, clears it. From the next safe point,
 // they're sent only the layers whose cost fits it, and always the sound.
 pub fn Relay.set_budget(edit self, id: Id, budget: Size?) fails Refusal {
+  claim fails == not @listeners.has(id)
+  claim if succeeds { @budgets.get(id) == budget } else { identical(self, old self) }
+
+  // By itself it neither earns nor costs a layer.
+  claim @changes_only(id, old self) and identical(@listeners, old @listeners)
+
   listener = @listeners.get(id) else fail :not_joined
   if budget is some(bytes) { @budgets[id] = bytes } else { @budgets.swap_remove(id) }
   @plan.update(id, listener, highest_fitting(budget, @tally.costs))
 }
 
 pub fn Relay.budget(self, id: Id) -> Size? fails Refusal {
+  claim if @listeners.has(id) { succeeds and result == @budgets.get(id) } else { fails }
+
   if not @listeners.has(id) { fail :not_joined }
   @budgets.get(id)
 }
@@ -223,7 +252,9 @@ pub fn Relay.cost(self, layer: Layer) -> Size? { (try @tally.costs)[Int(layer)] 
 // Whether any listener is waiting to switch. A source that can make a safe point on demand can be
 // asked for one.
 pub fn Relay.wants_safe_point(self) -> Bool {
-  claim result == any _, listener in @listeners { listener.pending_switch() is not none }
+  claim result == any id, listener in @listeners {
+    listener.due(@budgets.get(id), @tally.costs) != listener.ledger().top
+  }
 
   not @plan.switches.is_empty()
 }
@@ -265,17 +296,27 @@ pub fn Relay.push(edit self, packet: Packet, send: fn(Id, Delivery)) -> ignorabl
     }
   } except [send]
 
-  // Layers change only at a safe point that's the newest packet, and only to a listener's own
-  // choice.
+  // Layers change only at a safe point that's the newest packet, and only to the highest that fits
+  // a listener's own budget, up to their own choice.
   claim every id, was in old @listeners {
+    due = was.due((old @budgets).get(id), (old @tally).costs)
     @listeners.get(id) is some(listener)
-      and identical(listener.policy, was.policy)
       and if result is :newest and packet.is_safe_point {
-        listener.has_switched(was, at)
+        listener.has_switched(was, at, due) and listener.has_choice_cut(was, due)
       } else {
-        identical(listener.numbering, was.numbering)
+        identical(listener.numbering, was.numbering) and identical(listener.policy, was.policy)
       }
   }
+
+  // A safe point leaves nobody with picture or detail that costs more than their budget.
+  claim if result is :newest and packet.is_safe_point {
+    every id, budget in @budgets {
+      @top_layer(id) is some(top)
+        and (top == :sound or ((old self).cost(top) is some(cost) and cost <= budget))
+    }
+  }
+
+  claim if result is :duplicate | :too_old { identical(@tally, old @tally) }
 
   // The next claims say what a listener would notice, without the ledger. The newest packet reaches
   // just those whose top layer is its own or higher, so sound reaches everyone.
@@ -373,10 +414,11 @@ pub fn Relay.report(edit self, id: Id, report: Report) fails Refusal {
       and any position in 0..@history.end { was.knows_as(@history, position, report.highest) })
 
   // A report earns at most one layer more than is being sent, and only if it shows a packet that
-  // was sent under the listener's present layers.
+  // was sent under the listener's present layers, and their budget has room for it.
   claim if (old @listeners).get(id) is some(was) and @listeners.get(id) is some(listener) {
     if Int(listener.policy.choice) > Int(was.policy.choice) {
       Int(listener.policy.choice) <= Int(was.ledger().top) + 1
+        and has_room_for(listener.policy.choice, @budgets.get(id), @tally.costs)
         and any position in was.numbering.current.first_position..@history.end {
           was.knows_as(@history, position, report.highest)
         }
@@ -511,7 +553,25 @@ pub fn Relay.check_links(edit self) {
 // answer. That's what was sent with the number the first time, even if the listener's layers have
 // changed since. A `resend` uses up some of their spare, and its payload is only lent to `reply`.
 pub fn Relay.repair(edit self, id: Id, sequence: u16, reply: fn(Repair)) fails Refusal {
-  claim fails == not @listeners.has(id)
+  spec history = old @history
+  spec tally = old @tally
+
+  claim fails == not @listeners.has(id) and hand_over.calls.size == Int(succeeds) except [reply]
+  claim @changes_only(id, old self) and (succeeds or identical(self, old self))
+
+  claim every hand_over(answer, _) returned _ {
+    (old @listeners).get(id) is some(asker)
+      and asker.is_answer(history, sequence, answer)
+      and asker.keeps_to_budget(answer, tally, (old @budgets).get(id))
+  } except [reply]
+
+  // A resend uses up its size in spare, and nothing else of the listener's changes.
+  claim every hand_over(answer, _) returned _ {
+    (old @listeners).get(id) is some(was)
+      and @listeners.get(id) is some(listener)
+      and listener.resent(tally) == was.resent(tally) + spare_used_by(answer, tally.header_size)
+      and identical(listener, Listener { ..was, resends: listener.resends })
+  } except [reply]
 
   edit listener = @listeners.get(id) else fail :not_joined
   answer = listener.answer(sequence, @history, @tally, @budgets.get(id))
@@ -519,21 +579,16 @@ pub fn Relay.repair(edit self, id: Id, sequence: u16, reply: fn(Repair)) fails R
     listener.resends.add(@tally.seconds, @tally.size_of(delivery))
   }
 
-  reply(answer)
+  hand_over(answer, reply)
 }
+
+// As with `deliver`, this is for claims to name.
+fn hand_over(answer: Repair, reply: fn(Repair)) { reply(answer) }
 
 fn Listener.answer(self, sequence: u16, history: History, tally: Tally, budget: Size?) -> Repair {
   from history
   proved require @numbering.fits(history)
-
-  // The answer is about the very position that was given this number, however long ago that was.
-  claim every position in 0..history.end {
-    if @knows_as(history, position, sequence) { @is_repair(history, position, result) }
-  }
-
-  claim result is :never_sent
-    or any position in 0..history.end { @knows_as(history, position, sequence) }
-  claim if result is :missing(original) { is_safe_to_ask_for(history, original) }
+  claim @is_answer(history, sequence, result) and @keeps_to_budget(result, tally, budget)
 
   number = unwrap(sequence, near: @numbering.next_number(history))
   prove every position in 0..history.end {
@@ -671,11 +726,19 @@ fn Relay.totals(self, through: Size, holes: Size, received: u32) -> Totals {
 
 // Call this after a packet has been forwarded, since a safe point goes by the costs from before it.
 fn Relay.add_to_costs(edit self, packet: Packet) {
+  claim identical(self, Relay { ..old self, tally: @tally, plan: @plan })
+
   before = @tally.costs
   if not @tally.add(packet) { return }
 
   after = @tally.costs
   for id, budget in @budgets {
+    invariant @plan.names_only(@listeners)
+    invariant every other, listener in @listeners {
+      planned_by = if _rest.has(other) { before } else { after }
+      @plan.is_right_for(other, listener, listener.due(@budgets.get(other), planned_by))
+    }
+
     fitting = highest_fitting(budget, after)
     if fitting != highest_fitting(budget, before) { @plan.update(id, @listeners[id], fitting) }
   }
@@ -695,28 +758,54 @@ fn Plan.update(edit self, id: Id, listener: Listener, fitting: Layer) {
 }
 
 fn Relay.make_cuts(edit self) {
-  for id, top in @plan.cuts { @listeners[id].policy.cut_to(top) }
+  claim identical(self, Relay { ..old self, listeners: @listeners, plan: @plan })
+  claim have_same_ids(@listeners, old @listeners) and @plan.cuts.is_empty()
+  claim every id, listener in @listeners {
+    was = (old @listeners)[id]
+    identical(listener, Listener { ..was, policy: listener.policy })
+      and listener.has_choice_cut(was, was.due(@budgets.get(id), @tally.costs))
+  }
+
+  for id, top in @plan.cuts {
+    invariant have_same_ids(@listeners, old @listeners)
+    invariant every other, each in @listeners {
+      was = (old @listeners)[other]
+      if _rest.has(other) {
+        identical(each, was)
+      } else {
+        identical(each, Listener { ..was, policy: each.policy })
+          and each.has_choice_cut(was, was.due(@budgets.get(other), @tally.costs))
+      }
+    }
+
+    @listeners[id].policy.cut_to(top)
+  }
+
   @plan.cuts.clear()
 }
 
 fn Relay.make_switches(edit self, place: history.Place) {
-  proved require place.is_in(@history)
+  proved require place.is_in(@history) and @plan.cuts.is_empty()
   proved require every _, listener in @listeners {
     listener.numbering.current.first_position <= place.position
   }
 
   claim identical(@history, old @history) and have_same_ids(@listeners, old @listeners)
   claim every id, listener in @listeners {
-    listener.has_switched((old @listeners)[id], place.position)
+    was = (old @listeners)[id]
+    listener.has_switched(was, place.position, was.policy.choice)
+      and identical(listener.policy, was.policy)
   }
 
   for id, top in @plan.switches {
     invariant have_same_ids(@listeners, old @listeners)
     invariant every other, each in @listeners {
+      was = (old @listeners)[other]
       if _rest.has(other) {
-        identical(each, (old @listeners)[other])
+        identical(each, was)
       } else {
-        each.has_switched((old @listeners)[other], place.position)
+        each.has_switched(was, place.position, was.policy.choice)
+          and identical(each.policy, was.policy)
       }
     }
 
@@ -726,7 +815,9 @@ fn Relay.make_switches(edit self, place: history.Place) {
 
     invariant are_routes_of(@routes, @listeners)
     invariant every other, _ in @plan.switches { @listeners.has(other) }
-    invariant every other, each in @listeners { each.pending_switch() == _rest.get(other) }
+    invariant every other, each in @listeners {
+      change_to(each.policy.choice, each.numbering.current.top) == _rest.get(other)
+    }
 
     edit listener = @listeners[id]
     before = listener.numbering.current.top

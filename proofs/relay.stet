@@ -44,6 +44,7 @@ spec fn differ_only_in_meters<Id: Key + Copy + Owned>(
       and identical(listener.numbering, other.numbering)
       and identical(listener.gauge, other.gauge)
       and identical(listener.policy, other.policy)
+      and identical(listener.resends, other.resends)
   }
 }
 

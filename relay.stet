@@ -485,6 +485,13 @@ pub fn Relay.report(edit self, id: Id, report: Report) fails Refusal {
     }
   }
 
+  // So a number from the last switch on has a position from then on, as a climb needs.
+  prove if highest >= numbering.current.first_number {
+    any position in numbering.current.first_position..@history.end {
+      @listeners[id].knows_as(@history, position, report.highest)
+    }
+  }
+
   totals = @totals(highest + 1, fewest_holes, report.received)
   edit listener = @listeners[id]
   if not listener.meter.is_new(totals) { return }

@@ -1,7 +1,9 @@
 # Notes
 
 ## Open questions about the spec
-None.
+- Should the report that's taken for distance still count as the first of two that are behind? The
+  ticket says that it's judged as before and clears only the count, so it does. With a least lag of
+  0, ten reports that lag by 40 and then one by 66 cost a layer. One report later, that 66 wouldn't.
 
 ## Rules that must always hold
 1. I'm never sent a layer without the layers beneath it.
@@ -74,5 +76,4 @@ None.
 - A resend uses up spare when it's answered, whether or not the caller sends it. Spare isn't carried
   over to the next second, and nor is what sound and fillers took beyond it.
 - A listener who leaves loses their budget, and the count of their resends.
-- The tenth report in a row that's behind is still the first of a pair. If the next is behind even
-  the new least lag, that costs a layer. A report that's ignored isn't one of the ten.
+- A report that's ignored isn't one of the ten that make a lag pass for distance.

@@ -513,6 +513,11 @@ pub fn Relay.report(edit self, id: Id, report: Report) fails Refusal {
 
   budget = @budgets.get(id)
   listener.policy.judge(span.top, reception, pace, highest_earnable(budget, @tally.costs))
+
+  // Only a clean sample raises the choice, and one from before the last switch was set aside.
+  prove Int(listener.policy.choice) <= Int((old @listeners)[id].policy.choice)
+    or highest >= numbering.current.first_number
+
   @plan.update(id, listener, highest_fitting(budget, @tally.costs))
 }
 

@@ -1,9 +1,7 @@
 # Notes
 
 ## Open questions about the spec
-- Should the report that's taken for distance still count as the first of two that are behind? The
-  ticket says that it's judged as before and clears only the count, so it does. With a least lag of
-  0, ten reports that lag by 40 and then one by 66 cost a layer. One report later, that 66 wouldn't.
+None.
 
 ## Rules that must always hold
 1. I'm never sent a layer without the layers beneath it.
@@ -77,3 +75,5 @@
   over to the next second, and nor is what sound and fillers took beyond it.
 - A listener who leaves loses their budget, and the count of their resends.
 - A report that's ignored isn't one of the ten that make a lag pass for distance.
+- The report that's taken for distance still counts as the first of two that are behind. With a least
+  lag of 0, ten reports that lag by 40 and then one by 66 cost a layer.

@@ -1,7 +1,12 @@
 # Notes
 
 ## Open questions about the spec
-None.
+- Should a move outrank a budget? The ticket says that a listener goes "straight to that layer", but
+  doesn't name rules 3 and 11, so both are kept. A move waits for a safe point, and gets no more than
+  fits the budget. So a newcomer with a budget stays on sound if they're moved to the picture and a
+  safe point comes before the first second ends.
+- Should a move up survive a bad report that comes before its safe point? The ticket says that reports
+  go on as today, so one that's lossy or behind withdraws it, as it would any waiting climb.
 
 ## Rules that must always hold
 1. I'm never sent a layer without the layers beneath it.
@@ -10,19 +15,21 @@ None.
 4. A packet that was skipped on purpose leaves no gap in my numbers.
 5. When I ask for a number again, I get the packet that had that number, and never another.
 6. Each payload is stored once, however many of us are listening.
-7. Nobody else's link, reports, budget or repairs change what I'm sent.
+7. Nobody else's link, reports, budget, repairs or moves change what I'm sent.
 8. If my link falls further and further behind, I lose detail or picture, and I'm still sent all the
    sound. The relay sees that only as far back as its history goes, and only with a limit on lag. A
    queue that barely changes for ten reports passes for distance.
 9. One slow report, or a steady delay, never costs me a layer. Delay is measured in packets of sound,
    so a distant listener's is steady only while the sound reaches the relay at a steady rate. Once it
    has been steady again for ten reports, it no longer keeps me from climbing.
-10. With the limit on lag off, only loss, silence and my own budget decide my layers.
+10. With the limit on lag off, only loss, silence, my own budget and my own moves decide my layers.
 11. Whenever a safe point sets my layers, they fit my budget.
 12. No resend of picture or detail exceeds my spare, and no budget costs me any sound.
+13. When I'm moved, my numbers carry on without a gap, and my old numbers still stand for the same
+    packets.
 
 ## Other rules
-- Nobody climbs while they're sent nothing, since they have nothing to report on.
+- Nobody earns a layer while they're sent nothing, since they have nothing to report on.
 - Sound is never given up, even on a link that can't carry it. The caller can make such a listener
   leave.
 - A safe point is for all layers: any of them may start or stop just before it. One that arrives
@@ -67,8 +74,8 @@ None.
   to it. If that packet is a safe point, it goes by the costs from before that second ended.
 - A climb that no longer fits the budget is withdrawn at the next safe point, though the listener
   isn't waiting to switch. One that still fits goes ahead, even without a tenth to spare.
-- A layer that's dropped for a budget is dropped like any other: loss and lag from before the drop no
-  longer count, and a request for it is answered as given up.
+- A layer that's dropped for a budget or by a move is dropped like any other: loss and lag from before
+  the drop no longer count, and a request for it is answered as given up.
 - Until the first second ends, a listener with a budget has no spare, so any resend of picture or
   detail is over budget.
 - A resend uses up spare when it's answered, whether or not the caller sends it. Spare isn't carried
@@ -77,3 +84,8 @@ None.
 - A report that's ignored isn't one of the ten that make a lag pass for distance.
 - The report that's taken for distance still counts as the first of two that are behind. With a least
   lag of 0, ten reports that lag by 40 and then one by 66 cost a layer.
+- A move replaces any choice that's waiting for a safe point, whether it came from loss, lag, silence
+  or an earlier move. A link that's still overloaded loses the layer again at its next such report.
+- A move leaves what's known of a listener's lag as it was: their least lag, the count toward
+  distance, and whether their last report was behind.
+- Once a move has made a layer due to be dropped, overloading the link doesn't lengthen its wait.

@@ -125,8 +125,11 @@ pub fn Policy.back_off(edit self, top: Layer, keep: Layer) {
 }
 
 // Gives up the layers above `keep` without blaming the link, and starts counting reports afresh.
-pub fn Policy.cut_to(edit self, keep: Layer) {
-  @choice = lower_of(@choice, keep)
+pub fn Policy.cut_to(edit self, keep: Layer) { @move_to(lower_of(@choice, keep)) }
+
+// Chooses a layer whatever the reports had chosen, and starts counting them afresh.
+pub fn Policy.move_to(edit self, layer: Layer) {
+  @choice = layer
   @clean = 0
   @strained = 0
 }

@@ -238,6 +238,15 @@ pub fn Relay.budget(self, id: Id) -> Size? fails Refusal {
   @budgets.get(id)
 }
 
+// Chooses a listener's top layer in place of their reports, up or down. They get it from the next
+// safe point, as far as it fits their budget. It isn't a pin: later reports, lag and silence earn
+// and cost layers as usual.
+pub fn Relay.move(edit self, id: Id, layer: Layer) fails Refusal {
+  edit listener = @listeners.get(id) else fail :not_joined
+  listener.policy.move_to(layer)
+  @plan.update(id, listener, highest_fitting(@budgets.get(id), @tally.costs))
+}
+
 // The highest layer that a listener is being sent. They're sent all those beneath it too.
 pub fn Relay.top_layer(self, id: Id) -> Layer? {
   claim result == @listeners.get(id)?.ledger().top

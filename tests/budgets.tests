@@ -67,12 +67,6 @@ test "a budget that's lowered and restored between safe points loses nothing" {
   expect not call.relay.wants_safe_point() and call.stream_seconds() == "d"
 }
 
-// From now on, the listener's reports show that so many more packets were lost.
-fn Call.lose(edit self, count: u32) {
-  @latest.received -= count
-  @rounds[@rounds.size - 1] = @latest
-}
-
 test "a budget lengthens no wait, but loss does, even for a layer that's over budget" {
   (lost, tops) = each((0, "pd"), (30, "pppppppd"))
   var call = on_detail()

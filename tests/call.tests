@@ -14,6 +14,8 @@ pub data Call {
   rounds: List<Report> = [],
   // The listener's number for their newest packet of each layer.
   numbers: [u16; 3] = [0; 3],
+  // Every number that `push` has sent them.
+  sent: List<u16> = [],
 }
 
 pub fn Call.new(take relay: Relay<Int> = Relay()) -> Call {
@@ -33,6 +35,7 @@ pub fn Call.push(
   payload = List.filled(size, u8(0))
   arrival = @relay.push(Packet { sequence, layer, payload, is_safe_point }, (_, delivery) => {
     @numbers[Int(layer)] = delivery.sequence()
+    @sent.push(delivery.sequence())
     @latest.received += 1
     if i16.wrap(delivery.sequence() -% @latest.highest) > 0 {
       @latest.highest = delivery.sequence()
@@ -75,6 +78,27 @@ pub fn Call.run(edit self, lags: [Size]) -> Text {
   }
 
   tops
+}
+
+// From now on, the listener's reports show that so many more packets were lost.
+pub fn Call.lose(edit self, count: u32) {
+  @latest.received -= count
+  @rounds[@rounds.size - 1] = @latest
+}
+
+pub fn Call.ask_for(edit self, number: u16) -> Text {
+  var text = Text()
+  @relay.repair(0, number, answer => text.add(match answer {
+    :resend(_, :packet(_)) => "resent"
+    :resend(_, :filler(_)) => "filler"
+    :given_up(_, _) => "given up"
+    :over_budget(_, _) => "over"
+    :missing(_) => "missing"
+    :expired => "expired"
+    :never_sent => "never sent"
+  }))
+
+  text
 }
 
 // Five seconds have passed, with a report after each of the first four.

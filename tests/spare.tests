@@ -1,21 +1,6 @@
 import relay { Layer, Relay }
 import ./call { Call, on_detail }
 
-fn Call.ask_for(edit self, number: u16) -> Text {
-  var text = Text()
-  @relay.repair(0, number, answer => text.add(match answer {
-    :resend(_, :packet(_)) => "resent"
-    :resend(_, :filler(_)) => "filler"
-    :given_up(_, _) => "given up"
-    :over_budget(_, _) => "over"
-    :missing(_) => "missing"
-    :expired => "expired"
-    :never_sent => "never sent"
-  }))
-
-  text
-}
-
 // Asks for the listener's newest packet of each of these layers in turn.
 fn Call.ask(edit self, layers: [Layer]) -> Text {
   layers.map(layer => @ask_for(@numbers[Int(layer)])).join(", ")

@@ -10,8 +10,7 @@ fn Call.expect_second(edit self, first: Int, last: Int) {
   expect @sent == List.filled_by(last - first + 1, i => u16(first + i))
 }
 
-// Makes a report after each count of lost packets. Returns the top layers of the seconds after
-// them.
+// As `run` does, but each report has no lag, and shows so many more packets lost.
 fn Call.run_losing(edit self, losses: [u32]) -> Text {
   var tops = Text()
   for lost in losses {
@@ -110,4 +109,111 @@ test "a stranger can't be moved, and a listener who joins again starts on sound"
   expect call.relay.move(0, :detail) fails :not_joined
   call.relay.join(0)
   expect not call.relay.wants_safe_point() and call.stream_seconds() == "s"
+}
+
+test "a move waits for a safe point, and changes nothing until then" {
+  (layer, packets) = each((Layer.sound, 50), (Layer.detail, 150))
+  var call = Call()
+  call.relay.move(0, :picture)
+  call.stream(30)
+  call.relay.move(0, layer)
+  call.stream(120)
+  expect call.relay.top_layer(0) == :picture and call.relay.wants_safe_point()
+  expect call.sent.size == 100
+  call.expect_second(100, 99 + packets)
+}
+
+fn moved_to_detail_with(budget: Size) -> Text {
+  var call = Call()
+  call.stream_seconds()
+  call.relay.set_budget(0, budget)
+  call.relay.move(0, :detail)
+  is_waiting = call.relay.wants_safe_point()
+  top = call.stream_seconds()
+  expect is_waiting == (top != "s")
+
+  // What didn't fit isn't kept for later.
+  call.relay.set_budget(0, none)
+  expect call.stream_seconds() == top
+  top
+}
+
+// The layer has to fit, but needs no tenth to spare.
+test moved_to_detail_with {
+  16_000 => "d"
+  15_999 => "p"
+  9000   => "p"
+  8999   => "s"
+}
+
+test "a move goes by the budget at its safe point" {
+  (before, after, top) = each((0, 16_000, "d"), (16_000, 0, "s"))
+  var call = Call()
+  call.stream_seconds()
+  call.relay.set_budget(0, before)
+  call.relay.move(0, :detail)
+  call.relay.set_budget(0, after)
+  expect call.stream_seconds() == top
+}
+
+test "until the first second ends, any budget keeps a move from giving more than sound" {
+  var call = Call()
+  call.relay.set_budget(0, 1 << 56)
+  call.relay.move(0, :detail)
+  expect call.stream_seconds(2) == "ss"
+}
+
+test "a report that's lossy or behind withdraws a move up that's waiting, and no other does" {
+  (lost, lag, top) = each((0, 0, "d"), (2, 0, "s"), (0, 30, "s"))
+  var call = Call()
+  expect call.stream_seconds() + call.run([0]) == "ss"
+  call.relay.move(0, :detail)
+  call.lose(u32(lost))
+  expect call.run([lag]) == top
+}
+
+test "a move down isn't undone by a report, and what it drops isn't blamed for loss" {
+  var call = on_detail()
+  call.relay.move(0, :picture)
+  expect call.run_losing([each(u32(0), 30)]) + call.run([0, 0]) == "ppd"
+}
+
+test "loss and lag from before a move down no longer count" {
+  (lost, first_lag, second_lag) = each((100, 0, 0), (0, 60, 70))
+  var call = on_detail()
+  call.relay.move(0, :picture)
+  expect call.stream_seconds() == "p"
+  call.lose(u32(lost))
+  expect call.run([first_lag, second_lag]) == "pp"
+}
+
+test "a move overrules a drop, but a link that's still falling behind loses the layer again" {
+  var call = on_detail()
+  expect call.run([30]) == "d"
+  call.report(35)
+  expect call.relay.wants_safe_point()
+  call.relay.move(0, :detail)
+  expect call.stream_seconds() + call.run([40]) == "dp"
+}
+
+test "moves don't put off a steady lag being taken for distance" {
+  var call = Call()
+  expect call.stream_seconds() + call.run([0]) == "ss"
+  for _ in 0..10 {
+    call.relay.move(0, :sound)
+    expect call.run([40]) == "s"
+  }
+
+  expect call.run([40, 40]) == "sp"
+}
+
+test "silence costs a layer that a move gave, and lengthens its wait" {
+  var call = Call()
+  call.relay.move(0, :detail)
+  for _ in 0..2 {
+    expect call.stream_seconds() == "d"
+    call.relay.check_links()
+  }
+
+  expect call.stream_seconds() + call.run([0; 11]) == "sssppppppppd"
 }

@@ -41,6 +41,8 @@ data Member {
   steady: List<Int> = [],
   // How many numbers they'd been given when they last dropped a layer.
   dropped_at: Int = 0,
+  // How many of their reports had been heeded when they were last moved.
+  moved_at: Int = 0,
   budget: Int? = none,
   // The sizes of their resends in this second.
   resent: List<Int> = [],
@@ -79,6 +81,11 @@ pub fn Model.plan(edit self, id: Int, top: Layer) {
     :picture => [:sound, :picture]
     :detail => [:sound, :picture, :detail]
   }
+}
+
+pub fn Model.move(edit self, id: Int, top: Layer) {
+  @plan(id, top)
+  @members[id].moved_at = @members[id].reports.size
 }
 
 pub fn Model.set_budget(edit self, id: Int, budget: Int?) { @members[id].budget = budget }
@@ -124,7 +131,9 @@ pub fn Model.report(edit self, id: Int, back: Int) -> Bool {
   member.lags.push(lag)
   if not is_behind {
     member.steady.clear()
-    return true
+
+    // It takes a run of two, and a move ends any run.
+    return member.reports.size - member.moved_at >= 2
   }
 
   if member.steady.first() is some(first) and (lag - first).abs() > (@lag_limit else 0) {

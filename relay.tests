@@ -20,7 +20,7 @@ fn describe(delivery: Delivery) -> Text {
   }
 }
 
-// Has a listener's policy choose this layer, as reports would.
+// Has a listener's policy choose this layer, as reports would. Unlike a move, it resets waits.
 fn Relay.plan_switch(edit self, id: Id, top: Layer) {
   edit listener = @listeners[id]
   listener.policy = policy.choosing(top)
@@ -193,6 +193,7 @@ type Step =
   | join(Member, u16)
   | leave(Member)
   | plan(Member, Layer)
+  | move(Member, Layer)
   | report(Member, Back)
   | budget(Member, Budget?)
   | restart(u16)
@@ -277,6 +278,12 @@ fn Pair.step(edit self, step: Step) {
       @relay.plan_switch(id, top)
       @model.plan(id, top)
     }
+    :move(id, top) => if @model.has(id) {
+      @relay.move(id, top)
+      @model.move(id, top)
+    } else {
+      expect @relay.move(id, top) fails :not_joined
+    }
     :report(id, back) => if @model.has(id) and back < @model.numbers_given(id) { @report(id, back) }
     :budget(id, budget) => if @model.has(id) {
       @relay.set_budget(id, budget)
@@ -324,7 +331,8 @@ fn random_step(edit rng: random.Rng, may_plan: Bool = true) -> Step {
     0 => :leave(id)
     1 => :restart(u16.wrap(rng.next()))
     2..=9 => :join(id, 65_535 - u16(rng.below(50)))
-    10..=49 if may_plan => :plan(id, layer)
+    10..=29 if may_plan => :plan(id, layer)
+    30..=49 if may_plan => :move(id, layer)
     50..=99 => :jump(rng.between(-12, 4), layer, rng.chance(0.3))
     else => :next(layer, rng.chance(0.3))
   }
@@ -348,6 +356,7 @@ test "it judges lag as the model does" (seed: u16) {
   for _ in 0..60 {
     for _ in 0..rng.below(12) { pair.step(random_step(edit rng, may_plan: false)) }
     if rng.chance(0.2) { pair.step(:plan(0, :detail)) }
+    if rng.chance(0.1) { pair.step(:move(0, Layer.all[rng.below(3)])) }
     back = if rng.chance(0.15) { 0 } else { max(back + rng.between(-3, 5), 0) }
     if pair.model.has(0) and back < pair.model.numbers_given(0) { pair.report(0, back) }
     pair.compare_repairs(depth: 0)

@@ -39,16 +39,17 @@ fn random_budget(edit rng: random.Rng) -> Size? {
   if rng.chance(0.3) { none } else { rng.below(2000) }
 }
 
-// Another listener comes, goes, or says something that may be true, stale or nonsense.
+// Another listener comes, goes, is moved, or says something that may be true, stale or nonsense.
 fn Room.disturb(edit self, edit rng: random.Rng) {
   id = rng.between(1, 3)
   sequence = @highest[id] -% if rng.chance(0.1) { u16.wrap(rng.next()) } else { u16(rng.below(60)) }
   received = if rng.chance(0.3) { u32.wrap(rng.next()) } else { u32(sequence) + 1 }
-  match rng.below(15) {
+  match rng.below(17) {
     0 => if @relay.leave(id) { @highest[id] = 65_535 }
     1..=3 => @relay.join(id) catch :already_joined {}
     4..=6 => @relay.repair(id, sequence, _ => {}) catch :not_joined {}
     7 => @relay.set_budget(id, random_budget(edit rng)) catch :not_joined {}
+    8..=9 => @relay.move(id, Layer.all[rng.below(3)]) catch :not_joined {}
     else => @relay.report(id, Report { highest: sequence, received }) catch :not_joined
       | :impossible_report {}
   }
@@ -64,9 +65,9 @@ test "a listener is sent the same alone as among others, whatever they and the s
   alone.relay.join(0)
   shared_room.relay.join(0)
 
-  for _ in 0..470 {
+  for _ in 0..480 {
     shared_room.disturb(edit rng)
-    match rng.below(47) {
+    match rng.below(48) {
       0 => {
         alone.relay.check_links()
         shared_room.relay.check_links()
@@ -90,6 +91,11 @@ test "a listener is sent the same alone as among others, whatever they and the s
         back = u16(rng.below(5))
         alone.ask(back)
         shared_room.ask(back)
+      }
+      13 => {
+        layer = Layer.all[rng.below(3)]
+        alone.relay.move(0, layer)
+        shared_room.relay.move(0, layer)
       }
       else => for _ in 0..3 {
         // One packet in five is out of order, which leaves holes, fills them or repeats a number.

@@ -1,6 +1,7 @@
 // Streams to a large crowd with the longest history, checks every number that's sent, and prints
 // how long each kind of call took. The source's numbers wrap twice. It takes the number of
 // listeners as an optional argument. It runs without budgets, and then with one for everybody.
+// Each run ends by moving everyone through all the layers.
 
 import relay { Layer, Packet, Relay, Report }
 
@@ -85,6 +86,12 @@ fn Crowd.repair_round(edit self, round: Int) -> Int {
   @seen.size
 }
 
+// Each listener is moved to another layer than in the last round.
+fn Crowd.move_round(edit self, round: Int) -> Int {
+  for id in 0..@seen.size { @relay.move(u32(id), Layer.all[(id + round) % 3]) }
+  @seen.size
+}
+
 fn run(size: Size, has_budgets: Bool) {
   var crowd = Crowd {
     relay: Relay(capacity),
@@ -98,7 +105,7 @@ fn run(size: Size, has_budgets: Bool) {
   }
 
   var deliveries = Timer { name: "deliveries" }, reports = Timer { name: "reports" }
-  var repairs = Timer { name: "repairs" }
+  var repairs = Timer { name: "repairs" }, moves = Timer { name: "moves" }
   for round in 0..rounds {
     seen_before = copy crowd.seen
     deliveries.time(() => crowd.stream_round())
@@ -106,7 +113,13 @@ fn run(size: Size, has_budgets: Bool) {
     repairs.time(() => crowd.repair_round(round))
   }
 
-  for timer in [deliveries, reports, repairs] { timer.print() }
+  for round in 0..3 {
+    moves.time(() => crowd.move_round(round))
+    _ = crowd.stream_round()
+    _ = crowd.repair_round(round)
+  }
+
+  for timer in [deliveries, reports, repairs, moves] { timer.print() }
 }
 
 fn main() {

@@ -49,9 +49,9 @@ pub spec fn Policy.has_backed_off(self, before: Policy, top: Layer) -> Bool {
   }
 }
 
-// Whether this is an earlier policy with a lower choice, no run of reports, and the same waits.
-pub spec fn Policy.is_cut_from(self, before: Policy, keep: Layer) -> Bool {
-  @choice == keep and @clean == 0 and @strained == 0 and @waits == before.waits
+// Whether this is an earlier policy with this choice, no run of reports, and the same waits.
+pub spec fn Policy.starts_afresh(self, before: Policy, choice: Layer) -> Bool {
+  @choice == choice and @clean == 0 and @strained == 0 and @waits == before.waits
 }
 
 // Takes in a report, which has no reception if its loss isn't to be judged. `top` is what the

@@ -153,7 +153,7 @@ spec fn Listener.has_choice_cut(self, before: Listener, top: Layer) -> Bool {
   if top == before.policy.choice {
     identical(@policy, before.policy)
   } else {
-    @policy.is_cut_from(before.policy, top)
+    @policy.starts_afresh(before.policy, top)
   }
 }
 

@@ -242,6 +242,25 @@ pub fn Relay.budget(self, id: Id) -> Size? fails Refusal {
 // safe point, as far as it fits their budget. It isn't a pin: later reports, lag and silence earn
 // and cost layers as usual.
 pub fn Relay.move(edit self, id: Id, layer: Layer) fails Refusal {
+  claim fails == not @listeners.has(id)
+  claim @changes_only(id, old self) and (succeeds or identical(self, old self))
+
+  // It replaces their choice and ends any run of reports. Their waits, their numbers and what's
+  // known of their link stay as they were.
+  claim if succeeds {
+    (old @listeners).get(id) is some(was)
+      and @listeners.get(id) is some(listener)
+      and listener.policy.starts_afresh(was.policy, layer)
+      and identical(listener, Listener { ..was, policy: listener.policy })
+  }
+
+  // Nobody's picture starts or stops between safe points, and a move that fits never goes unnoticed
+  // by a source that makes them on demand.
+  claim every other: Id { @top_layer(other) == (old self).top_layer(other) }
+  claim if succeeds and @top_layer(id) != layer and fits(layer, @budgets.get(id), @tally.costs) {
+    @wants_safe_point()
+  }
+
   edit listener = @listeners.get(id) else fail :not_joined
   listener.policy.move_to(layer)
   @plan.update(id, listener, highest_fitting(@budgets.get(id), @tally.costs))

@@ -40,6 +40,9 @@ fn main() {
 
   meeting.report("asha", Report { highest: 1, received: 2 })  // about once a second
   meeting.check_links()  // about every five seconds
+
+  // Asha presses "show the picture". She gets it from the next safe point, if it fits her budget.
+  meeting.move("asha", :picture)
 }
 ```
 ```text
@@ -57,15 +60,16 @@ asha #1 first item
 | `report(id, report)` | Takes the highest number that a listener has seen and how many packets they've received in all, and chooses their layers. |
 | `repair(id, sequence, reply)` | Calls `reply` with the answer: `resend` with the original. Otherwise it's `given_up` (the original, in a layer since dropped, and best not sent), `over_budget` (the original, not to be sent now), `missing` (the relay never had it), `expired` or `never_sent`. |
 | `set_budget(id, budget)`, `budget(id)` | Set and read a listener's budget, in bytes a second. `none` clears it, and a newcomer has none. |
+| `move(id, layer)` | Moves a listener to a layer, up or down, from the next safe point and within their budget. |
 | `cost(layer)` | Says what a layer and those beneath it take, in bytes a second, or `none` until the first second ends. |
 | `check_links()` | Drops to sound anyone whose reports have stopped, and picks up a source whose numbers are out of step. |
 | `missing()` | Lists the packets to ask the source for, among its last 16,384. |
 | `restart_source()` | Says that the source is starting new numbers. The listeners' numbers carry on. |
 | `top_layer(id)`, `wants_safe_point()` | Say what a listener is getting, and whether anyone is waiting to switch, which is when a safe point would now change their layers. |
 
-`join`, `report`, `repair`, `set_budget` and `budget` fail with a `Refusal` for an id that's taken or unknown, or a report of a number that the listener wasn't given. A listener's message can cause any of those, so a server should catch it. The relay trusts whatever is pushed, so check that a packet is from your source first.
+`join`, `report`, `repair`, `move`, `set_budget` and `budget` fail with a `Refusal` for an id that's taken or unknown, or a report of a number that the listener wasn't given. A listener's message can cause any of those, so a server should catch it. The relay trusts whatever is pushed, so check that a packet is from your source first.
 
-Have the source keep sending sound, even with the microphone off. Nobody climbs while they're sent nothing, so someone who joined during a silence would otherwise get no picture until it ended.
+Have the source keep sending sound, even with the microphone off. Nobody earns a layer while they're sent nothing, so someone who joined during a silence would otherwise get no picture until it ended.
 
 A packet that's missing when later ones arrive keeps a number for every listener, since it may be real loss. If it then arrives in a layer that a listener wasn't getting, they're sent a **filler**: send it as an empty packet with that number.
 
@@ -89,6 +93,14 @@ Two things follow from those rules:
 - **Distant listeners need steady sound.** While the source's sound pauses or is lost, lag shrinks, and that lowers a listener's least lag. If their usual lag is more than `lag_limit` above that, its return can cost them a layer, and they won't climb again until it has held for ten reports. A limit above your farthest listener's usual lag avoids that.
 - **A lag that isn't growing costs nothing, however long it is.** After a failed try, a link with little room to spare drains slowly. With a deep queue, a simulated 250 kbit/s phone kept the 240 kbit/s picture, and had 58% of its sound over two seconds late. At 300 kbit/s that was 12%, and at 600 or 700, none.
 
+## Moving a listener
+Call `move` when you know better than the reports: for a screen on a cable, as soon as it has joined, or for a "show the picture" button.
+
+- The layer replaces whatever the listener's reports had chosen, and needn't be earned. Every move ends any run of clean or lossy reports, even a move to the layer that they have. It neither lengthens nor shortens a wait.
+- **It takes effect at the next safe point,** like any switch. Until then, a report that's lossy or behind withdraws a move up, as it would any climb. So have the source make one when `wants_safe_point()` says so, and read the outcome from `top_layer`.
+- **It doesn't outrank a budget.** The listener gets the highest layer that fits, up to the one that you named, though they need no tenth to spare. The rest of the move is then forgotten. Until the first second ends, only sound fits any budget.
+- **It isn't a pin.** From there, reports, lag and silence earn and cost layers as usual, and a layer that overloads the link has its wait lengthened. So someone on a good link who's moved down soon climbs back. To hold them down, give them a budget.
+
 ## Budgets
 Without a budget, the relay finds a link's rate only by overloading it, and the sound pays. Behind a three-second queue, a simulated 60 kbit/s phone had 6% of its sound lost or over two seconds late. With its rate as its budget, it had none.
 
@@ -96,7 +108,7 @@ Without a budget, the relay finds a link's rate only by overloading it, and the 
 - A **second** ends after every `sound_per_second` packets of sound that the relay accepts.
 - A layer's **cost** is the total size of its packets and those of lower layers, averaged over the last five whole seconds (or as many as there are), and rounded up. Late packets count when they come, and duplicate or too old ones never do. Restarting the source resets none of this.
 - A layer **fits** if its cost is at most the budget. Sound always fits, even a budget of 0. Until the first second ends, nothing else does.
-- At a safe point, a listener gets the highest layer that fits, up to their reports' choice. If that's below the choice, it becomes the choice and ends any run of clean or lossy reports, but lengthens no wait. So a budget that's lowered and restored between safe points loses nothing.
+- At a safe point, a listener gets the highest layer that fits, up to what their reports or a move chose. If that's below the choice, it becomes the choice and ends any run of clean or lossy reports, but lengthens no wait. So a budget that's lowered and restored between safe points loses nothing.
 - A report earns a layer only if the budget is at least a tenth above its cost. Clean reports go on counting meanwhile, but raising a budget earns nothing until the next one. Loss, lag and silence cost layers and lengthen waits whatever the budget.
 - A listener's **spare** is their budget, less the cost of the layer that they're being sent, less the sizes of their resends in this second, even those from before the budget was set. A resend of picture or detail that's larger than that is `over_budget`, and they may ask again. Sound and fillers are always resent, and use up spare. No other answer uses any.
 
@@ -134,18 +146,19 @@ A listener costs a few hundred bytes, and a few words more for each recent switc
 | 100,000 | none | 2.1 ns | 85 ns | 145 ns | 113 MB |
 | 100,000 | all | 2.2 ns | 105 ns | 150 ns | |
 
-The packet that ends a second also looks at each budget once. `wants_safe_point()` looks at no listener.
+A move costs less than a report. The packet that ends a second also looks at each budget once. `wants_safe_point()` looks at no listener.
 
 ## What's proved, and what's tested
 These are proved of `Relay`'s own calls, after any series of earlier ones:
 - **Layers.** A listener always has one top layer. The newest packet is sent, once and unchanged but for its number, to just those whose top is its layer or higher. So everyone gets sound, and nobody gets detail without the picture.
 - **Late packets.** A packet that was jumped over is accepted until it leaves the history or the source restarts. It's sent once to everyone who had joined by its place in the stream: as itself if they had its layer there, which is always so for sound, and otherwise as a filler. A duplicate, or a packet that's too old, is sent to nobody. `missing()` lists just the packets that are still awaited among the last 16,384. If the source resends one of them before 16,384 more have come, its number can't be taken for a new one.
-- **Switches.** A listener's top layer changes only at a safe point that's the newest packet, and then to the highest layer that fits their own budget, up to what their own policy chose. `wants_safe_point()` is true just when that would change someone's. No call changes the layers that they had earlier in the stream.
+- **Switches.** A listener's top layer changes only at a safe point that's the newest packet, and then to the highest layer that fits their own budget, up to what their own policy or move chose. `wants_safe_point()` is true just when that would change someone's. No call changes the layers that they had earlier in the stream.
 - **Budgets.** A safe point leaves nobody with picture or detail that cost more than their budget just before it. A choice that it lowers keeps its waits. A report raises a choice only to a layer whose cost the budget is a tenth above. Setting a budget changes nobody's choice or layers by itself. That the costs are worked out rightly, and that seconds end when they should, is only tested.
+- **Moves.** A move is refused just when the listener is unknown, and then changes nothing. Otherwise its layer becomes their choice, and their runs of clean and lossy reports end. Their waits, their numbers and what's known of their loss and lag stay as they were, and so does everyone's top layer until a safe point. All that's proved here of switches, budgets, gaps and repairs holds across moves.
 - **Spare.** `repair` answers once. It says `over_budget` for just the picture and detail that it would have resent, but that's larger than the listener's spare, and so never for sound or a filler. Each resend takes its size off their spare, and no other answer or call changes their count of resends.
 - **No gaps.** Each newest packet that a listener is sent has their next number, after one for each packet that the source's numbers jumped over. A skipped packet uses up none.
 - **Repairs.** While a packet is in the history, asking for its number gives the source's number for it and just what `push` sent, whatever has happened since, as long as the listener hasn't left. After that the answer is `expired`, or `never_sent` once the listener is over 32,768 numbers further on. It's never another packet, until 65,536 numbers have passed and the number is given out again.
-- **Neighbors.** Joining, leaving, reporting, repairing and setting a budget change nothing of any other listener's, or of the history or the costs. `check_links` lowers a listener's choice just when they've been silent themselves. It then lengthens the wait for the layer that they were being sent, unless it was already due to be dropped, and changes no other wait.
+- **Neighbors.** Joining, leaving, reporting, repairing, moving and setting a budget change nothing of any other listener's, or of the history or the costs. `check_links` lowers a listener's choice just when they've been silent themselves. It then lengthens the wait for the layer that they were being sent, unless it was already due to be dropped, and changes no other wait.
 - **Reports.** A report is accepted just when it names one of the listener's last 32,768 numbers. It never raises their choice more than one layer above what's being sent, and raises it only if that number is from their last switch or later.
 - **Lag.** A report's lag is the count of sound in the history after the packet that it names, and only a listener's own reports change their least lag. It rises just at the tenth report of a run that's behind, to that report's lag. A report that's behind never raises their choice, and withdraws a waiting climb. A second in a row with a greater lag chooses a lower layer than is being sent, unless that's sound or the first is from before the last drop. The policy is told that a link is behind, or falling behind, in just those cases, and so never with the limit off. That the relay keeps track of the last drop, and of the newest number reported, is only tested.
 - **Repeats.** A copy of a packet that's been kept since the last restart changes nothing, so it never counts toward a restart. `check_links` leaves the history alone unless it has counted over 20 strays, and no new packet, since the last check.
@@ -161,7 +174,7 @@ Where the proofs stop:
 
 These are only tested:
 - That reports lead to the right choice. That covers measuring loss, telling a link's loss from the source's, finding silence, the count of reports between tries, and what an overloaded link keeps. The tests include reports that lag, links that queue up to five minutes, resends that overtake them, pauses in the stream, links too full to report, and listeners who join after the source has lost packets.
-- That a listener is sent the very same stream and resends alone as among others, whatever their budgets.
+- That a listener is sent the very same stream and resends alone as among others, whatever their budgets and moves.
 - That each payload is stored once, through switches, late packets and repairs, and the figures for speed and memory.
 
-Sending, repairs, costs, budgets and the judging of lag are also compared with a plain model that records every number and report for every listener, on generated and long random runs with loss, reordering, duplicates, restarts and wrapping.
+Sending, repairs, costs, budgets, moves and the judging of lag are also compared with a plain model that records every number and report for every listener, on generated and long random runs with loss, reordering, duplicates, restarts and wrapping.

@@ -149,32 +149,40 @@ A listener costs a few hundred bytes, and a few words more for each recent switc
 A move costs less than a report. The packet that ends a second also looks at each budget once. `wants_safe_point()` looks at no listener.
 
 ## What's proved, and what's tested
-These are proved of `Relay`'s own calls, after any series of earlier ones:
-- **Layers.** A listener always has one top layer. The newest packet is sent, once and unchanged but for its number, to just those whose top is its layer or higher. So everyone gets sound, and nobody gets detail without the picture.
-- **Late packets.** A packet that was jumped over is accepted until it leaves the history or the source restarts. It's sent once to everyone who had joined by its place in the stream: as itself if they had its layer there, which is always so for sound, and otherwise as a filler. A duplicate, or a packet that's too old, is sent to nobody. `missing()` lists just the packets that are still awaited among the last 16,384. If the source resends one of them before 16,384 more have come, its number can't be taken for a new one.
-- **Switches.** A listener's top layer changes only at a safe point that's the newest packet, and then to the highest layer that fits their own budget, up to what their own policy or move chose. `wants_safe_point()` is true just when that would change someone's. No call changes the layers that they had earlier in the stream.
-- **Budgets.** A safe point leaves nobody with picture or detail that cost more than their budget just before it. A choice that it lowers keeps its waits. A report raises a choice only to a layer whose cost the budget is a tenth above. Setting a budget changes nobody's choice or layers by itself. That the costs are worked out rightly, and that seconds end when they should, is only tested.
-- **Moves.** A move is refused just when the listener is unknown, and then changes nothing. Otherwise its layer becomes their choice, and their runs of clean and lossy reports end. Their waits, their numbers and what's known of their loss and lag stay as they were, and so does everyone's top layer until a safe point. All that's proved here of switches, budgets, gaps and repairs holds across moves.
-- **Spare.** `repair` answers once. It says `over_budget` for just the picture and detail that it would have resent, but that's larger than the listener's spare, and so never for sound or a filler. Each resend takes its size off their spare, and no other answer or call changes their count of resends.
+A listener's **top layer** is the highest that they're being sent. Their **choice** is the layer that their reports, their silence or a move last picked for them.
+
+These are proved of `Relay`'s calls, after any series of earlier ones:
+- **Layers.** The newest packet is sent once, unchanged but for its number, to just those whose top layer is that packet's or higher. So everyone gets sound, and nobody gets detail without the picture.
 - **No gaps.** Each newest packet that a listener is sent has their next number, after one for each packet that the source's numbers jumped over. A skipped packet uses up none.
-- **Repairs.** While a packet is in the history, asking for its number gives the source's number for it and just what `push` sent, whatever has happened since, as long as the listener hasn't left. After that the answer is `expired`, or `never_sent` once the listener is over 32,768 numbers further on. It's never another packet, until 65,536 numbers have passed and the number is given out again.
-- **Neighbors.** Joining, leaving, reporting, repairing, moving and setting a budget change nothing of any other listener's, or of the history or the costs. `check_links` lowers a listener's choice just when they've been silent themselves. It then lengthens the wait for the layer that they were being sent, unless it was already due to be dropped, and changes no other wait.
-- **Reports.** A report is accepted just when it names one of the listener's last 32,768 numbers. It never raises their choice more than one layer above what's being sent, and raises it only if that number is from their last switch or later.
-- **Lag.** A report's lag is the count of sound in the history after the packet that it names, and only a listener's own reports change their least lag. It rises just at the tenth report of a run that's behind, to that report's lag. A report that's behind never raises their choice, and withdraws a waiting climb. A second in a row with a greater lag chooses a lower layer than is being sent, unless that's sound or the first is from before the last drop. The policy is told that a link is behind, or falling behind, in just those cases, and so never with the limit off. That the relay keeps track of the last drop, and of the newest number reported, is only tested.
-- **Repeats.** A copy of a packet that's been kept since the last restart changes nothing, so it never counts toward a restart. `check_links` leaves the history alone unless it has counted over 20 strays, and no new packet, since the last check.
+- **Repairs.** While a packet is in the history, a listener who asks for its number is answered with just what `push` sent them, and the source's number for it. That holds whatever has happened since, unless they've left. Later the answer is `expired`, or `never_sent` once they're over 32,768 numbers further on. It's never another packet, until the number is given out again after 65,536.
+- **Late packets.** A packet that was jumped over is accepted until it leaves the history or the source restarts. It's sent once to everyone who had joined by its place in the stream. They get the packet if they had its layer there, as they always do for sound, and otherwise a filler. A duplicate, or a packet that's too old, is sent to nobody.
+- **Missing packets.** `missing()` lists just the packets that would still be accepted late, among the source's last 16,384. A resend of one can't be taken for a new packet, unless the source has restarted or gone over 16,384 numbers further.
+- **Switches.** A listener's top layer changes only at a safe point that's the newest packet. It becomes the highest layer that fits their budget, up to their choice. `wants_safe_point()` is true just when that would change someone's. No call changes the layers that they had earlier in the stream.
+- **Budgets.** Such a safe point leaves nobody with picture or detail that costs more than their budget, by the costs from just before it. Losing a layer this way lengthens no wait. A report earns a layer only if the budget is at least a tenth above its cost. Setting a budget changes nobody's choice or layers by itself.
+- **Spare.** `repair` answers once. It says `over_budget` just when picture or detail that it would have resent is larger than the listener's spare, and never for sound or a filler. Each resend takes its size off their spare, and no other answer uses any.
+- **Moves.** A move is refused just when the listener is unknown, and then changes nothing. Otherwise its layer becomes their choice, and their runs of clean and lossy reports end. Their waits, their numbers and what's known of their link stay as they were. The other rules here hold across moves.
+- **Neighbors.** Joining, leaving, reporting, repairing, moving and setting a budget change nothing of any other listener's, or of the history or the costs.
+- **Reports.** A report is accepted just when it names one of the listener's last 32,768 numbers. It never earns more than one layer above their top layer, and earns none if it names a packet from before their last switch.
+- **Lag.** A report's lag, the listener's least lag and what passes for distance are as "How layers are chosen" says. A report that's behind earns nothing, and withdraws a waiting climb. A second in a row with a greater lag costs a layer, unless the listener has only sound, or the first named a packet from before their last drop. With the limit off, no report is judged to be behind.
+- **Silence.** `check_links` drops the choice of anyone it finds silent to sound. It lengthens the wait for their top layer, unless that was already due to be dropped. It changes no other choice or wait.
+- **Repeats.** A copy of a packet in the history changes nothing, if that packet came since the last restart. So it never counts toward a restart. `check_links` restarts the source only if it has counted over 20 strays (packets that are too old, or differ from the kept one with their number), and seen nothing newer.
 
-These limits are proved of the policy alone. That `report` hands it the right loss, and every sample that it should, is only tested. Over 10% loss always chooses a lower layer than the one being sent, unless that's sound. Over 2% never raises the choice. With 2% or less, a report that isn't behind never lowers it, and one that's behind but not falling behind only withdraws a climb. So one slow report, or a steady lag, costs no layer. Falling behind lengthens the wait for a layer that wasn't already due to be dropped, once, with or without loss, and a report that's merely behind shortens none.
+These are proved of the step that weighs a report, once its loss and lag have been measured:
+- Over 10% loss costs a layer, unless the listener has only sound. Over 2% earns nothing.
+- With 2% or less, a report costs a layer only if it's the second in a row that's behind, with the greater lag. So this step takes no layer for one slow report, or for a steady lag.
+- A layer that's lost for lag has its wait lengthened once, with or without loss, unless it was already due to be dropped. A report that's behind shortens no wait.
 
-The first sending reads one set of tables and a repair reads another, so it's also proved that they agree: the routes and the planned switches with each listener's numbering and budget, and the history's tracks with its slots. The claims are in relay.stet, in terms that promises.stet and ledger.stet define. `stet prove` in a program that imports the package proves part of this again, which takes some 25 seconds the first time.
+The rest is only tested:
+- **Who is silent.** `check_links` also takes a listener for silent if their reports keep coming, but lag by more than the time between two checks. So a steady delay that long does cost them their layers. REVIEWS.md lists this as a bug.
+- **That reports lead to the right choice,** and that a good link climbs at all. That covers measuring loss, telling a link's loss from the source's, and which reports are weighed or ignored. It also covers remembering the last drop, counting reports in a row and between tries, and what an overloaded link keeps.
+- **Costs and seconds.** Budgets and spare are proved against the costs that the relay has worked out. That those are right, and that seconds end and renew spare when they should, is tested.
+- **Restarts.** That covers counting strays and newer packets from one check to the next, and that a source which is out of step does get restarted.
+- **That a listener is sent the same stream and resends alone as among others,** whatever their budgets and moves.
+- **That each payload is stored once,** through switches, late packets and repairs, and the figures for speed and memory.
+- **That no call panics,** even on nonsense reports. Indexes and sums are checked at run time, and the proofs cover only calls that return.
 
-Where the proofs stop:
-- They cover calls that return. Indexes and sums are checked at run time, and that no call panics is only tested, with nonsense reports among the inputs.
-- They're made for the types of id and the closures that this project uses. They see `send` and `reply` only through the helpers `deliver` and `hand_over`, so that nothing else calls them is only tested.
-- They take a packet's 16-bit number to mean the nearest one to the newest. That a source which is out of step does get restarted is only tested.
+The proofs take a packet's 16-bit number to mean the nearest one to the newest, so they don't protect you from a source that restarts unannounced. They're made for the types of id and the closures that this project uses. They see `send` and `reply` only through the helpers `deliver` and `hand_over`, so that nothing else calls them is only tested.
 
-These are only tested:
-- That reports lead to the right choice. That covers measuring loss, telling a link's loss from the source's, finding silence, the count of reports between tries, and what an overloaded link keeps. The tests include reports that lag, links that queue up to five minutes, resends that overtake them, pauses in the stream, links too full to report, and listeners who join after the source has lost packets.
-- That a listener is sent the very same stream and resends alone as among others, whatever their budgets and moves.
-- That each payload is stored once, through switches, late packets and repairs, and the figures for speed and memory.
+The claims are in relay.stet and policy.stet, in terms that promises.stet and ledger.stet define. `stet prove` in a program that imports the package proves part of them again, which takes some 25 seconds the first time.
 
-Sending, repairs, costs, budgets, moves and the judging of lag are also compared with a plain model that records every number and report for every listener, on generated and long random runs with loss, reordering, duplicates, restarts and wrapping.
+The tests include reports that lag, links that queue up to five minutes, resends that overtake them, pauses in the stream, links too full to report, and listeners who join after the source has lost packets. Sending, repairs, costs, budgets, moves and the judging of lag are also compared with a plain model that records every number and report for every listener, on generated and long random runs with loss, reordering, duplicates, restarts and wrapping.

@@ -169,8 +169,8 @@ These are proved of `Relay`'s calls, after any series of earlier ones:
 
 These are proved of the step that weighs a report, once its loss and lag have been measured:
 - Over 10% loss costs a layer, unless the listener has only sound. Over 2% earns nothing.
-- With 2% or less, a report costs a layer only if it's the second in a row that's behind, with the greater lag. So this step takes no layer for one slow report, or for a steady lag.
-- A layer that's lost for lag has its wait lengthened once, with or without loss, unless it was already due to be dropped. A report that's behind shortens no wait.
+- With 2% or less, a report costs a layer only if the link is **falling behind**: the report is the second in a row that's behind, and has the greater lag. So this step takes no layer for one slow report, or for a steady lag.
+- A layer that's lost for lag has its wait lengthened once, with or without loss, unless it was already due to be dropped. A report that's behind, but not falling behind, shortens no wait.
 
 The rest is only tested:
 - **Who is silent.** `check_links` also takes a listener for silent if their reports keep coming, but lag by more than the time between two checks. So a steady delay that long does cost them their layers. REVIEWS.md lists this as a bug.

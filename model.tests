@@ -9,7 +9,7 @@ pub data Sent { sequence: u16, layer: Layer, serial: Int, is_safe_point: Bool }
 // A filler has no serial.
 pub data Output { id: Int, sequence: u16, serial: Int? }
 
-pub type Fate = newest | late | duplicate | too_old
+pub type Fate = newest | late | duplicate | too_old | too_far
 
 pub type Answer =
   | resend(u16, Output)
@@ -55,6 +55,8 @@ pub type Model {
   entries: List<Entry> = [],
   members: Map<Int, Member> = Map(),
   series: Int = 0,
+  // The number and the fate of every packet that was pushed.
+  pushed: List<(u16, Fate)> = [],
   // The packets in the order that they came.
   stored: List<Sent> = [],
   // How many had come when each second ended.
@@ -191,9 +193,18 @@ pub fn Model.missing(self) -> List<u16> {
 }
 
 pub fn Model.push(edit self, packet: Sent) -> (Fate, List<Output>) {
+  (fate, outputs) = @take_in(packet)
+  @pushed.push((packet.sequence, fate))
+  (fate, outputs)
+}
+
+fn Model.take_in(edit self, packet: Sent) -> (Fate, List<Output>) {
   if @entries.last() is some(last) and last.series == @series {
     ahead = Int(packet.sequence -% last.sequence)
     if ahead == 0 or ahead >= 32_768 { return @push_old(packet) }
+    is_real =
+      @pushed.last() is some((previous, :too_far)) and (packet.sequence -% previous) is 1..=500
+    if ahead > 500 and not is_real { return (:too_far, []) }
     for step in 1..ahead { _ = @add(last.sequence +% u16(step), none) }
   }
 

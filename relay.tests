@@ -404,9 +404,28 @@ test "it keeps to the model when the source's numbers leap half way around" {
   var pair = Pair(each(3, 32_768), 0)
   pair.step(:join(0, 0))
   pair.step(:plan(0, :picture))
-  for jump in [1, 32_767, -1, 32_768, 32_767, -32_767, 5] {
+  for jump in [1, 32_766, 32_767, -1, 32_768, 32_766, 32_767, -32_767, 5, 32_767, 32_768, 1] {
     pair.push(jump, :picture, is_safe_point: true)
     pair.compare_repairs(depth: 6)
+  }
+}
+
+// Here jumps are near the limit, or near it from one another, and other steps come between them.
+test "it tells strays from real jumps as the model does" (seed: u16) {
+  var rng = random.new(seed)
+  var pair = Pair(each(5, 600), 65_400)
+  pair.step(:join(0, 65_500))
+  for _ in 0..30 {
+    if rng.chance(0.4) {
+      pair.step(random_step(edit rng))
+    } else if rng.chance(0.1) {
+      pair.step(:restart(pair.newest))
+    } else {
+      jump = 500 * rng.between(1, 3) + rng.between(0, 2)
+      pair.push(jump, Layer.all[rng.below(3)], is_safe_point: rng.chance(0.5))
+    }
+
+    pair.compare_repairs(depth: 3)
   }
 }
 

@@ -1,6 +1,7 @@
 // A packet whose number is far ahead may be a stray, or the first after an outage at the source.
 
-import relay { Arrival }
+import random
+import relay { Arrival, Layer }
 import ./call { Call }
 
 // Streams so many seconds from the source's number 0, with a report after each.
@@ -35,4 +36,26 @@ test "a packet that's 33,000 behind leaves the history as it was" {
   var call = after_seconds(1)
   expect call.offer(u16.wrap(149 - 33_000)).1.is_empty()
   expect call.ask_for(0) == "resent" and call.offer(150) == (:newest, [50])
+}
+
+// A stray may be any distance from the stream but the 500 numbers ahead of it, and may be of any
+// layer and size, or a safe point.
+test "lone strays change nothing that a listener is sent, or can ask for" (seed: u16) {
+  var rng = random.new(seed), calm = Call(), pestered = Call()
+  for _ in 0..40 {
+    packets = rng.between(1, 40)
+    calm.stream(packets)
+    pestered.stream(packets)
+    if not calm.sent.is_empty() {
+      calm.report()
+      pestered.report()
+    }
+
+    ahead = if rng.chance(0.3) { 501 } else { rng.between(501, 65_535) }
+    stray = calm.next +% u16(ahead - 1)
+    pestered.push(stray, Layer.all[rng.below(3)], rng.below(2000), is_safe_point: rng.chance(0.5))
+    expect pestered.sent == calm.sent and pestered.relay.missing().is_empty()
+    expect pestered.relay.cost(:detail) == calm.relay.cost(:detail)
+    expect pestered.ask_for(0) == calm.ask_for(0)
+  }
 }

@@ -10,7 +10,7 @@
 
 ## Rules that must always hold
 1. I'm never sent a layer without the layers beneath it.
-2. I'm sent all the sound, whatever else is given up.
+2. I'm sent all the sound that the relay accepts, whatever else is given up.
 3. My layers change only at a marked safe point.
 4. A packet that was skipped on purpose leaves no gap in my numbers.
 5. When I ask for a number again, I get the packet that had that number, and never another.
@@ -27,6 +27,7 @@
 12. No resend of picture or detail exceeds my spare, and no budget costs me any sound.
 13. When I'm moved, my numbers carry on without a gap, and my old numbers still stand for the same
     packets.
+14. A packet that's too far reaches nobody, and changes none of my numbers.
 
 ## Other rules
 - Nobody earns a layer while they're sent nothing, since they have nothing to report on.
@@ -44,7 +45,7 @@
 - The first copy of a packet wins. A packet from before the first one that the relay saw is too old.
 - A number in a request or a report means the nearest one with those 16 bits. So a request that's
   delayed by 65,536 packets gets the newer packet that now has its number. Likewise, a packet from
-  the source that's over 32,768 behind is taken for one far ahead.
+  the source that's over 32,768 behind is taken for one that's ahead.
 - A report that shows no newer number than an earlier one is ignored.
 - Loss is judged on at least 20 packets, so smaller reports are added together. Lag is judged on
   each report at once, however small.
@@ -65,8 +66,10 @@
   previous check of the links, unless the source has paused since. What the source lost after its
   last packet of sound doesn't count toward the 20.
 - The source is taken to have restarted if no packet between two checks of the links is newer than
-  the newest, and over 20 are strays. A stray is too old, or differs from the kept packet with its
-  number. That comparison is the only use made of a payload's bytes.
+  the newest, and over 20 are strays. A stray is too old or too far, or differs from the kept packet
+  with its number. That comparison is the only use made of a payload's bytes.
+- Any packet between two that are far ahead keeps the second from confirming the first, even a
+  duplicate or one that's too old.
 - What was lost in a restart leaves no gap, and can't be repaired.
 - A listener who leaves and joins again is a newcomer, and can't repair what they had before. A
   request from before they left is read in their new numbers, so give them a new `first_sequence`.

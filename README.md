@@ -56,7 +56,7 @@ asha #1 first item
 |-|-|
 | `Relay<Id>.new(capacity, lag_limit, header_size, sound_per_second)` | Keeps the source's last `capacity` packets: 2,048 by default, and at most 32,768, which is half of what 16 bits can number. `lag_limit` is in packets of sound: 25 by default, which is half a second at 50 a second. With `none`, lag counts for nothing. The last two are for costs, and are 40 and 50 by default. |
 | `join(id, first_sequence)`, `leave(id)` | Adds or removes a listener. Their numbers start at 0 by default. |
-| `push(packet, send)` | Stores a packet, and calls `send` for each listener who gets something. It returns `newest`, `late`, `duplicate` or `too_old`. |
+| `push(packet, send)` | Stores a packet, and calls `send` for each listener who gets something. It returns `newest`, `late`, `duplicate`, `too_old` or `too_far`. |
 | `report(id, report)` | Takes the highest number that a listener has seen and how many packets they've received in all, and chooses their layers. |
 | `repair(id, sequence, reply)` | Calls `reply` with the answer: `resend` with the original. Otherwise it's `given_up` (the original, in a layer since dropped, and best not sent), `over_budget` (the original, not to be sent now), `missing` (the relay never had it), `expired` or `never_sent`. |
 | `set_budget(id, budget)`, `budget(id)` | Set and read a listener's budget, in bytes a second. `none` clears it, and a newcomer has none. |
@@ -72,6 +72,14 @@ asha #1 first item
 Have the source keep sending sound, even with the microphone off. Nobody earns a layer while they're sent nothing, so someone who joined during a silence would otherwise get no picture until it ended.
 
 A packet that's missing when later ones arrive keeps a number for every listener, since it may be real loss. If it then arrives in a layer that a listener wasn't getting, they're sent a **filler**: send it as an empty packet with that number.
+
+## Stray packets
+A packet that's over 500 numbers ahead of the newest is **too far**. It isn't stored or sent, costs nothing, and counts as a stray toward a restart. But if the packet pushed just before it was too far, and this one is 1 to 500 numbers after that, the jump is real and is accepted. The first packet of a series is never too far.
+
+A number alone can't show that a packet is a stray, so the rule has limits:
+- **A real jump loses its first packet,** even if that's sound. It's then missing like the others that were jumped over, so ask the source for it.
+- **Some strays are still taken for the newest:** one that's at most 500 ahead, the second of two in a row that look like a real jump, and one that's the first packet after a restart. The source's own packets then look old. Up to 500 ahead, those that were jumped over are sent as late packets. After a longer jump, there may be no sound until `check_links` restarts the source, which takes up to two checks.
+- **It doesn't cover numbers that look old.** After an outage of over 32,768 packets, the source may also have to wait for `check_links`. And if a paused source repeats over 20 packets that have left the history, it's taken to have restarted, and its next repeat is sent as new.
 
 ## How layers are chosen
 - Two reports in a row with at most 2% loss earn a try at the next layer. One that shows nothing since the listener last switched earns nothing.

@@ -27,6 +27,9 @@ pub type PacketRate = costs.PacketRate
 // A source that has paused may still resend a few packets that are too old to recognize.
 const most_stray_packets = 20
 
+// One packet alone can't move the stream on by more numbers than this.
+const longest_jump = 500
+
 // An Id is whatever the caller knows a listener by, such as an address.
 pub type Relay<Id: Key + Copy + Owned> {
   history: History,
@@ -39,10 +42,13 @@ pub type Relay<Id: Key + Copy + Owned> {
   // These are kept apart from the listeners, so that the end of a second reads little memory.
   budgets: Map<Id, Size> = Map(),
   plan: Plan<Id> = Plan {},
-  // How many packets since the last check of the links were too old, or had another one's number.
+  // How many packets since the last check of the links were too old or too far, or had another
+  // one's number.
   strays: Size = 0,
   // The end of the history at that check.
   checked_end: Size = 0,
+  // The number of the packet that was pushed last, if it was too far.
+  refused: u16? = none,
 }
   claim every _, listener in @listeners { listener.numbering.fits(@history) }
   claim are_routes_of(@routes, @listeners)
@@ -70,6 +76,7 @@ pub type Relay<Id: Key + Copy + Owned> {
   }
   // Only a packet from the source can change the costs, or anyone's layers or numbers.
   claim every pub method except [push] { identical(@tally, old @tally) }
+  claim every pub method except [push] { @refused == old @refused }
   claim every pub method except [push] {
     @history.end == old @history.end and every id, listener in @listeners {
       if (old @listeners).get(id) is some(before) {
@@ -133,8 +140,11 @@ pub data Report {
   received: u32,
 }
 
-// What became of a packet from the source. The last two aren't stored or forwarded.
-pub type Arrival = newest | late | duplicate | too_old
+// What became of a packet from the source. The last three aren't stored or forwarded.
+//
+// A packet is `too_far` if it's over 500 numbers ahead of the newest, as a stray may be. But if the
+// next packet that's pushed is 1 to 500 numbers after it, the jump is real, and that one is taken.
+pub type Arrival = newest | late | duplicate | too_old | too_far
 
 // The answer to a listener who asks for a number again. Each u16 is a number of the source's.
 // - `resend` has the original packet's number, and what to send.
@@ -182,6 +192,7 @@ pub fn Relay.new(
 ) -> Relay<Id> {
   claim result.history.capacity == capacity and result.listeners.is_empty()
   claim result.lag_limit == lag_limit and result.tally.header_size == header_size
+  claim result.refused is none
 
   Relay { history: History(capacity), lag_limit, tally: Tally(header_size, sound_per_second) }
 }
@@ -299,6 +310,21 @@ pub fn Relay.push(edit self, packet: Packet, send: fn(Id, Delivery)) -> ignorabl
     :duplicate =>
       max(before.start(), before.series_start) <= at < before.end and not before.can_fill(at)
     :too_old => at < max(before.start(), before.series_start)
+    :too_far => before.end > before.series_start
+  }
+
+  // A long jump takes two packets in a row. The first changes nothing of the stream's or of any
+  // listener's, and counts as a stray.
+  claim (result is :too_far)
+    == (at - (before.end - 1) > 500
+      and ((old @refused) is not some(last)
+        or not 1 <= u16.wrap(Int(packet.sequence) - last) <= 500))
+
+  claim if result is :too_far {
+    identical(self, Relay { ..old self, strays: @strays, refused: packet.sequence })
+      and @strays == old @strays + 1
+  } else {
+    @refused is none
   }
 
   claim if result is :newest | :late {
@@ -307,8 +333,10 @@ pub fn Relay.push(edit self, packet: Packet, send: fn(Id, Delivery)) -> ignorabl
     identical(@history, before)
   }
 
-  // A copy of a packet that the relay already has changes nothing, however often it comes.
-  claim if at >= before.series_start and before.holds(at, packet) { identical(self, old self) }
+  // A copy of a packet that the relay already has changes nothing else, however often it comes.
+  claim if at >= before.series_start and before.holds(at, packet) {
+    identical(self, Relay { ..old self, refused: none })
+  }
 
   // Any other packet that was awaited, or has just been jumped over, can still come late.
   claim every other in @history.start()..@history.end {
@@ -344,7 +372,7 @@ pub fn Relay.push(edit self, packet: Packet, send: fn(Id, Delivery)) -> ignorabl
     }
   }
 
-  claim if result is :duplicate | :too_old { identical(@tally, old @tally) }
+  claim if result is :duplicate | :too_old | :too_far { identical(@tally, old @tally) }
 
   // The next claims say what a listener would notice, without the ledger. The newest packet reaches
   // just those whose top layer is its own or higher, so sound reaches everyone.
@@ -377,6 +405,13 @@ pub fn Relay.push(edit self, packet: Packet, send: fn(Id, Delivery)) -> ignorabl
     }
   } except [send]
 
+  if @is_too_far(packet.sequence) {
+    @refused = packet.sequence
+    @strays += 1
+    return :too_far
+  }
+
+  @refused = none
   stored = @history.store(packet)
   prove every _, listener in @listeners {
     listener.numbering.fits(@history) and listener.numbering.current.first_position <= before.end
@@ -419,6 +454,13 @@ pub fn Relay.push(edit self, packet: Packet, send: fn(Id, Delivery)) -> ignorabl
       :too_old
     }
   }
+}
+
+// The first packet of a series is always just one ahead, whatever its number.
+fn Relay.is_too_far(self, sequence: u16) -> Bool {
+  ahead = @history.position_of(sequence) - (@history.end - 1)
+  is_confirmed = @refused is some(last) and 1 <= sequence -% last <= longest_jump
+  ahead > longest_jump and not is_confirmed
 }
 
 // Call this when the source begins a new series of numbers, as it may after a power cut. Otherwise

@@ -524,7 +524,7 @@ test "a packet that the relay asked for isn't taken for a new one when it comes"
 test "a hole is asked for until it's 16,384 packets old, and can be filled after that" {
   var relay = relay_with([("ann", :sound)], capacity: 32_768)
   _ = play(edit relay, 0, :sound)
-  _ = play(edit relay, 16_385, :sound)
+  for sequence in [u16(16_384), 16_385] { _ = play(edit relay, sequence, :sound) }
   expect relay.missing().first() == 2
   expect ask(edit relay, "ann", 1) == "expired" and ask(edit relay, "ann", 2) == "missing 2"
   expect play(edit relay, 1, :sound) == "ann 1=1"

@@ -110,7 +110,7 @@ test "packets that never reached the relay aren't lag" {
   var call = on_detail()
   for jump in [u16(500), 1000] {
     call.next +%= jump
-    _ = call.push(:sound)
+    for _ in 0..2 { _ = call.push(:sound) }
     expect call.run([0]) == "d"
   }
 }

@@ -28,14 +28,44 @@ test "a delayed packet from before a restart disturbs nobody" {
   call.relay.restart_source()
   call.next = 60_000
   call.stream_seconds()
-  expect call.offer(750).1.is_empty() and call.relay.missing().is_empty()
+  expect call.offer(750) == (:too_far, []) and call.relay.missing().is_empty()
   expect call.offer(60_150) == (:newest, [750])
 }
 
 test "a packet that's 33,000 behind leaves the history as it was" {
   var call = after_seconds(1)
-  expect call.offer(u16.wrap(149 - 33_000)).1.is_empty()
+  expect call.offer(u16.wrap(149 - 33_000)) == (:too_far, [])
   expect call.ask_for(0) == "resent" and call.offer(150) == (:newest, [50])
+}
+
+test "a packet may be 500 numbers ahead" {
+  var call = after_seconds(1)
+  expect call.offer(649) == (:newest, [549])
+}
+
+test "a longer jump is taken at its second packet, and the first is then missing" {
+  var call = after_seconds(1)
+  expect call.offer(650) == (:too_far, []) and call.offer(651) == (:newest, [551])
+  expect call.relay.missing() == List.filled_by(501, i => u16(150 + i))
+  expect call.offer(650) == (:late, [550])
+}
+
+test "a stray isn't confirmed by its own copy, or after another packet" {
+  var call = after_seconds(1)
+  expect call.offer(1150) == (:too_far, []) and call.offer(1150) == (:too_far, [])
+  expect call.offer(150) == (:newest, [50]) and call.offer(1151) == (:too_far, [])
+
+  // Even a true copy comes between the two.
+  expect call.offer(150) == (:duplicate, []) and call.offer(1152) == (:too_far, [])
+}
+
+test "over twenty packets that are too far, with nothing new, are taken for a restart" {
+  (count, arrival) = each((20, Arrival.too_far), (21, Arrival.newest))
+  var call = after_seconds(1)
+  call.relay.check_links()
+  for _ in 0..count { expect call.offer(9000).0 == :too_far }
+  call.relay.check_links()
+  expect call.offer(9000).0 == arrival
 }
 
 // A stray may be any distance from the stream but the 500 numbers ahead of it, and may be of any

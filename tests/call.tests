@@ -6,6 +6,9 @@ import relay { Arrival, Layer, Packet, Relay, Report }
 pub data Call {
   relay: Relay<Int>,
   payload_sizes: [Size; 3] = [20, 80, 100],
+  seconds_per_safe_point: Size = 1,
+  // Each packet of picture is larger by this much in a second that starts with a safe point.
+  key_frame_extra: Size = 0,
   next: u16 = 65_000,
   // How many packets `stream` has sent.
   streamed: Size = 0,
@@ -46,11 +49,13 @@ pub fn Call.push(
   arrival
 }
 
-// A round is picture, detail and sound. A second has 50 rounds, and starts with a safe point.
+// A round is picture, detail and sound. A second has 50 rounds, and may start with a safe point.
 pub fn Call.stream(edit self, packets: Size) {
   for _ in 0..packets {
     layer = [Layer.picture, :detail, :sound][@streamed % 3]
-    @push(@next, layer, @payload_sizes[Int(layer)], is_safe_point: @streamed % 150 == 0)
+    since_safe_point = @streamed % (150 * @seconds_per_safe_point)
+    extra = if layer == :picture and since_safe_point < 150 { @key_frame_extra } else { 0 }
+    @push(@next, layer, @payload_sizes[Int(layer)] + extra, is_safe_point: since_safe_point == 0)
     @streamed += 1
     if layer == :sound { @rounds.push(@latest) }
   }

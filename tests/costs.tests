@@ -59,3 +59,28 @@ test "restarting the source resets neither the costs nor the second" {
   call.stream(1)
   expect call.costs() == [3000, 9000, 17_250]
 }
+
+fn with_key_frames(seconds_apart: Size, extra: Size = 1000) -> Call {
+  Call { ..Call(), seconds_per_safe_point: seconds_apart, key_frame_extra: extra }
+}
+
+fn costs_after(seconds: Size, key_frames_apart: Size) -> List<Size> {
+  var call = with_key_frames(key_frames_apart)
+  call.stream_seconds(seconds)
+  call.costs()
+}
+
+test costs_after {
+  10, 10 => [3000, 14_000, 21_000]
+  20, 10 => [3000, 14_000, 21_000]
+  11, 10 => [3000, 19_000, 26_000]
+  15, 10 => [3000, 19_000, 26_000]
+  6, 3   => [3000, 25_667, 32_667]
+}
+
+test "key frames that are ten seconds apart count against a budget" {
+  (budget, tops) = each((10_000, "s".repeat(600)), (16_000, "s".repeat(10) + "p".repeat(590)))
+  var call = with_key_frames(10)
+  call.relay.set_budget(0, budget)
+  expect call.stream_seconds() + call.run([0; 599]) == tops
+}

@@ -179,10 +179,24 @@ fn Model.store(edit self, packet: Sent) {
 }
 
 pub fn Model.cost(self, top: Layer) -> Int? {
-  end = try @second_ends.last()
-  start = @second_ends.get(@second_ends.size - 6) else 0
-  seconds = min(@second_ends.size, 5)
-  total = @stored[start..end].filter(packet => Int(packet.layer) <= Int(top)).sum(size_of)
+  if @second_ends.is_empty() { return none }
+  recent = @average(top, min(@second_ends.size, 5))
+  for seconds in 5..=min(@second_ends.size, 30) {
+    earliest = @stored[@start_of_last(seconds)..@start_of_last(seconds - 1)]
+    if earliest.any(packet => packet.is_safe_point) { return max(recent, @average(top, seconds)) }
+  }
+
+  recent
+}
+
+// How many packets had come before the last so many whole seconds.
+fn Model.start_of_last(self, seconds: Int) -> Int {
+  @second_ends.get(@second_ends.size - seconds - 1) else 0
+}
+
+fn Model.average(self, top: Layer, seconds: Int) -> Int {
+  packets = @stored[@start_of_last(seconds)..@start_of_last(0)]
+  total = packets.filter(packet => Int(packet.layer) <= Int(top)).sum(size_of)
   (total + seconds - 1) / seconds
 }
 

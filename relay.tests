@@ -400,6 +400,17 @@ test "it keeps to budgets as the model does" (seed: u16) {
   }
 }
 
+// Here safe points are up to a minute apart, and some come late, twice or too far ahead.
+test "it works out costs as the model does" (seed: u16) {
+  var rng = random.new(seed)
+  var pair = Pair(8, 65_400)
+  rarity = each(20, 150)
+  for _ in 0..600 {
+    jump = if rng.chance(0.02) { 900 } else if rng.chance(0.3) { rng.between(-9, 4) } else { 1 }
+    pair.push(jump, Layer.all[rng.below(3)], is_safe_point: rng.below(rarity) == 0)
+  }
+}
+
 test "it keeps to the model when the source's numbers leap half way around" {
   var pair = Pair(each(3, 32_768), 0)
   pair.step(:join(0, 0))

@@ -19,6 +19,8 @@ pub data Call {
   numbers: [u16; 3] = [0; 3],
   // Every number that `push` has sent them.
   sent: List<u16> = [],
+  // The size of all those packets, with the default header.
+  bytes_sent: Size = 0,
 }
 
 pub fn Call.new(take relay: Relay<Int> = Relay()) -> Call {
@@ -39,6 +41,7 @@ pub fn Call.push(
   arrival = @relay.push(Packet { sequence, layer, payload, is_safe_point }, (_, delivery) => {
     @numbers[Int(layer)] = delivery.sequence()
     @sent.push(delivery.sequence())
+    @bytes_sent += 40 + if delivery is :packet(_) { size } else { 0 }
     @latest.received += 1
     if i16.wrap(delivery.sequence() -% @latest.highest) > 0 {
       @latest.highest = delivery.sequence()

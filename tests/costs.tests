@@ -1,3 +1,4 @@
+import random
 import relay { Layer, Relay }
 import ./call { Call, on_detail }
 
@@ -83,4 +84,22 @@ test "key frames that are ten seconds apart count against a budget" {
   var call = with_key_frames(10)
   call.relay.set_budget(0, budget)
   expect call.stream_seconds() + call.run([0; 599]) == tops
+}
+
+// This looks at what the listener is sent, and not at what the relay says that it costs.
+test "a steady stream keeps to a budget from each key frame to the next" (seed: u16) {
+  var rng = random.new(seed)
+  period = each(1, 3, 4, 30, rng.between(5, 29))
+  extra = rng.below(1000)
+  average = each(9000, 16_000) + 50 * extra / period
+  budget = average + if rng.chance(0.5) { rng.between(-1, 1) } else { rng.between(-3000, 3000) }
+
+  var call = with_key_frames(period, extra)
+  call.relay.set_budget(0, budget)
+  for _ in 0..4 {
+    before = call.bytes_sent
+    call.relay.move(0, :detail)
+    call.stream_seconds(period)
+    expect call.bytes_sent - before <= budget * period
+  }
 }

@@ -114,7 +114,8 @@ Without a budget, the relay finds a link's rate only by overloading it, and the 
 
 - A packet's **size** is its payload plus `header_size`. A filler's is just the header.
 - A **second** ends after every `sound_per_second` packets of sound that the relay accepts.
-- A layer's **cost** is the total size of its packets and those of lower layers, averaged over the last five whole seconds (or as many as there are), and rounded up. Late packets count when they come, and duplicate or too old ones never do. Restarting the source resets none of this.
+- A layer's **cost** is the total size of its packets and those of lower layers, as the greater of two averages, each rounded up. One is over the last five whole seconds, or as many as there are. The other is over the fewest whole seconds, from five to thirty, of which the earliest had a safe point. That gives key frames their share. If there's no such second, the first stands alone.
+- Late packets count when they come, even as safe points. Those that are duplicates, too old or too far never do. Restarting the source resets neither the costs nor the second.
 - A layer **fits** if its cost is at most the budget. Sound always fits, even a budget of 0. Until the first second ends, nothing else does.
 - At a safe point, a listener gets the highest layer that fits, up to what their reports or a move chose. If that's below the choice, it becomes the choice and ends any run of clean or lossy reports, but lengthens no wait. So a budget that's lowered and restored between safe points loses nothing.
 - A report earns a layer only if the budget is at least a tenth above its cost. Clean reports go on counting meanwhile, but raising a budget earns nothing until the next one. Loss, lag and silence cost layers and lengthen waits whatever the budget.
@@ -127,6 +128,8 @@ Without a budget, the relay finds a link's rate only by overloading it, and the 
 
 A budget isn't a hard limit:
 - **A growing stream can exceed it,** until the costs catch up and a safe point comes. The average takes five seconds to show all of a rise. A lowered budget also waits for a safe point, so have the source make one when `wants_safe_point()` says so.
+- **It's kept on average, and not in each second.** A second with a key frame can be far over it. A key frame also raises the cost, and so lowers the spare, for the next five seconds. After a fall in the stream's rate, the cost can take up to thirty to follow.
+- **Key frames over thirty seconds apart are missed.** At a safe point, the cost then leaves them out, so even a steady stream can exceed a budget. So can large frames that aren't marked as safe points, if they're over five seconds apart.
 - **Sound and fillers are never held back,** whether they're sent for the first time or again.
 - **Seconds need steady sound.** While the source's sound pauses or is lost, a second lasts longer. Spare is then renewed less often, and the other layers seem to cost more, which can lose a listener one.
 

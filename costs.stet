@@ -5,7 +5,8 @@
 import ./layers { Layer }
 import ./packets { Delivery, Packet }
 
-const seconds_averaged = 5
+const fewest_seconds_averaged = 5
+const most_seconds_averaged = 30
 
 pub type PacketRate = Int where it >= 1
 
@@ -60,6 +61,9 @@ pub fn Resends.add(edit self, second: Size, size: Size) {
   self = Resends { second, size: @size_in(second) + size }
 }
 
+// The size of each layer's packets in one second, and whether any of them was a safe point.
+data Second { sizes: [Size; 3] = [0; 3], has_safe_point: Bool = false }
+
 pub type Tally {
   pub readonly header_size: Size,
   sound_per_second: PacketRate,
@@ -67,11 +71,11 @@ pub type Tally {
   pub readonly seconds: Size = 0,
   // There are none until the first has.
   pub readonly costs: Costs? = none,
-  // The packets of sound in this second so far, and the size of each layer's packets.
+  // This second so far, and its packets of sound.
+  present: Second = Second {},
   sound: Size = 0,
-  sizes: [Size; 3] = [0; 3],
-  // A ring of those sizes for the last whole seconds.
-  recent: [[Size; 3]; seconds_averaged] = [[0; 3]; seconds_averaged],
+  // A ring of the last whole seconds.
+  recent: [Second; most_seconds_averaged] = [Second {}; most_seconds_averaged],
 }
 
 pub fn Tally.new(header_size: Size, sound_per_second: PacketRate) -> Tally {
@@ -84,7 +88,8 @@ pub fn Tally.size_of(self, delivery: Delivery) -> Size {
 
 // Counts a packet that the relay has accepted, and returns whether it ended a second.
 pub fn Tally.add(edit self, packet: Packet) -> Bool {
-  @sizes[Int(packet.layer)] += @header_size + packet.payload.size
+  @present.sizes[Int(packet.layer)] += @header_size + packet.payload.size
+  if packet.is_safe_point { @present.has_safe_point = true }
   @sound += Int(packet.layer == :sound)
   if @sound < @sound_per_second { return false }
   @end_second()
@@ -92,15 +97,36 @@ pub fn Tally.add(edit self, packet: Packet) -> Bool {
 }
 
 fn Tally.end_second(edit self) {
-  @recent[@seconds % seconds_averaged] = replace(edit @sizes, [0; 3])
+  @recent[@seconds % most_seconds_averaged] = replace(edit @present, Second {})
   @seconds += 1
   @sound = 0
 
-  var costs: [Size; 3] = [0; 3], total = 0
-  for layer in Layer.all {
-    total += @recent.sum(sizes => sizes[Int(layer)])
-    costs[Int(layer)] = total.ceil_div(min(@seconds, seconds_averaged))
+  // The short average shows a rise soon, but may miss the key frames. The long one has its share.
+  short = min(@seconds, fewest_seconds_averaged)
+  long = @seconds_back_to_safe_point() else short
+  var costs: [Size; 3] = [0; 3]
+  for top in Layer.all {
+    costs[Int(top)] = max(@average(top, short), @average(top, long))
   }
 
   @costs = costs
 }
+
+// The fewest seconds that can be averaged, of which the earliest has a safe point.
+fn Tally.seconds_back_to_safe_point(self) -> Size? {
+  for back in fewest_seconds_averaged..=min(@seconds, most_seconds_averaged) {
+    if @second(back).has_safe_point { return back }
+  }
+
+  none
+}
+
+// What a layer and those beneath it took in each of the last so many seconds, rounded up.
+fn Tally.average(self, top: Layer, seconds: Size) -> Size {
+  var total = 0
+  for back in 1..=seconds { total += @second(back).sizes[..Int(top) + 1].sum() }
+  total.ceil_div(seconds)
+}
+
+// The last whole second is 1 back.
+fn Tally.second(self, back: Size) -> Second { @recent[(@seconds - back) % most_seconds_averaged] }

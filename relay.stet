@@ -284,8 +284,9 @@ pub fn Relay.top_layer(self, id: Id) -> Layer? {
   @listeners.get(id)?.numbering.current.top
 }
 
-// What a layer and those beneath it take, in bytes a second, averaged over the last five seconds.
-// Returns none until the first second has ended.
+// What a layer and those beneath it take, in bytes a second. That's the greater of two averages:
+// over the last five seconds, and over the fewest from five to thirty that start with a second that
+// had a safe point. Returns none until the first second has ended.
 pub fn Relay.cost(self, layer: Layer) -> Size? { (try @tally.costs)[Int(layer)] }
 
 // Whether any listener is waiting to switch. A source that can make a safe point on demand can be

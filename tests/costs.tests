@@ -103,3 +103,8 @@ test "a steady stream keeps to a budget from each key frame to the next" (seed: 
     expect call.bytes_sent - before <= budget * period
   }
 }
+
+test "a cost reaches back thirty seconds for a safe point, and no further" {
+  expect costs_after(30, key_frames_apart: 40) == [3000, 10_667, 17_667]
+  expect costs_after(31, key_frames_apart: 40) == [3000, 9000, 16_000]
+}

@@ -27,7 +27,11 @@ data Given { entry: Int, layers: List<Layer> }
 
 // A report that was heeded: which of the listener's numbers it named, and how many packets the
 // relay had stored by then.
-data Heard { given: Int, lag: Int, is_behind: Bool, stored: Int }
+data Heard { given: Int, is_kept: Bool, lag: Int, is_behind: Bool, stored: Int }
+
+// How many numbers a listener had been given at a check of the links, how many of the last were the
+// source's loss, and how many of their reports had been heeded.
+data Check { given: Int, holes: Int, reports: Int }
 
 data Member {
   first: u16,
@@ -43,6 +47,7 @@ data Member {
   dropped_at: Int = 0,
   // How many of their reports had been heeded when they were last moved.
   moved_at: Int = 0,
+  last_check: Check? = none,
   budget: Int? = none,
   // The sizes of their resends in this second.
   resent: List<Int> = [],
@@ -57,6 +62,8 @@ pub type Model {
   series: Int = 0,
   // The number and the fate of every packet that was pushed.
   pushed: List<(u16, Fate)> = [],
+  // The numbers that the source has jumped over since its newest packet of sound.
+  holes_since_sound: Int = 0,
   // The packets in the order that they came.
   stored: List<Sent> = [],
   // How many had come when each second ended.
@@ -128,8 +135,9 @@ pub fn Model.report(edit self, id: Int, back: Int) -> Bool {
   later = @entries[member.given[given].entry + 1..].last_items(@capacity)
   lag = later.count(entry => entry.packet?.layer == :sound)
   is_behind = @lag_limit is some(limit) and member.lags.any(earlier => lag > earlier + limit)
+  is_kept = member.given[given].entry >= @entries.size - @capacity
   last = member.reports.last()
-  member.reports.push(Heard { given, lag, is_behind, stored: @stored.size })
+  member.reports.push(Heard { given, is_kept, lag, is_behind, stored: @stored.size })
   member.lags.push(lag)
   if not is_behind {
     member.steady.clear()
@@ -163,6 +171,26 @@ pub fn Model.report(edit self, id: Int, back: Int) -> Bool {
 
   member.planned.truncate(keep)
   false
+}
+
+// This looks only for silent listeners, and never restarts the source.
+pub fn Model.check_links(edit self) {
+  for _, edit member in @members {
+    if member.is_silent() { member.planned = [:sound] }
+    member.last_check = Check {
+      given: member.given.size,
+      holes: @holes_since_sound,
+      reports: member.reports.size,
+    }
+  }
+}
+
+fn Member.is_silent(self) -> Bool {
+  check = @last_check else return false
+  since = @reports[check.reports..]
+  if since.any(report => report.is_kept and report.lag <= @reports[0].lag + 25) { return false }
+  reported = (@reports.last()?.given else -1) + 1
+  check.given - check.holes - reported >= 20 and @given.size > check.given
 }
 
 fn bytes_of(packet: Sent) -> Int { "{packet.serial}".size }
@@ -237,6 +265,8 @@ fn Model.take_in(edit self, packet: Sent) -> (Fate, List<Output>) {
 fn Model.add(edit self, sequence: u16, packet: Sent?) -> List<Output> {
   @entries.push(Entry { sequence, packet, series: @series })
   entry = @entries.size - 1
+  if packet is none { @holes_since_sound += 1 }
+  if packet?.layer == :sound { @holes_since_sound = 0 }
   for _, edit member in @members {
     if packet is not some(known) or member.layers.has(known.layer) {
       member.given.push(Given { entry, layers: member.layers })

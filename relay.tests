@@ -376,6 +376,31 @@ test "it judges distance as the model does" (seed: u16) {
   }
 }
 
+// Here lags wander around 25 above the first, and around the end of the history.
+test "it finds the silent as the model does" (seed: u16) {
+  var rng = random.new(seed)
+  var pair = Pair(each(60, 200), 65_400, lag_limit: each(0, 100, none))
+  pair.step(:join(0, 65_500))
+  for _ in 0..40 { pair.step(:next(:sound, false)) }
+  first = rng.between(20, 39)
+  pair.report(0, first)
+  for _ in 0..20 {
+    pair.step(:plan(0, :detail))
+    for _ in 0..rng.below(3) {
+      for _ in 0..rng.below(15) {
+        pair.push(1 + Int(rng.chance(0.03)), :sound, is_safe_point: true)
+      }
+
+      back = if rng.chance(0.5) { first + rng.between(24, 27) } else { rng.below(80) }
+      if back < pair.model.numbers_given(0) { pair.report(0, back) }
+    }
+
+    pair.relay.check_links()
+    pair.model.check_links()
+    expect pair.relay.listeners[0].policy.choice == pair.model.planned(0)
+  }
+}
+
 // Here budgets come and go around the costs, and requests are few enough to leave some spare.
 test "it keeps to budgets as the model does" (seed: u16) {
   var rng = random.new(seed)

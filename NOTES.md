@@ -19,9 +19,11 @@
 8. If my link falls further and further behind, I lose detail or picture, and I'm still sent all the
    sound. The relay sees that only as far back as its history goes, and only with a limit on lag. A
    queue that barely changes for ten reports passes for distance.
-9. One slow report, or a steady delay, never costs me a layer. Delay is measured in packets of sound,
-   so a distant listener's is steady only while the sound reaches the relay at a steady rate. Once it
-   has been steady again for ten reports, it no longer keeps me from climbing.
+9. One slow report never costs me a layer. Nor does a steady delay, if it has been there since my
+   first report and is within the history. A long delay that begins later may be taken for silence.
+   Delay is measured in packets of sound, so a distant listener's is steady only while the sound
+   reaches the relay at a steady rate. Once it has been steady again for ten reports, it no longer
+   keeps me from climbing.
 10. With the limit on lag off, only loss, silence, my own budget and my own moves decide my layers.
 11. Whenever a safe point sets my layers, they fit my budget.
 12. No resend of picture or detail exceeds my spare, and no budget costs me any sound.
@@ -62,9 +64,11 @@
   source's losses from before the history's start, even those that were resent, may put off the
   link's own. Just after a dropped layer, they may excuse as many packets as the report lags by.
 - After a layer is dropped, loss among the packets from before the drop no longer counts.
-- A listener is silent if their reports are at least 20 numbers short of where they were at the
-  previous check of the links, unless the source has paused since. What the source lost after its
-  last packet of sound doesn't count toward the 20.
+- What the source lost after its last packet of sound doesn't count toward the 20 numbers that make a
+  listener silent.
+- A listener's first report is the first that's accepted since they joined, even if it names a number
+  that has left the history. Its lag is never revised, by a move, a restart or a lag that's taken for
+  distance.
 - The source is taken to have restarted if no packet between two checks of the links is newer than
   the newest, and over 20 are strays. A stray is too old or too far, or differs from the kept packet
   with its number. That comparison is the only use made of a payload's bytes.

@@ -54,7 +54,7 @@ asha #1 first item
 
 | Call | What it does |
 |-|-|
-| `Relay<Id>.new(capacity, lag_limit, header_size, sound_per_second)` | Keeps the source's last `capacity` packets: 2,048 by default, and at most 32,768, which is half of what 16 bits can number. `lag_limit` is in packets of sound: 25 by default, which is half a second at 50 a second. With `none`, lag counts for nothing. The last two are for costs, and are 40 and 50 by default. |
+| `Relay<Id>.new(capacity, lag_limit, header_size, sound_per_second)` | Keeps the source's last `capacity` packets: 2,048 by default, and at most 32,768, which is half of what 16 bits can number. `lag_limit` is in packets of sound: 25 by default, which is half a second at 50 a second. With `none`, no report is behind. The last two are for costs, and are 40 and 50 by default. |
 | `join(id, first_sequence)`, `leave(id)` | Adds or removes a listener. Their numbers start at 0 by default. |
 | `push(packet, send)` | Stores a packet, and calls `send` for each listener who gets something. It returns `newest`, `late`, `duplicate`, `too_old` or `too_far`. |
 | `report(id, report)` | Takes the highest number that a listener has seen and how many packets they've received in all, and chooses their layers. |
@@ -88,18 +88,20 @@ A number alone can't show that a packet is a stray, so the rule has limits:
 - Reports in a row that are behind are counted, starting again from any whose lag differs from the first one's by more than `lag_limit`. The tenth is judged like any other. Then its lag is taken for distance: it becomes the least lag, and the count is cleared.
 - A report that's behind earns nothing and shortens no wait. It ends a run of clean reports, and withdraws a climb that's waiting for a safe point. Its loss counts as usual.
 - Two reports in a row that are behind, the second with the greater lag, cost a layer, if both name packets sent since the listener last dropped one. The share that got through is then the sound that reached the relay between them, less the growth in lag, over that same sound. If it wouldn't hold the basic picture, the listener goes straight to sound.
-- A listener whose reports stop goes straight to sound too.
+- A listener who is **silent** at a check of the links goes straight to sound too. That's one whose reports are still at least 20 numbers short of where they were at the previous check, unless the source has paused since.
+- But they aren't silent if, since the previous check, a report of theirs named a newer packet that's in the history, with a lag at most 25 above that of their first report. That holds whatever `lag_limit` is, even `none`.
 - Each time a top layer is lost in one of those ways, the wait before trying it again is four times as long, up to 120 reports. Loss and lag together lengthen it once. Each clean report with that layer takes one off the wait, unless it's behind.
 - Packets that never reached the relay, or reached it late, aren't held against a listener's link as loss.
 
-Lag has three limits:
+Lag has four limits:
 - **The relay can't tell a slow report from a slow link.** Reports that take longer and longer to come back cost a layer, even if the packets arrive on time.
 - **A queue that barely changes passes for distance.** After ten reports, a listener behind one can earn a layer again, though their sound is no less late.
 - **It can't see lag beyond its history.** A report of an older packet lags by just the sound that's kept, so its lag stops growing, and passes for distance too. Give it a `capacity` that holds several seconds of all the layers, and more than your farthest listener's delay. The default holds over ten seconds at 200 packets a second.
+- **Only a delay that was there from the first report is safe from the checks.** One that begins later, or reaches beyond the history, is taken for silence once it's longer than the time between two checks. That's what rescues a phone behind a deep queue, but a link that has only moved further away is then kept mostly on sound, until the listener leaves and joins again. In turn, a slow first report lets a queue that's as long pass the checks, and a listener can be silent before their first report has come.
 
 Two things follow from those rules:
 - **Distant listeners need steady sound.** While the source's sound pauses or is lost, lag shrinks, and that lowers a listener's least lag. If their usual lag is more than `lag_limit` above that, its return can cost them a layer, and they won't climb again until it has held for ten reports. A limit above your farthest listener's usual lag avoids that.
-- **A lag that isn't growing costs nothing, however long it is.** After a failed try, a link with little room to spare drains slowly. With a deep queue, a simulated 250 kbit/s phone kept the 240 kbit/s picture, and had 58% of its sound over two seconds late. At 300 kbit/s that was 12%, and at 600 or 700, none.
+- **A lag that isn't growing costs nothing, unless it's taken for silence.** After a failed try, a link with little room to spare drains slowly. With a deep queue, a simulated 250 kbit/s phone kept the 240 kbit/s picture, and had 58% of its sound over two seconds late. At 300 kbit/s that was 12%, and at 600 or 700, none.
 
 ## Moving a listener
 Call `move` when you know better than the reports: for a screen on a cable, as soon as it has joined, or for a "show the picture" button.
@@ -184,7 +186,7 @@ These are proved of the step that weighs a report, once its loss and lag have be
 - A layer that's lost for lag has its wait lengthened once, with or without loss, unless it was already due to be dropped. A report that's behind, but not falling behind, shortens no wait.
 
 The rest is only tested:
-- **Who is silent.** `check_links` also takes a listener for silent if their reports keep coming, but lag by more than the time between two checks. So a steady delay that long does cost them their layers. REVIEWS.md lists this as a bug.
+- **Who is silent,** and so that a steady delay from the start costs no layer at a check of the links.
 - **That reports lead to the right choice,** and that a good link climbs at all. That covers measuring loss, telling a link's loss from the source's, and which reports are weighed or ignored. It also covers remembering the last drop, counting reports in a row and between tries, and what an overloaded link keeps.
 - **Costs and seconds.** Budgets and spare are proved against the costs that the relay has worked out. That those are right, and that seconds end and renew spare when they should, is tested.
 - **Restarts.** That covers counting strays and newer packets from one check to the next, and that a source which is out of step does get restarted.
@@ -196,4 +198,4 @@ The proofs take a packet's 16-bit number to mean the nearest one to the newest, 
 
 The claims are in relay.stet and policy.stet, in terms that promises.stet and ledger.stet define. `stet prove` in a program that imports the package proves part of them again, which takes some 25 seconds the first time.
 
-The tests include reports that lag, links that queue up to five minutes, resends that overtake them, pauses in the stream, links too full to report, and listeners who join after the source has lost packets. Sending, repairs, costs, budgets, moves and the judging of lag are also compared with a plain model that records every number and report for every listener, on generated and long random runs with loss, reordering, duplicates, restarts and wrapping.
+The tests include reports that lag, links that queue up to five minutes, resends that overtake them, pauses in the stream, links too full to report, and listeners who join after the source has lost packets. Sending, repairs, costs, budgets, moves, silence and the judging of lag are also compared with a plain model that records every number and report for every listener, on generated and long random runs with loss, reordering, duplicates, restarts and wrapping.

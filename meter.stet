@@ -8,6 +8,9 @@ import ./policy { Reception }
 // With fewer packets than this, one unlucky loss would look like congestion.
 const smallest_sample = 20
 
+// A listener is keeping up if their lag is at most this much above that of their first report.
+const steady_lag_margin = 25
+
 // The totals at one report. `through` is the number after the highest that the listener had seen.
 // `holes` counts the packets before that which never reached the relay. They aren't the link's
 // fault, and dropping a layer wouldn't bring them back.
@@ -24,6 +27,10 @@ pub type Meter {
   checked: Size = 0,
   // They have to report this number, or a later one, by the next check.
   due: Int = -1,
+  // The lag of their first report.
+  pub readonly first_lag: Size? = none,
+  // Whether a report since the last check has shown that they're merely far away, if they're late.
+  pub readonly has_kept_up: Bool = false,
 }
 
 pub fn Meter.new(start: Totals) -> Meter { Meter { baseline: start, acknowledged: start.through } }
@@ -67,10 +74,19 @@ pub fn Meter.disregard_before(edit self, number: Size) { @counts_from = number }
 // it mustn't look as if they'd been sent one more.
 pub fn Meter.disregard_filled_hole(edit self) { @baseline.holes -= 1 }
 
-// Whether the listener has yet to report what they'd been sent by the last check. If they've been
-// sent nothing since, the source has paused, and there's no load to relieve them of.
+// Takes the lag of each report that shows a newer number. If its packet has left the history, the
+// true lag may be any amount more.
+pub fn Meter.note_lag(edit self, lag: Size, is_in_history: Bool) {
+  first_lag = @first_lag else lag
+  @first_lag = first_lag
+  if is_in_history and lag - first_lag <= steady_lag_margin { @has_kept_up = true }
+}
+
+// Whether the listener has yet to report what they'd been sent by the last check, and hasn't kept
+// up at a distance either. If they've been sent nothing since, the source has paused, and there's
+// no load to relieve them of.
 pub spec fn Meter.is_silent(self, next_number: Int) -> Bool {
-  @acknowledged <= @due and @checked < next_number
+  @acknowledged <= @due and @checked < next_number and not @has_kept_up
 }
 
 // Only a later packet shows a listener what they've missed, and the stream may pause before there
@@ -78,7 +94,8 @@ pub spec fn Meter.is_silent(self, next_number: Int) -> Bool {
 pub fn Meter.check_for_silence(edit self, next_number: Size, last_holes: Size) -> Bool {
   claim result == (old self).is_silent(next_number)
 
-  is_silent = @acknowledged <= @due and @checked < next_number
+  is_silent = @acknowledged <= @due and @checked < next_number and not @has_kept_up
+  @has_kept_up = false
   @checked = next_number
   @due = next_number - last_holes - smallest_sample
   is_silent

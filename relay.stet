@@ -179,8 +179,8 @@ Refusal is Shown {
 // The relay keeps the source's last `capacity` packets, to place late ones and to make repairs.
 //
 // A report is behind if it lags by over `lag_limit` packets of sound more than that listener's
-// reports did at their best. The default is half a second at 50 packets a second. With none, lag
-// counts for nothing.
+// reports did at their best. The default is half a second at 50 packets a second. With none, no
+// report is behind.
 //
 // For costs, a packet's size is its payload plus `header_size`, and a second ends each time that
 // `sound_per_second` packets of sound have been accepted.
@@ -538,7 +538,8 @@ pub fn Relay.report(edit self, id: Id, report: Report) fails Refusal {
   }
 
   // A hole that was filled after the reported packet went out may or may not be in the report.
-  (unreported, fewest_holes, most_holes) = match numbering.origin(@history, highest) {
+  origin = numbering.origin(@history, highest)
+  (unreported, fewest_holes, most_holes) = match origin {
     :kept(position, _) =>
       (position + 1, @history.holes_before(position), @history.holes_then(position))
     :expired => {
@@ -574,8 +575,9 @@ pub fn Relay.report(edit self, id: Id, report: Report) fails Refusal {
     reception = none
   }
 
+  lag = @history.sound_from(unreported)
+  listener.meter.note_lag(lag, is_in_history: origin is :kept(_, _))
   pace: Pace = if @lag_limit is some(limit) {
-    lag = @history.sound_from(unreported)
     reading = Reading { highest, lag, sound: @history.sound_count(), bytes: @history.bytes }
     listener.gauge.read(reading, limit, listener.meter.counts_from)
   } else {
@@ -594,7 +596,9 @@ pub fn Relay.report(edit self, id: Id, report: Report) fails Refusal {
 
 // Call this every five seconds or so. It deals with two faults that only show as time passes.
 // - A listener's link can be so full that no report gets through. Anyone whose reports are still
-//   twenty packets behind the last call will drop to sound at the next safe point.
+//   twenty packets behind the last call will drop to sound at the next safe point. One who's merely
+//   far away won't: since that call, they've reported a newer packet that's in the history, with a
+//   lag at most 25 above that of their first report.
 // - After a long outage or an unannounced restart, the source's new packets can look like old ones.
 //   If many have come since the last call and none looked new, the source is taken to have
 //   restarted. Copies of packets that the relay has don't count.

@@ -321,11 +321,14 @@ test "silence costs a phone nothing while the stream is paused" {
 }
 
 test "silence takes twenty unreported packets, whatever the source lost earlier" {
-  (unreported, top) = each((19, Layer.detail), (20, Layer.sound))
+  // A phone whose first report of these packets comes after the check is still keeping up.
+  (unreported, reports_before_check, top) =
+    each((19, true, Layer.detail), (20, true, Layer.sound), (20, false, Layer.detail))
   var call = Call()
   call.climb()
   call.lose_at_source(100)
   call.stream(50)
+  if reports_before_check { call.relay.report(0, call.report) }
   call.stream(unreported, is_link_up: false)
   call.pause_until_a_check()
   expect call.relay.top_layer(0) == top

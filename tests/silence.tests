@@ -45,3 +45,12 @@ test "no delay that was there from the start costs a layer, however often the li
   tops = call.run_with_checks(lags, seconds_per_check: rng.between(1, 8))
   expect tops.ends_with("d") and not ["dp", "ds", "ps"].any(drop => tops.contains(drop))
 }
+
+test "a delay is steady up to 25 above the first report's, and only inside the history" {
+  (first, later, top) = each((300, 325, "d"), (300, 326, "s"), (682, 682, "d"), (683, 683, "s"))
+  var call = Call(Relay(lag_limit: none))
+  call.relay.move(0, :detail)
+  call.stream_seconds(15)
+  tops = call.run_with_checks(steady(Size(first), 1) + steady(Size(later), 10))
+  expect tops == "d".repeat(10) + top
+}

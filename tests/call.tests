@@ -12,6 +12,8 @@ pub data Call {
   next: u16 = 65_000,
   // How many packets `stream` has sent.
   streamed: Size = 0,
+  // The packets that the source has lost, and has yet to resend.
+  withheld: List<(u16, Layer)> = [],
   // What the listener would report now, and what they'd have reported at the end of each round.
   latest: Report = Report { highest: 65_535, received: 0 },
   rounds: List<Report> = [],
@@ -53,15 +55,32 @@ pub fn Call.push(
 }
 
 // A round is picture, detail and sound. A second has 50 rounds, and may start with a safe point.
-pub fn Call.stream(edit self, packets: Size) {
+pub fn Call.stream(edit self, packets: Size, is_withheld: Bool = false) {
   for _ in 0..packets {
     layer = [Layer.picture, :detail, :sound][@streamed % 3]
     since_safe_point = @streamed % (150 * @seconds_per_safe_point)
     extra = if layer == :picture and since_safe_point < 150 { @key_frame_extra } else { 0 }
-    @push(@next, layer, @payload_sizes[Int(layer)] + extra, is_safe_point: since_safe_point == 0)
+    if is_withheld {
+      @withheld.push((@next, layer))
+      @next +%= 1
+    } else {
+      @push(@next, layer, @payload_sizes[Int(layer)] + extra, is_safe_point: since_safe_point == 0)
+    }
+
     @streamed += 1
     if layer == :sound { @rounds.push(@latest) }
   }
+}
+
+// Returns how many packets that sent to the listener.
+pub fn Call.resend_withheld(edit self) -> ignorable Size {
+  before = @sent.size
+  for (sequence, layer) in replace(edit @withheld, []) {
+    @push(sequence, layer, @payload_sizes[Int(layer)])
+  }
+
+  @rounds[@rounds.size - 1] = @latest
+  @sent.size - before
 }
 
 // Returns the first letter of the top layer in each second.

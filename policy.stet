@@ -49,9 +49,12 @@ pub spec fn Policy.has_backed_off(self, before: Policy, top: Layer) -> Bool {
   }
 }
 
+// Whether no reports in a row, clean or lossy, have been counted.
+pub spec fn Policy.has_no_run(self) -> Bool { @clean == 0 and @strained == 0 }
+
 // Whether this is an earlier policy with this choice, no run of reports, and the same waits.
 pub spec fn Policy.starts_afresh(self, before: Policy, choice: Layer) -> Bool {
-  @choice == choice and @clean == 0 and @strained == 0 and @waits == before.waits
+  @choice == choice and @has_no_run() and @waits == before.waits
 }
 
 // Takes in a report, which has no reception if its loss isn't to be judged. `top` is what the

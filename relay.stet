@@ -365,6 +365,12 @@ pub fn Relay.push(edit self, packet: Packet, send: fn(Id, Delivery)) -> ignorabl
       }
   }
 
+  // No report from before a drop counts toward the next one.
+  claim every id, listener in @listeners {
+    (old @listeners).get(id) is some(was)
+      and (Int(listener.ledger().top) >= Int(was.ledger().top) or listener.policy.has_no_run())
+  }
+
   // A safe point leaves nobody with picture or detail that costs more than their budget.
   claim if result is :newest and packet.is_safe_point {
     every id, budget in @budgets {

@@ -1,6 +1,7 @@
 // Once a layer is dropped, what the link lost earlier mustn't cost another.
 
-import relay { Report }
+import random
+import relay { Relay, Report }
 import ./call { Call, on_detail }
 
 // Streams a second for each count, and then reports that so many were lost. Returns the top layers
@@ -64,4 +65,58 @@ test "a burst of loss costs one layer, though the source resent packets in that 
 test "loss after that drop still counts at once" {
   var call = after_a_burst_beside_resends()
   expect call.run_losing([50, 0]) == "ps"
+}
+
+// The source may resend what it lost, and the link may lose those packets too.
+fn Call.maybe_resend(edit self, edit rng: random.Rng) {
+  if rng.chance(0.6) { return }
+  count = @resend_withheld()
+  if rng.chance(0.5) { @lose(u32(count)) }
+}
+
+// Streams all but the first packet of a second in which anything may go wrong.
+fn Call.have_trouble(edit self, edit rng: random.Rng) {
+  late = if rng.chance(0.5) { 0 } else { rng.below(60) }
+  @stream(59)
+  @stream(late, is_withheld: true)
+  @stream(90 - late)
+  @lose(u32([0, 6, 6, 6, rng.below(70)][rng.below(5)]))
+  @maybe_resend(edit rng)
+  if rng.chance(0.9) {
+    @report(if rng.chance(0.7) { 0 } else { rng.below(45) })
+  }
+
+  @maybe_resend(edit rng)
+  match rng.below(12) {
+    0 => @relay.move(0, :picture)
+    1 => @relay.set_budget(0, 14_000)
+    else => {}
+  }
+}
+
+// The drop may come from loss, lag, a move or a budget. After it, the link is perfect, or loses a
+// little for one report fewer than would cost a layer.
+test "whatever went wrong before a drop to the picture, a good link then keeps it" (seed: u16) {
+  var rng = random.new(seed)
+  var call = Call(Relay(each(40, 2048), lag_limit: each(25, none)))
+  call.seconds_per_safe_point = rng.between(1, 6)
+  call.relay.move(0, :detail)
+  call.stream(1)
+  for _ in 0..30 {
+    call.have_trouble(edit rng)
+    call.stream(1)
+    if call.relay.top_layer(0) != :detail { break }
+  }
+
+  if call.relay.top_layer(0) != :picture { return }
+  call.relay.set_budget(0, none)
+  if rng.chance(0.5) { call.resend_withheld() }
+  light = each(u32(0), 3)
+  for second in 0..12 {
+    call.stream(149)
+    if second < 4 { call.lose(light) }
+    call.report()
+    call.stream(1)
+    expect call.relay.top_layer(0) != :sound
+  }
 }

@@ -30,6 +30,7 @@
 13. When I'm moved, my numbers carry on without a gap, and my old numbers still stand for the same
     packets.
 14. A packet that's too far reaches nobody, and changes none of my numbers.
+15. Once a layer is dropped, what my link lost earlier never costs me another.
 
 ## Other rules
 - Nobody earns a layer while they're sent nothing, since they have nothing to report on.
@@ -63,7 +64,8 @@
 - A report of a number that has left the history gives the link the benefit of the doubt too: the
   source's losses from before the history's start, even those that were resent, may put off the
   link's own. Just after a dropped layer, they may excuse as many packets as the report lags by.
-- After a layer is dropped, loss among the packets from before the drop no longer counts.
+- Late packets that went out just before a drop aren't counted as sent after it. If they arrive after
+  the listener's last report before it, they may excuse as much loss in their next one.
 - What the source lost after its last packet of sound doesn't count toward the 20 numbers that make a
   listener silent.
 - A listener's first report is the first that's accepted since they joined, even if it names a number

@@ -91,6 +91,7 @@ A number alone can't show that a packet is a stray, so the rule has limits:
 - A listener who is **silent** at a check of the links goes straight to sound too. That's one whose reports are still at least 20 numbers short of where they were at the previous check, unless the source has paused since.
 - But they aren't silent if, since the previous check, a report of theirs named a newer packet that's in the history, with a lag at most 25 above that of their first report. That holds whatever `lag_limit` is, even `none`.
 - Each time a top layer is lost in one of those ways, the wait before trying it again is four times as long, up to 120 reports. Loss and lag together lengthen it once. Each clean report with that layer takes one off the wait, unless it's behind.
+- Once a layer is dropped, for whatever reason, earlier loss no longer counts, and nor does a run of lossy reports. A report that covers packets from both before and after the drop isn't judged for loss at all, so an overload may last one report longer.
 - Packets that never reached the relay, or reached it late, aren't held against a listener's link as loss.
 
 Lag has four limits:

@@ -68,7 +68,14 @@ pub fn Meter.read(edit self, totals: Totals, unsure: Size = 0) -> Reception? {
 }
 
 // Call this when a layer is dropped, so that the loss it caused isn't blamed on those that remain.
-pub fn Meter.disregard_before(edit self, number: Size) { @counts_from = number }
+//
+// `holes` counts those before `number` that are still unfilled. A sample that begins just there
+// would otherwise answer for the late packets that have gone out already, and for any loss that
+// they put off.
+pub fn Meter.disregard_before(edit self, number: Size, holes: Size) {
+  @counts_from = number
+  @baseline.holes = min(@baseline.holes, holes)
+}
 
 // Call this when a hole from before the listener joined is filled. They aren't sent that packet, so
 // it mustn't look as if they'd been sent one more.

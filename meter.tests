@@ -52,14 +52,14 @@ test "the count of packets received may wrap, or run ahead after repairs" {
 
 test "no sample reaches back past a dropped layer" {
   var meter = Meter(at(0, 0))
-  meter.disregard_before(120)
+  meter.disregard_before(120, holes: 0)
   expect meter.read(at(100, 20)) is none and meter.read(at(200, 105)) is none
   expect meter.read(at(300, 205))?.lost == 0
 }
 
 test "late packets don't carry loss from before a dropped layer into the next sample" {
   var meter = Meter(at(0, 0))
-  meter.disregard_before(80)
+  meter.disregard_before(80, holes: 0)
   expect meter.read(at(100, 50), unsure: 30) is none
   expect meter.read(at(200, 150))?.lost == 0
 }

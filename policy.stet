@@ -133,6 +133,11 @@ pub fn Policy.cut_to(edit self, keep: Layer) { @move_to(lower_of(@choice, keep))
 // Chooses a layer whatever the reports had chosen, and starts counting them afresh.
 pub fn Policy.move_to(edit self, layer: Layer) {
   @choice = layer
+  @end_runs()
+}
+
+// Call this when a layer is dropped too, since the reports that came meanwhile were about that one.
+pub fn Policy.end_runs(edit self) {
   @clean = 0
   @strained = 0
 }

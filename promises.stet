@@ -157,6 +157,16 @@ spec fn Listener.has_choice_cut(self, before: Listener, top: Layer) -> Bool {
   }
 }
 
+// Whether a listener's runs of reports have ended if they were due to drop a layer, with no other
+// change to their policy.
+spec fn Listener.has_ended_runs_at_drop(self, before: Listener) -> Bool {
+  if Int(before.policy.choice) < Int(before.ledger().top) {
+    @policy.starts_afresh(before.policy, before.policy.choice)
+  } else {
+    identical(@policy, before.policy)
+  }
+}
+
 // Whether a listener has had this top layer from this position on, and their lag and their resends
 // are as before.
 spec fn Listener.has_switched(self, before: Listener, position: Int, top: Layer) -> Bool {

@@ -359,7 +359,12 @@ pub fn Relay.push(edit self, packet: Packet, send: fn(Id, Delivery)) -> ignorabl
     due = was.due((old @budgets).get(id), (old @tally).costs)
     @listeners.get(id) is some(listener)
       and if result is :newest and packet.is_safe_point {
-        listener.has_switched(was, at, due) and listener.has_choice_cut(was, due)
+        listener.has_switched(was, at, due)
+          and if Int(due) < Int(was.ledger().top) {
+            listener.policy.starts_afresh(was.policy, due)
+          } else {
+            listener.has_choice_cut(was, due)
+          }
       } else {
         identical(listener.numbering, was.numbering) and identical(listener.policy, was.policy)
       }
@@ -887,9 +892,10 @@ fn Relay.make_switches(edit self, place: history.Place) {
   claim every id, listener in @listeners {
     was = (old @listeners)[id]
     listener.has_switched(was, place.position, was.policy.choice)
-      and identical(listener.policy, was.policy)
+      and listener.has_ended_runs_at_drop(was)
   }
 
+  holes = @history.holes_before(place.position)
   for id, top in @plan.switches {
     invariant have_same_ids(@listeners, old @listeners)
     invariant every other, each in @listeners {
@@ -898,7 +904,7 @@ fn Relay.make_switches(edit self, place: history.Place) {
         identical(each, was)
       } else {
         each.has_switched(was, place.position, was.policy.choice)
-          and identical(each.policy, was.policy)
+          and each.has_ended_runs_at_drop(was)
       }
     }
 
@@ -916,7 +922,10 @@ fn Relay.make_switches(edit self, place: history.Place) {
     before = listener.numbering.current.top
     listener.numbering.switch(@history, place, top)
     span = listener.numbering.current
-    if not top.includes(before) { listener.meter.disregard_before(span.first_number) }
+    if not top.includes(before) {
+      listener.meter.disregard_before(span.first_number, holes)
+      listener.policy.end_runs()
+    }
 
     @routes[Int(before)].swap_remove(id)
     @routes[Int(top)][id] = u16.wrap(span.offset)

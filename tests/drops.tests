@@ -120,3 +120,19 @@ test "whatever went wrong before a drop to the picture, a good link then keeps i
     expect call.relay.top_layer(0) != :sound
   }
 }
+
+test "resends that the link loses count against the next layer only if they go out after the drop" {
+  (packets_before_resends, top) = each((0, "p"), (1, "s"))
+  var call = on_detail()
+  call.report()
+  call.stream(60)
+  call.stream(30, is_withheld: true)
+  call.stream(60)
+  call.report()
+  call.relay.move(0, :picture)
+
+  call.stream(packets_before_resends)
+  call.lose(u32(call.resend_withheld()))
+  call.stream(150 - packets_before_resends)
+  expect call.run([0]) == top
+}

@@ -1,4 +1,5 @@
-// Once a layer is dropped, what the link lost earlier mustn't cost another.
+// An overloaded link drops to the layer that it can carry, and what it lost earlier then costs no
+// other.
 
 import random
 import relay { Relay, Report }
@@ -135,4 +136,25 @@ test "resends that the link loses count against the next layer only if they go o
   call.lose(u32(call.resend_withheld()))
   call.stream(150 - packets_before_resends)
   expect call.run([0]) == top
+}
+
+// The clean report of second 6 is handed in after so many packets of second 7, whose own report
+// shows this loss. Returns the top layer in second 8.
+fn after_a_slow_report(packets: Size, lost: u32) -> Text {
+  var call = on_detail()
+  call.report()
+  call.stream_seconds()
+  slow = call.latest
+  call.stream(packets)
+  call.relay.report(0, slow)
+  call.stream(150 - packets)
+  call.lose(lost)
+  call.run([0])
+}
+
+test after_a_slow_report {
+  0, 18    => "p"
+  149, 18  => "p"
+  0, 120   => "s"
+  150, 120 => "s"
 }

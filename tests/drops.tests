@@ -158,3 +158,39 @@ test after_a_slow_report {
   0, 120   => "s"
   150, 120 => "s"
 }
+
+// Four seconds have a report each, and the last shows heavy loss. The reports come in order, but at
+// any time, and often together. The layers' sizes change every second, unless the history is too
+// short to tell.
+test "an overloaded link keeps the picture just if it carried that much, whenever it reports" (
+  seed: u16,
+) {
+  var rng = random.new(seed), on_their_way = Deque<Report>()
+  capacity = each(1, 40, 200, 2048)
+  lost = if rng.chance(0.5) { rng.between(16, 70) } else { rng.between(80, 149) }
+  var call = Call(Relay(capacity, lag_limit: none)), holds_picture = false
+  call.relay.move(0, :detail)
+  for second in 1..=6 {
+    if capacity == 2048 { call.payload_sizes = [20, rng.below(200), rng.below(400)] }
+    var left = 150
+    while left > 0 {
+      packets = min(left, [1, 149, rng.between(1, 150)][rng.below(3)])
+      call.stream(packets)
+      left -= packets
+      while rng.chance(0.2) and on_their_way.pop_front() is some(report) {
+        call.relay.report(0, report)
+      }
+    }
+
+    if second == 4 {
+      call.lose(u32(lost))
+      [sound, picture, detail] = call.payload_sizes
+      holds_picture = (sound + picture + detail) * (150 - lost) >= (sound + picture) * 150
+    }
+
+    if second <= 4 { on_their_way.push_back(call.latest) }
+  }
+
+  for report in on_their_way { call.relay.report(0, report) }
+  expect call.stream_seconds() == if holds_picture { "p" } else { "s" }
+}

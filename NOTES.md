@@ -64,6 +64,8 @@
 - A report of a number that has left the history gives the link the benefit of the doubt too: the
   source's losses from before the history's start, even those that were resent, may put off the
   link's own. Just after a dropped layer, they may excuse as many packets as the report lags by.
+- If the packets that a lossy report covers have left the history, the layers' shares are taken from a
+  nearby stretch of the stream.
 - Late packets that went out just before a drop aren't counted as sent after it. If they arrive after
   the listener's last report before it, they may excuse as much loss in their next one.
 - What the source lost after its last packet of sound doesn't count toward the 20 numbers that make a

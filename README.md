@@ -83,7 +83,7 @@ A number alone can't show that a packet is a stray, so the rule has limits:
 
 ## How layers are chosen
 - Two reports in a row with at most 2% loss earn a try at the next layer. One that shows nothing since the listener last switched earns nothing.
-- One report with over 10% loss, or five in a row with over 2%, costs a layer. If what got through wouldn't hold the basic picture either, the listener goes straight to sound. Sound is never dropped.
+- One report with over 10% loss, or five in a row with over 2%, costs a layer. If the share that got through is less than that of sound and picture in the stream's payloads, the listener goes straight to sound. That goes by the packets that the report covers, however slow it is. Sound is never dropped.
 - A report's **lag** is how many packets of sound in the history come after the packet that it names. It's **behind** if that's more than `lag_limit` above the least lag of the listener's reports since they joined, so a link that's merely far away isn't.
 - Reports in a row that are behind are counted, starting again from any whose lag differs from the first one's by more than `lag_limit`. The tenth is judged like any other. Then its lag is taken for distance: it becomes the least lag, and the count is cleared.
 - A report that's behind earns nothing and shortens no wait. It ends a run of clean reports, and withdraws a climb that's waiting for a safe point. Its loss counts as usual.

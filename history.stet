@@ -27,6 +27,8 @@ pub data Slot {
   payload: List<u8> = [],
   // The holes before this position when it was added. Some may have been filled since.
   holes_then: Size = 0,
+  // The history's `bytes` just before then.
+  bytes_then: [Size; 3] = [0; 3],
 }
 
 pub spec fn Slot.has_contents_of(self, packet: Packet) -> Bool {
@@ -254,6 +256,11 @@ pub fn History.holes_before(self, position: Size) -> Size { @holes.count_before(
 // What `holes_before` said of a position when it was the newest.
 pub fn History.holes_then(self, position: Size) -> Size { @slot(position).holes_then }
 
+// What `bytes` was until a position was added, or is now if that's the next one.
+pub fn History.bytes_until(self, position: Size) -> [Size; 3] {
+  if position == @end { @bytes } else { @slot(position).bytes_then }
+}
+
 // How many packets of sound have ever been stored.
 pub fn History.sound_count(self) -> Size { @sound.count() }
 
@@ -321,8 +328,9 @@ fn History.append(edit self, sequence: u16, layer: Layer?) {
   claim every position in @start()..old @end { @slot_at(position) == (old self).slot_at(position) }
 
   holes_then = @holes.count()
+  bytes_then = @bytes
   if @slots.size < @capacity {
-    @slots.push(Slot { sequence, layer, holes_then })
+    @slots.push(Slot { sequence, layer, holes_then, bytes_then })
   } else {
     oldest = @start()
     @most_holes_then = max(@most_holes_then, @holes_then(oldest))
@@ -330,6 +338,7 @@ fn History.append(edit self, sequence: u16, layer: Layer?) {
     slot.sequence = sequence
     slot.layer = layer
     slot.holes_then = holes_then
+    slot.bytes_then = bytes_then
 
     for top in Layer.all {
       spec before = @numbered[Int(top)]

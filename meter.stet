@@ -14,11 +14,16 @@ const steady_lag_margin = 25
 // The totals at one report. `through` is the number after the highest that the listener had seen.
 // `holes` counts the packets before that which never reached the relay. They aren't the link's
 // fault, and dropping a layer wouldn't bring them back.
-pub data Totals { through: Size, holes: Size, received: u32, bytes: [Size; 3] }
+//
+// `position` is where `through` is in the stream, as nearly as the history can tell, and `bytes` is
+// what the source had sent in each layer by then. So a slow report has the same as a prompt one.
+pub data Totals { through: Size, holes: Size, received: u32, position: Size, bytes: [Size; 3] }
 
 pub type Meter {
   // Where the sample that's being gathered begins.
   baseline: Totals,
+  // The `bytes` that the last sample's were counted from.
+  bytes_from: [Size; 3],
   // `through`, in the newest report.
   pub readonly acknowledged: Size,
   // A sample that begins before this number isn't used.
@@ -33,7 +38,9 @@ pub type Meter {
   pub readonly has_kept_up: Bool = false,
 }
 
-pub fn Meter.new(start: Totals) -> Meter { Meter { baseline: start, acknowledged: start.through } }
+pub fn Meter.new(start: Totals) -> Meter {
+  Meter { baseline: start, bytes_from: start.bytes, acknowledged: start.through }
+}
 
 // Whether a report shows a newer number than any before it.
 pub fn Meter.is_new(self, totals: Totals) -> Bool { totals.through > @acknowledged }
@@ -62,8 +69,12 @@ pub fn Meter.read(edit self, totals: Totals, unsure: Size = 0) -> Reception? {
 
   // Repairs of earlier loss can make more arrive than were sent for the first time.
   lost = max(sent - received, 0)
+
+  // Reports of packets that have left the history may have too little of the stream between them to
+  // show the layers' shares. The last sample's stretch is then used as well.
+  if totals.position - before.position >= numbers { @bytes_from = before.bytes }
   var bytes = totals.bytes
-  for layer, earlier in before.bytes { bytes[layer] -= earlier }
+  for layer, earlier in @bytes_from { bytes[layer] -= earlier }
   Reception { sent, lost, bytes }
 }
 

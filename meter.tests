@@ -1,5 +1,5 @@
 fn at(through: Size, received: u32, holes: Size = 0) -> Totals {
-  Totals { through, holes, received, bytes: [through, 2 * through, 0] }
+  Totals { through, holes, received, position: through, bytes: [through, 2 * through, 0] }
 }
 
 test "a sample runs from one report to the next" {

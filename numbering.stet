@@ -139,6 +139,18 @@ pub fn Numbering.origin(self, history: History, number: Int) -> Origin {
   :kept(position, span.top)
 }
 
+// The position of a number that's been given out, or the history's start if it has expired. For the
+// next number, it's the history's end.
+pub fn Numbering.nearest_position(self, history: History, number: Int) -> Size {
+  proved require @fits(history)
+
+  match @origin(history, number) {
+    :kept(position, _) => position
+    :expired => history.start()
+    :never_sent => history.end
+  }
+}
+
 fn Numbering.last_span_where(self, has_begun: fn(Span) -> Bool) -> Span? {
   if has_begun(@current) { return @current }
   @past.get(@past.partition_point(has_begun) - 1)

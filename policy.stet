@@ -21,7 +21,7 @@ const backoff = 4
 type Wait = Int where shortest_wait <= it <= longest_wait
 
 // What happened between two reports: how many packets the listener was sent, how many of them were
-// lost, and how many bytes the source sent in each layer.
+// lost, and how many bytes the source sent in each layer over that stretch of the stream.
 pub data Reception { sent: Size, lost: Size, bytes: [Size; 3] } where lost <= sent
 
 // What a report's lag shows. A link is falling behind if it was behind at the last report too, and

@@ -210,7 +210,8 @@ pub fn Relay.join(edit self, id: Id, first_sequence: u16 = 0) fails Refusal {
 
   if @listeners.has(id) { fail :already_joined }
   numbering = Numbering(@history, first_sequence)
-  meter = Meter(@totals(first_sequence, @history.holes_before(@history.end), received: 0))
+  holes = @history.holes_before(@history.end)
+  meter = Meter(@totals(numbering, first_sequence, holes, received: 0))
   @routes[Int(Layer.sound)][id] = u16.wrap(numbering.current.offset)
   @listeners[id] = Listener { numbering, meter }
 }
@@ -575,7 +576,7 @@ pub fn Relay.report(edit self, id: Id, report: Report) fails Refusal {
     }
   }
 
-  totals = @totals(highest + 1, fewest_holes, report.received)
+  totals = @totals(numbering, highest + 1, fewest_holes, report.received)
   edit listener = @listeners[id]
   if not listener.meter.is_new(totals) { return }
   var reception = listener.meter.read(totals, unsure: most_holes - fewest_holes)
@@ -818,8 +819,11 @@ fn deliver<Id: Key + Copy + Owned>(id: Id, delivery: Delivery, send: fn(Id, Deli
   send(id, delivery)
 }
 
-fn Relay.totals(self, through: Size, holes: Size, received: u32) -> Totals {
-  Totals { through, holes, received, bytes: @history.bytes }
+fn Relay.totals(self, numbering: Numbering, through: Size, holes: Size, received: u32) -> Totals {
+  proved require numbering.fits(@history)
+
+  position = numbering.nearest_position(@history, through)
+  Totals { through, holes, received, position, bytes: @history.bytes_until(position) }
 }
 
 // Call this after a packet has been forwarded, since a safe point goes by the costs from before it.

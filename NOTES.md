@@ -1,12 +1,9 @@
 # Notes
 
 ## Open questions about the spec
-- Should a move outrank a budget? The ticket says that a listener goes "straight to that layer", but
-  doesn't name rules 3 and 11, so both are kept. A move waits for a safe point, and gets no more than
-  fits the budget. So a newcomer with a budget stays on sound if they're moved to the picture and a
-  safe point comes before the first second ends.
-- Should a move up survive a bad report that comes before its safe point? The ticket says that reports
-  go on as today, so one that's lossy or behind withdraws it, as it would any waiting climb.
+- Should rule 15 cover silence? A link that loses everything up to a drop may leave its listener with
+  nothing newer to report by the next check. The ticket has anyone who hasn't kept up "judged as
+  today", so that's taken for silence and not for loss, and they go to sound.
 
 ## Rules that must always hold
 1. I'm never sent a layer without the layers beneath it.
@@ -95,6 +92,9 @@
 - A report that's ignored isn't one of the ten that make a lag pass for distance.
 - The report that's taken for distance still counts as the first of two that are behind. With a least
   lag of 0, ten reports that lag by 40 and then one by 66 cost a layer.
+- A move doesn't outrank a budget or a safe point. So a newcomer with a budget stays on sound if
+  they're moved to the picture and a safe point comes before the first second ends.
+- A report that's lossy or behind withdraws a move up that's waiting for its safe point.
 - A move replaces any choice that's waiting for a safe point, whether it came from loss, lag, silence
   or an earlier move. A link that's still overloaded loses the layer again at its next such report.
 - A move leaves what's known of a listener's lag as it was: their least lag, the count toward

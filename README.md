@@ -84,15 +84,16 @@ A number alone can't show that a packet is a stray, so the rule has limits:
 ## How layers are chosen
 - Two reports in a row with at most 2% loss earn a try at the next layer. One that shows nothing since the listener last switched earns nothing.
 - One report with over 10% loss, or five in a row with over 2%, costs a layer. If the share that got through is less than that of sound and picture in the stream's payloads, the listener goes straight to sound. That goes by the packets that the report covers, however slow it is. Sound is never dropped.
+- After a climb, a report that names only earlier packets can't vouch for the new layer. If it's clean, it's set aside, and doesn't end a run of lossy reports. If it's lossy, it counts against the new layer, even after a move.
 - A report's **lag** is how many packets of sound in the history come after the packet that it names. It's **behind** if that's more than `lag_limit` above the least lag of the listener's reports since they joined, so a link that's merely far away isn't.
 - Reports in a row that are behind are counted, starting again from any whose lag differs from the first one's by more than `lag_limit`. The tenth is judged like any other. Then its lag is taken for distance: it becomes the least lag, and the count is cleared.
 - A report that's behind earns nothing and shortens no wait. It ends a run of clean reports, and withdraws a climb that's waiting for a safe point. Its loss counts as usual.
-- Two reports in a row that are behind, the second with the greater lag, cost a layer, if both name packets sent since the listener last dropped one. The share that got through is then the sound that reached the relay between them, less the growth in lag, over that same sound. If it wouldn't hold the basic picture, the listener goes straight to sound.
+- Two reports in a row that are behind, the second with the greater lag, cost a layer, if both name packets sent since the listener last dropped one. Any growth is enough, even one packet of jitter. The share that got through is then the sound that reached the relay between them, less the growth in lag, over that same sound. If it wouldn't hold the basic picture, the listener goes straight to sound.
 - A listener who is **silent** at a check of the links goes straight to sound too. That's one whose reports are still at least 20 numbers short of where they were at the previous check, unless the source has paused since.
 - But they aren't silent if, since the previous check, a report of theirs named a newer packet that's in the history, with a lag at most 25 above that of their first report. That holds whatever `lag_limit` is, even `none`.
-- Each time a top layer is lost in one of those ways, the wait before trying it again is four times as long, up to 120 reports. Loss and lag together lengthen it once. Each clean report with that layer takes one off the wait, unless it's behind.
+- Each time a top layer is lost in one of those ways, the wait before trying it again is four times as long, up to 120 reports. Loss and lag together lengthen it once. Each clean report with that layer takes one off the wait, unless it's behind, or a climb or a drop is waiting for its safe point.
 - Once a layer is dropped, for whatever reason, earlier loss no longer counts, and nor does a run of lossy reports. A report that covers packets from both before and after the drop isn't judged for loss at all, so an overload may last one report longer.
-- Packets that never reached the relay, or reached it late, aren't held against a listener's link as loss.
+- Packets that never reached the relay aren't held against a listener's link as loss, and nor is their being late. But once a late packet is sent, the link's losing it counts, even if it's of a layer that has since been dropped.
 
 Lag has four limits:
 - **The relay can't tell a slow report from a slow link.** Reports that take longer and longer to come back cost a layer, even if the packets arrive on time.
@@ -109,7 +110,7 @@ Call `move` when you know better than the reports: for a screen on a cable, as s
 
 - The layer replaces whatever the listener's reports had chosen, and needn't be earned. Every move ends any run of clean or lossy reports, even a move to the layer that they have. It neither lengthens nor shortens a wait.
 - **It takes effect at the next safe point,** like any switch. Until then, a report that's lossy or behind withdraws a move up, as it would any climb. So have the source make one when `wants_safe_point()` says so, and read the outcome from `top_layer`.
-- **It doesn't outrank a budget.** The listener gets the highest layer that fits, up to the one that you named, though they need no tenth to spare. The rest of the move is then forgotten. Until the first second ends, only sound fits any budget.
+- **It doesn't outrank a budget.** The listener gets the highest layer that fits, up to the one that you named, though they need no tenth to spare. The rest of the move is forgotten at the next safe point, so a budget that's raised before then still lets it through. Until the first second ends, only sound fits any budget.
 - **It isn't a pin.** From there, reports, lag and silence earn and cost layers as usual, and a layer that overloads the link has its wait lengthened. So someone on a good link who's moved down soon climbs back. To hold them down, give them a budget.
 
 ## Budgets
@@ -133,7 +134,8 @@ A budget isn't a hard limit:
 - **A growing stream can exceed it,** until the costs catch up and a safe point comes. The average takes five seconds to show all of a rise. A lowered budget also waits for a safe point, so have the source make one when `wants_safe_point()` says so.
 - **It's kept on average, and not in each second.** A second with a key frame can be far over it. A key frame also raises the cost, and so lowers the spare, for the next five seconds. After a fall in the stream's rate, the cost can take up to thirty to follow.
 - **Key frames over thirty seconds apart are missed.** At a safe point, the cost then leaves them out, so even a steady stream can exceed a budget. So can large frames that aren't marked as safe points, if they're over five seconds apart.
-- **Sound and fillers are never held back,** whether they're sent for the first time or again.
+- **Sound and fillers are never held back,** whether they're sent for the first time or again, however often they're asked for.
+- **Nor are late packets.** They go out under the layers that the listener had at their place in the stream, whatever the budget is now.
 - **Seconds need steady sound.** While the source's sound pauses or is lost, a second lasts longer. Spare is then renewed less often, and the other layers seem to cost more, which can lose a listener one.
 
 ## The demo
@@ -155,9 +157,9 @@ A listener costs a few hundred bytes, and a few words more for each recent switc
 
 | Listeners | Budgets | A delivery | A report | A repair | Peak memory |
 |-:|-|-:|-:|-:|-:|
-| 2,000 | none | 2.0 ns | 55 ns | 100 ns | 49 MB, of which 39 MB is payloads |
+| 2,000 | none | 2.0 ns | 55 ns | 100 ns | 50 MB, of which 39 MB is payloads |
 | 2,000 | all | 2.1 ns | 65 ns | 115 ns | |
-| 100,000 | none | 2.1 ns | 85 ns | 145 ns | 113 MB |
+| 100,000 | none | 2.1 ns | 85 ns | 145 ns | 119 MB |
 | 100,000 | all | 2.2 ns | 105 ns | 150 ns | |
 
 A move costs less than a report. The packet that ends a second also looks at each budget once. `wants_safe_point()` looks at no listener.

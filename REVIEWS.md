@@ -1,4 +1,5 @@
 # Reviews
+Since these two reviews, the first one's bug 1 and the second one's bugs 1 to 3 have been fixed. So have the stray packet in the first one's question 5, and the key frames in the second one's question 1. The owner decided that the other findings stay as they are.
 
 ## 2027-01-07, of 6d5b431
 I read the code and its claims, and called the package from a separate program. I tried steady delays, queued links, source outages of up to 36,000 packets, restarts, and moves against budgets, old loss and silence. Twelve million random calls, with nonsense reports and histories of 1 to 32,768, gave no panic. Nothing was slow with 100,000 listeners, or with 30,000 late packets in random order. README.md's example and demo print what it says.

@@ -92,7 +92,7 @@ A number alone can't show that a packet is a stray, so the rule has limits:
 - A listener who is **silent** at a check of the links goes straight to sound too. That's one whose reports are still at least 20 numbers short of where they were at the previous check, unless the source has paused since.
 - But they aren't silent if, since the previous check, a report of theirs named a newer packet that's in the history, with a lag at most 25 above that of their first report. That holds whatever `lag_limit` is, even `none`.
 - Each time a top layer is lost in one of those ways, the wait before trying it again is four times as long, up to 120 reports. Loss and lag together lengthen it once. Each clean report with that layer takes one off the wait, unless it's behind, or a climb or a drop is waiting for its safe point.
-- Once a layer is dropped, for whatever reason, earlier loss no longer counts, and nor does a run of lossy reports. A report that covers packets from both before and after the drop isn't judged for loss at all, so an overload may last one report longer.
+- Once a layer is dropped, for whatever reason, earlier loss no longer counts, and nor does a run of lossy reports. A report that covers packets from both before and after the drop isn't judged for loss at all, so an overload may last one report longer. A listener who lost so much that they have nothing newer to report can still be found silent.
 - Packets that never reached the relay aren't held against a listener's link as loss, and nor is their being late. But once a late packet is sent, the link's losing it counts, even if it's of a layer that has since been dropped.
 
 Lag has four limits:
@@ -172,8 +172,9 @@ These are proved of `Relay`'s calls, after any series of earlier ones:
 - **No gaps.** Each newest packet that a listener is sent has their next number, after one for each packet that the source's numbers jumped over. A skipped packet uses up none.
 - **Repairs.** While a packet is in the history, a listener who asks for its number is answered with just what `push` sent them, and the source's number for it. That holds whatever has happened since, unless they've left. Later the answer is `expired`, or `never_sent` once they're over 32,768 numbers further on. It's never another packet, until the number is given out again after 65,536.
 - **Late packets.** A packet that was jumped over is accepted until it leaves the history or the source restarts. It's sent once to everyone who had joined by its place in the stream. They get the packet if they had its layer there, as they always do for sound, and otherwise a filler. A duplicate, or a packet that's too old, is sent to nobody.
+- **Packets that are too far.** A packet is too far just when "Stray packets" says so. It's then sent to nobody and counted as a stray, and changes neither the history, the costs nor anything of a listener's.
 - **Missing packets.** `missing()` lists just the packets that would still be accepted late, among the source's last 16,384. A resend of one can't be taken for a new packet, unless the source has restarted or gone over 16,384 numbers further.
-- **Switches.** A listener's top layer changes only at a safe point that's the newest packet. It becomes the highest layer that fits their budget, up to their choice. `wants_safe_point()` is true just when that would change someone's. No call changes the layers that they had earlier in the stream.
+- **Switches.** A listener's top layer changes only at a safe point that's the newest packet. It becomes the highest layer that fits their budget, up to their choice. `wants_safe_point()` is true just when that would change someone's. No call changes the layers that they had earlier in the stream. Any drop ends their runs of clean and lossy reports.
 - **Budgets.** Such a safe point leaves nobody with picture or detail that costs more than their budget, by the costs from just before it. Losing a layer this way lengthens no wait. A report earns a layer only if the budget is at least a tenth above its cost. Setting a budget changes nobody's choice or layers by itself.
 - **Spare.** `repair` answers once. It says `over_budget` just when picture or detail that it would have resent is larger than the listener's spare, and never for sound or a filler. Each resend takes its size off their spare, and no other answer uses any.
 - **Moves.** A move is refused just when the listener is unknown, and then changes nothing. Otherwise its layer becomes their choice, and their runs of clean and lossy reports end. Their waits, their numbers and what's known of their link stay as they were. The other rules here hold across moves.
@@ -181,7 +182,7 @@ These are proved of `Relay`'s calls, after any series of earlier ones:
 - **Reports.** A report is accepted just when it names one of the listener's last 32,768 numbers. It never earns more than one layer above their top layer, and earns none if it names a packet from before their last switch.
 - **Lag.** A report's lag, the listener's least lag and what passes for distance are as "How layers are chosen" says. A report that's behind earns nothing, and withdraws a waiting climb. A second in a row with a greater lag costs a layer, unless the listener has only sound, or the first named a packet from before their last drop. With the limit off, no report is judged to be behind.
 - **Silence.** `check_links` drops the choice of anyone it finds silent to sound. It lengthens the wait for their top layer, unless that was already due to be dropped. It changes no other choice or wait.
-- **Repeats.** A copy of a packet in the history changes nothing, if that packet came since the last restart. So it never counts toward a restart. `check_links` restarts the source only if it has counted over 20 strays (packets that are too old, or differ from the kept one with their number), and seen nothing newer.
+- **Repeats.** A copy of a packet in the history, if that packet came since the last restart, changes nothing but which packet was pushed last. So it never counts toward a restart. `check_links` restarts the source only if it has counted over 20 strays (packets that are too old or too far, or differ from the kept one with their number), and seen nothing newer.
 
 These are proved of the step that weighs a report, once its loss and lag have been measured:
 - Over 10% loss costs a layer, unless the listener has only sound. Over 2% earns nothing.
@@ -191,7 +192,8 @@ These are proved of the step that weighs a report, once its loss and lag have be
 The rest is only tested:
 - **Who is silent,** and so that a steady delay from the start costs no layer at a check of the links.
 - **That reports lead to the right choice,** and that a good link climbs at all. That covers measuring loss, telling a link's loss from the source's, and which reports are weighed or ignored. It also covers remembering the last drop, counting reports in a row and between tries, and what an overloaded link keeps.
-- **Costs and seconds.** Budgets and spare are proved against the costs that the relay has worked out. That those are right, and that seconds end and renew spare when they should, is tested.
+- **That packets lost before a drop never cost another layer.** Only the end of the run of lossy reports is proved.
+- **Costs and seconds.** Budgets and spare are proved against the costs that the relay has worked out. That those are right, that they keep a steady stream with key frames within a budget, and that seconds end and renew spare when they should, is tested.
 - **Restarts.** That covers counting strays and newer packets from one check to the next, and that a source which is out of step does get restarted.
 - **That a listener is sent the same stream and resends alone as among others,** whatever their budgets and moves.
 - **That each payload is stored once,** through switches, late packets and repairs, and the figures for speed and memory.
@@ -201,4 +203,4 @@ The proofs take a packet's 16-bit number to mean the nearest one to the newest, 
 
 The claims are in relay.stet and policy.stet, in terms that promises.stet and ledger.stet define. `stet prove` in a program that imports the package proves part of them again, which takes some 25 seconds the first time.
 
-The tests include reports that lag, links that queue up to five minutes, resends that overtake them, pauses in the stream, links too full to report, and listeners who join after the source has lost packets. Sending, repairs, costs, budgets, moves, silence and the judging of lag are also compared with a plain model that records every number and report for every listener, on generated and long random runs with loss, reordering, duplicates, restarts and wrapping.
+The tests include reports that lag, links that queue up to five minutes, resends that overtake them, pauses in the stream, links too full to report, and listeners who join after the source has lost packets. Sending, repairs, costs, budgets, moves, silence and the judging of lag are also compared with a plain model that records every number and report for every listener, on generated and long random runs with loss, reordering, duplicates, strays, restarts and wrapping.

@@ -33,9 +33,9 @@ pub type Meter {
   // They have to report this number, or a later one, by the next check.
   due: Int = -1,
   // The lag of their first report.
-  pub readonly first_lag: Size? = none,
-  // Whether a report since the last check has shown that they're merely far away, if they're late.
-  pub readonly has_kept_up: Bool = false,
+  first_lag: Size? = none,
+  // Whether any report since the last check has had about that lag, or less.
+  has_kept_up: Bool = false,
 }
 
 pub fn Meter.new(start: Totals) -> Meter {

@@ -71,10 +71,14 @@ asha #1 first item
 
 Have the source keep sending sound, even with the microphone off. Nobody earns a layer while they're sent nothing, so someone who joined during a silence would otherwise get no picture until it ended.
 
+A safe point is for all layers: any of them may start or stop just before it. One that arrives after a later packet switches nobody.
+
 A packet that's missing when later ones arrive keeps a number for every listener, since it may be real loss. If it then arrives in a layer that a listener wasn't getting, they're sent a **filler**: send it as an empty packet with that number.
 
 ## Stray packets
-A packet that's over 500 numbers ahead of the newest is **too far**. It isn't stored or sent, costs nothing, and counts as a stray toward a restart. But if the packet pushed just before it was too far, and this one is 1 to 500 numbers after that, the jump is real and is accepted. The first packet of a series is never too far.
+A packet that's over 500 numbers ahead of the newest is **too far**. It isn't stored or sent, costs nothing, and counts as a stray toward a restart. But if the packet pushed just before it was too far, and this one is 1 to 500 numbers after that, the jump is real and is accepted. Any packet between the two prevents that, even a duplicate or one that's too old. The first packet of a series is never too far.
+
+`check_links` takes the source to have restarted if no packet since the previous check was newer than the newest, and over 20 were strays. A stray is too old or too far, or differs from the kept packet with its number. That comparison is the only use made of a payload's bytes.
 
 A number alone can't show that a packet is a stray, so the rule has limits:
 - **A real jump loses its first packet,** even if that's sound. It's then missing like the others that were jumped over, so ask the source for it.
@@ -83,7 +87,7 @@ A number alone can't show that a packet is a stray, so the rule has limits:
 
 ## How layers are chosen
 - Two reports in a row with at most 2% loss earn a try at the next layer. One that shows nothing since the listener last switched earns nothing.
-- One report with over 10% loss, or five in a row with over 2%, costs a layer. If the share that got through is less than that of sound and picture in the stream's payloads, the listener goes straight to sound. That goes by the packets that the report covers, however slow it is. Sound is never dropped.
+- One report with over 10% loss, or five in a row with over 2%, costs a layer. If the share that got through is less than that of sound and picture in the stream's payloads, the listener goes straight to sound. That goes by the packets that the report covers, however slow it is. Sound is never dropped, even on a link that can't carry it, though you can have such a listener leave.
 - After a climb, a report that names only earlier packets can't vouch for the new layer. If it's clean, it's set aside, and doesn't end a run of lossy reports. If it's lossy, it counts against the new layer, even after a move.
 - A report's **lag** is how many packets of sound in the history come after the packet that it names. It's **behind** if that's more than `lag_limit` above the least lag of the listener's reports since they joined, so a link that's merely far away isn't.
 - Reports in a row that are behind are counted, starting again from any whose lag differs from the first one's by more than `lag_limit`. The tenth is judged like any other. Then its lag is taken for distance: it becomes the least lag, and the count is cleared.
@@ -93,6 +97,7 @@ A number alone can't show that a packet is a stray, so the rule has limits:
 - But they aren't silent if, since the previous check, a report of theirs named a newer packet that's in the history, with a lag at most 25 above that of their first report. That holds whatever `lag_limit` is, even `none`.
 - Each time a top layer is lost in one of those ways, the wait before trying it again is four times as long, up to 120 reports. Loss and lag together lengthen it once. Each clean report with that layer takes one off the wait, unless it's behind, or a climb or a drop is waiting for its safe point.
 - Once a layer is dropped, for whatever reason, earlier loss no longer counts, and nor does a run of lossy reports. A report that covers packets from both before and after the drop isn't judged for loss at all, so an overload may last one report longer. A listener who lost so much that they have nothing newer to report can still be found silent.
+- A layer that's dropped for a budget or by a move is dropped like any other: earlier lag no longer counts either, and a request for it is answered as given up.
 - Packets that never reached the relay aren't held against a listener's link as loss, and nor is their being late. But once a late packet is sent, the link's losing it counts, even if it's of a layer that has since been dropped.
 
 Lag has four limits:

@@ -87,6 +87,7 @@ A number alone can't show that a packet is a stray, so the rule has limits:
 
 ## How layers are chosen
 - Two reports in a row with at most 2% loss earn a try at the next layer. One that shows nothing since the listener last switched earns nothing.
+- Clean reports earn layers even while the camera is off, and only sound is sent. So a listener with no budget may get the whole stream at once when it comes on.
 - One report with over 10% loss, or five in a row with over 2%, costs a layer. If the share that got through is less than that of sound and picture in the stream's payloads, the listener goes straight to sound. That goes by the packets that the report covers, however slow it is. Sound is never dropped, even on a link that can't carry it, though you can have such a listener leave.
 - After a climb, a report that names only earlier packets can't vouch for the new layer. If it's clean, it's set aside, and doesn't end a run of lossy reports. If it's lossy, it counts against the new layer, even after a move.
 - A report's **lag** is how many packets of sound in the history come after the packet that it names. It's **behind** if that's more than `lag_limit` above the least lag of the listener's reports since they joined, so a link that's merely far away isn't.

@@ -3,12 +3,20 @@
 
 import relay { Arrival, Layer, Packet, Relay, Report }
 
+// The two orders that the source may send a round's packets in.
+pub const sound_last: [Layer; 3] = [:picture, :detail, :sound]
+pub const sound_first: [Layer; 3] = [:sound, :picture, :detail]
+
 pub data Call {
   relay: Relay<Int>,
+  round: [Layer; 3] = sound_last,
   payload_sizes: [Size; 3] = [20, 80, 100],
+  has_safe_points: Bool = true,
   seconds_per_safe_point: Size = 1,
   // Each packet of picture is larger by this much in a second that starts with a safe point.
   key_frame_extra: Size = 0,
+  // The source loses the sound of one round in so many.
+  loses_sound_every: Size? = none,
   next: u16 = 65_000,
   // How many packets `stream` has sent.
   streamed: Size = 0,
@@ -54,21 +62,26 @@ pub fn Call.push(
   arrival
 }
 
-// A round is picture, detail and sound. A second has 50 rounds, and may start with a safe point.
+// A round has a packet of each layer. A second has 50 rounds, and may start with a safe point.
 pub fn Call.stream(edit self, packets: Size, is_withheld: Bool = false) {
   for _ in 0..packets {
-    layer = [Layer.picture, :detail, :sound][@streamed % 3]
+    sequence = @next
+    layer = @round[@streamed % 3]
     since_safe_point = @streamed % (150 * @seconds_per_safe_point)
     extra = if layer == :picture and since_safe_point < 150 { @key_frame_extra } else { 0 }
-    if is_withheld {
-      @withheld.push((@next, layer))
-      @next +%= 1
+    is_lost =
+      layer == :sound and @loses_sound_every is some(rounds) and @streamed % 150 / 3 % rounds == 1
+
+    @next +%= 1
+    if is_withheld or is_lost {
+      @withheld.push((sequence, layer))
     } else {
-      @push(@next, layer, @payload_sizes[Int(layer)] + extra, is_safe_point: since_safe_point == 0)
+      is_safe_point = @has_safe_points and since_safe_point == 0
+      @push(sequence, layer, @payload_sizes[Int(layer)] + extra, is_safe_point)
     }
 
     @streamed += 1
-    if layer == :sound { @rounds.push(@latest) }
+    if @streamed % 3 == 0 { @rounds.push(@latest) }
   }
 }
 
@@ -107,10 +120,10 @@ pub fn Call.run(edit self, lags: [Size]) -> Text {
   tops
 }
 
-// From now on, the listener's reports show that so many more packets were lost.
-pub fn Call.lose(edit self, count: u32) {
+// The listener's reports show that so many more packets were lost, from the one with this lag on.
+pub fn Call.lose(edit self, count: u32, lag: Size = 0) {
   @latest.received -= count
-  @rounds[@rounds.size - 1] = @latest
+  for back in 0..=lag { @rounds[@rounds.size - 1 - back].received -= count }
 }
 
 pub fn Call.ask_for(edit self, number: u16) -> Text {
@@ -129,8 +142,8 @@ pub fn Call.ask_for(edit self, number: u16) -> Text {
 }
 
 // Five seconds have passed, with a report after each of the first four.
-pub fn on_detail() -> Call {
-  var call = Call()
+pub fn on_detail(take newcomer: Call = Call()) -> Call {
+  var call = newcomer
   expect call.stream_seconds() + call.run([0; 4]) == "ssppd"
   call
 }

@@ -1,68 +1,16 @@
 // A listener who loses nothing, and whose reports lag by as much as a test says.
 
-import relay { Layer, Packet, Relay, Report }
+import relay { Relay }
+import ./call { Call, on_detail, sound_first, sound_last }
 
-type Call {
-  relay: Relay<Int>,
-  next: u16 = 65_000,
-  received: u32 = 0,
-  // For each round so far, the report that names the listener's last packet of it.
-  rounds: List<Report> = [],
-}
-
-fn Call.new(take relay: Relay<Int> = Relay()) -> Call {
-  var call = Call { relay }
-  call.relay.join(0)
-  call
-}
-
-// Returns the report that the listener could make after this packet, if they were sent it.
-fn Call.push(edit self, layer: Layer, is_safe_point: Bool = false) -> Report? {
-  payload = List.filled([20, 80, 100][Int(layer)], u8(0))
-  var highest: u16? = none
-  @relay.push(Packet { sequence: @next, layer, payload, is_safe_point }, (_, delivery) => {
-    highest = delivery.sequence()
-    @received += 1
-  })
-
-  @next +%= 1
-  Report { highest: try highest, received: @received }
-}
-
-// A second has 50 rounds of sound, picture and detail. Returns the first letter of its top layer.
-fn Call.stream_second(edit self, has_safe_point: Bool = true) -> Text {
-  for round in 0..50 {
-    var last = @push(:sound, is_safe_point: has_safe_point and round == 0)
-    for layer in [Layer.picture, :detail] { last = @push(layer) else last }
-    @rounds.push(last else panic("everyone is sent the sound"))
-  }
-
-  top = @relay.top_layer(0) else panic("the listener has joined")
-  top.name[..1]
-}
-
-fn Call.report(edit self, lag: Size) { @relay.report(0, @rounds[@rounds.size - 1 - lag]) }
-
-// Makes each report, and streams a second after it. Returns the top layers of those seconds.
-fn Call.run(edit self, lags: [Size]) -> Text {
-  var tops = Text()
-  for lag in lags {
-    @report(lag)
-    tops.add(@stream_second())
-  }
-
-  tops
-}
-
-// The listener is on detail after four reports with no lag, and has a second of it to report.
-fn on_detail(take relay: Relay<Int> = Relay()) -> Call {
-  var call = Call(relay)
-  expect call.stream_second() + call.run([0, 0, 0, 0]) == "ssppd"
-  call
+// A report names the last packet of a round, so this tries it both with sound and with other
+// layers.
+fn in_either_order(take relay: Relay<Int> = Relay()) -> Call {
+  Call { ..Call(relay), round: each(sound_last, sound_first) }
 }
 
 fn from_detail(lags: List<Size>) -> Text {
-  var call = on_detail()
+  var call = on_detail(in_either_order())
   call.run(lags)
 }
 
@@ -79,57 +27,57 @@ test from_detail {
 }
 
 test "the caller may give another limit, or none" {
-  var call = on_detail(Relay(lag_limit: each(30, none)))
+  var call = on_detail(in_either_order(Relay(lag_limit: each(30, none))))
   expect call.run([10, 20, 30, 40]) == "dddd"
 }
 
 test "with no limit, a lag that goes on growing costs nothing" {
-  var call = on_detail(Relay(lag_limit: none))
+  var call = on_detail(in_either_order(Relay(lag_limit: none)))
   expect call.run(List.filled_by(15, i => 10 * (i + 1))) == "d".repeat(15)
 }
 
 test "lag from before a drop costs no more, and the wait to try again is as long as for loss" {
-  var call = on_detail()
+  var call = on_detail(in_either_order())
   expect call.run([30, 55, 70, 80, 60, 40]) == "dppppp"
   expect call.run([20; 8]) == "pppppppd"
 }
 
 test "a report that's behind earns nothing, and ends a run of clean ones" {
-  var call = Call()
-  _ = call.stream_second()
+  var call = in_either_order()
+  call.stream_seconds()
   expect call.run([0, 30, 30, 0, 0]) == "ssssp"
 }
 
 test "a link that's merely far away climbs as it would with no limit" {
-  var call = Call(each(Relay(), Relay(lag_limit: none)))
-  for _ in 0..3 { _ = call.stream_second() }
+  var call = in_either_order(each(Relay(), Relay(lag_limit: none)))
+  call.stream_seconds(3)
   expect call.run([100; 12]) == "sppppddddddd"
 }
 
 test "packets that never reached the relay aren't lag" {
-  var call = on_detail()
+  var call = on_detail(in_either_order())
   for jump in [u16(500), 1000] {
-    call.next +%= jump
-    for _ in 0..2 { _ = call.push(:sound) }
+    first = call.next +% jump
+    for sequence in [first, first +% 1] { call.push(sequence, :sound, 20) }
     expect call.run([0]) == "d"
   }
 }
 
 test "reports that are too small to judge loss by count for lag at once" {
-  var call = on_detail()
-  _ = call.stream_second()
+  var call = on_detail(in_either_order())
+  call.stream_seconds()
   call.report(30)
 
   // Each of these shows one more round, and the last comes two packets of sound later.
   call.report(29)
-  for _ in 0..2 { _ = call.push(:sound) }
+  for _ in 0..2 { call.push(call.next, :sound, 20) }
   expect not call.relay.wants_safe_point()
   call.report(28)
   expect call.relay.wants_safe_point()
 }
 
 test "a report that shows nothing newer neither makes a pair nor breaks one" {
-  var call = on_detail()
+  var call = on_detail(in_either_order())
   expect call.run([30]) == "d"
   call.report(each(80, 90))
   expect not call.relay.wants_safe_point()
@@ -137,11 +85,13 @@ test "a report that shows nothing newer neither makes a pair nor breaks one" {
 }
 
 test "a report that's behind withdraws a climb, and doesn't lengthen the wait for it" {
-  var call = Call()
-  _ = call.stream_second()
+  var call = in_either_order()
+  call.stream_seconds()
   expect call.run([0]) == "s"
   call.report(0)
-  _ = call.stream_second(has_safe_point: false)
+  call.has_safe_points = false
+  call.stream_seconds()
+  call.has_safe_points = true
   expect call.relay.wants_safe_point()
   expect call.run([30, 0, 0]) == "ssp"
 }
@@ -159,37 +109,31 @@ fn Call.reports_until_detail(edit self) -> Int {
 
 test "a report that's behind shortens no wait" {
   (lag, wait) = each((25, 4 * (8 - 4)), (26, 4 * (8 - 1)))
-  var call = on_detail()
+  var call = on_detail(in_either_order())
   expect call.run([30, 40]) == "dp" and call.reports_until_detail() == 8
   expect call.run([lag, lag, lag, 0, 40, 50]) == "dddddp"
   expect call.reports_until_detail() == wait
 }
 
-// From now on, the listener's reports show that so many more packets were lost.
-fn Call.lose(edit self, count: u32) {
-  @received -= count
-  for edit report in @rounds { report.received -= min(count, report.received) }
-}
-
 test "the loss in a report that's behind counts as in any other" {
-  var call = on_detail()
-  call.lose(7)
+  var call = on_detail(in_either_order())
+  call.lose(7, lag: 30)
   expect call.run([30]) == "p"
 }
 
 test "a report that's behind and has no loss ends a run of light loss" {
-  var call = on_detail()
+  var call = on_detail(in_either_order())
   for (lag, lost) in [(0, 5), (0, 5), (0, 5), (0, 5), (30, 0), (0, 10)] {
-    call.lose(u32(lost))
+    call.lose(u32(lost), lag)
     expect call.run([lag]) == "d"
   }
 }
 
 test "loss and lag in one report lengthen the wait once, and leave the lower of their layers" {
   (lag, lost, top) = each((40, 30, "p"), (40, 100, "s"), (56, 10, "s"))
-  var call = on_detail()
+  var call = on_detail(in_either_order())
   expect call.run([30]) == "d"
-  call.lose(u32(lost))
+  call.lose(u32(lost), lag)
   expect call.run([lag]) == top
 
   // From sound, the picture takes two reports first.
@@ -199,7 +143,7 @@ test "loss and lag in one report lengthen the wait once, and leave the lower of 
 test "lag stops growing where the history ends" {
   // These hold 30 and 31 packets of sound.
   (capacity, tops) = each((90, "dd"), (93, "dp"))
-  var call = on_detail(Relay(capacity))
+  var call = on_detail(in_either_order(Relay(capacity)))
   expect call.run([30, 50]) == tops
 }
 
@@ -209,49 +153,41 @@ test "one slow report, or a delay that then stays the same, never costs a layer"
 }
 
 test "a pause that lets a distant listener catch up lowers their least lag for ten reports" {
-  var call = Call()
-  _ = call.stream_second()
+  var call = in_either_order()
+  call.stream_seconds()
   call.report(40)
   call.report(0)
-  _ = call.stream_second()
+  call.stream_seconds()
   expect call.run([40; 14]) == "s".repeat(11) + "ppd"
 }
 
 test "so does a spell of lost sound at the source, and the lag's return then costs a layer" {
-  var call = Call()
-  for _ in 0..4 { _ = call.stream_second() }
+  var call = in_either_order()
+  call.stream_seconds(4)
   expect call.run([150; 12]).ends_with("d")
 
   // For three seconds, every other packet of sound is lost before the relay.
-  for _ in 0..3 {
-    call.report(150)
-    for round in 0..50 {
-      if round % 2 == 0 {
-        _ = call.push(:sound, is_safe_point: round == 0)
-      } else {
-        call.next +%= 1
-      }
-
-      _ = call.push(:picture)
-      call.rounds.push(call.push(:detail) else panic("the listener has detail"))
-    }
-  }
+  call.loses_sound_every = 2
+  expect call.run([150; 3]) == "ddd"
+  call.loses_sound_every = none
 
   // The third report is the first of ten that are behind, and then detail has its wait of eight.
   expect call.run([150; 30]) == "ddd" + "p".repeat(8 + 8) + "d".repeat(11)
 }
 
 test "silence lengthens the wait for the layer being sent, and not for one still to be tried" {
-  var call = Call()
-  _ = call.stream_second()
+  var call = in_either_order()
+  call.stream_seconds()
   expect call.run([0, 0, 0]) == "spp"
   call.report(0)
   expect call.relay.wants_safe_point()
 
+  call.has_safe_points = false
   for _ in 0..2 {
-    expect call.stream_second(has_safe_point: false) == "p"
+    expect call.stream_seconds() == "p"
     call.relay.check_links()
   }
 
-  expect call.stream_second() + call.run([0; 9]) == "sssssssssp"
+  call.has_safe_points = true
+  expect call.stream_seconds() + call.run([0; 9]) == "sssssssssp"
 }

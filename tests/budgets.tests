@@ -49,10 +49,10 @@ test "a lower budget takes effect at the next safe point, and leaves no gap in t
   call.relay.set_budget(0, budget)
   expect call.relay.wants_safe_point() == (top != "d") and call.relay.top_layer(0) == :detail
 
-  before = call.latest
+  before = call.phones[0].latest
   expect call.stream_seconds() == top and not call.relay.wants_safe_point()
-  expect Int(call.latest.highest - before.highest) == packets
-  expect Int(call.latest.received - before.received) == packets
+  expect Int(call.phones[0].latest.highest - before.highest) == packets
+  expect Int(call.phones[0].latest.received - before.received) == packets
   expect call.run([0; 4]) == top.repeat(4)
 }
 
@@ -62,7 +62,8 @@ test "a budget that's lowered and restored between safe points loses nothing" {
   call.relay.set_budget(0, 0)
   call.stream(120)
   call.report()
-  expect call.relay.wants_safe_point() and call.latest.received == 50 + 50 + 100 + 100 + 150 + 150
+  expect call.relay.wants_safe_point()
+    and call.phones[0].latest.received == 50 + 50 + 100 + 100 + 150 + 150
   call.relay.set_budget(0, each(none, 16_000))
   expect not call.relay.wants_safe_point() and call.stream_seconds() == "d"
 }

@@ -1,7 +1,8 @@
-// One listener, who joins at the start and loses nothing, and a source whose layers cost 3,000,
-// 9,000 and 16,000 bytes a second.
+// A source, a relay and the phones that joined at the start. Unless a test says otherwise, there's
+// one phone, which loses nothing, and the layers cost 3,000, 9,000 and 16,000 bytes a second.
 
-import relay { Arrival, Layer, Packet, Relay, Report }
+import relay { Arrival, Capacity, Layer, Packet, Relay }
+import ./phone { Phone }
 
 // The two orders that the source may send a round's packets in.
 pub const sound_last: [Layer; 3] = [:picture, :detail, :sound]
@@ -9,6 +10,8 @@ pub const sound_first: [Layer; 3] = [:sound, :picture, :detail]
 
 pub data Call {
   relay: Relay<Int>,
+  // A phone's id is its index.
+  phones: List<Phone>,
   round: [Layer; 3] = sound_last,
   payload_sizes: [Size; 3] = [20, 80, 100],
   has_safe_points: Bool = true,
@@ -22,20 +25,26 @@ pub data Call {
   streamed: Size = 0,
   // The packets that the source has lost, and has yet to resend.
   withheld: List<(u16, Layer)> = [],
-  // What the listener would report now, and what they'd have reported at the end of each round.
-  latest: Report = Report { highest: 65_535, received: 0 },
-  rounds: List<Report> = [],
-  // The listener's number for their newest packet of each layer.
-  numbers: [u16; 3] = [0; 3],
-  // Every number that `push` has sent them.
-  sent: List<u16> = [],
-  // The size of all those packets, with the default header.
-  bytes_sent: Size = 0,
 }
 
 pub fn Call.new(take relay: Relay<Int> = Relay()) -> Call {
-  var call = Call { relay }
+  var call = Call { relay, phones: [Phone()] }
   call.relay.join(0)
+  call
+}
+
+// Each phone's link carries so many packets a second. The packets are all of one size, and the
+// phones' numbers soon wrap.
+pub fn on_links(rooms: [Size], capacity: Capacity = 2048) -> Call {
+  first_sequence: u16 = 65_500
+  var call = Call {
+    relay: Relay(capacity),
+    phones: rooms.map(room => Phone { ..Phone(first_sequence), room }),
+    round: sound_first,
+    payload_sizes: [4, 4, 4],
+  }
+
+  for id in 0..rooms.size { call.relay.join(id, first_sequence) }
   call
 }
 
@@ -48,14 +57,8 @@ pub fn Call.push(
   is_safe_point: Bool = false,
 ) -> ignorable Arrival {
   payload = List.filled(size, u8(0))
-  arrival = @relay.push(Packet { sequence, layer, payload, is_safe_point }, (_, delivery) => {
-    @numbers[Int(layer)] = delivery.sequence()
-    @sent.push(delivery.sequence())
-    @bytes_sent += 40 + if delivery is :packet(_) { size } else { 0 }
-    @latest.received += 1
-    if i16.wrap(delivery.sequence() -% @latest.highest) > 0 {
-      @latest.highest = delivery.sequence()
-    }
+  arrival = @relay.push(Packet { sequence, layer, payload, is_safe_point }, (id, delivery) => {
+    @phones[id].send(delivery, layer)
   })
 
   if arrival == :newest { @next = sequence +% 1 }
@@ -65,6 +68,10 @@ pub fn Call.push(
 // A round has a packet of each layer. A second has 50 rounds, and may start with a safe point.
 pub fn Call.stream(edit self, packets: Size, is_withheld: Bool = false) {
   for _ in 0..packets {
+    if @streamed % 150 == 0 {
+      for edit phone in @phones { phone.offered = 0 }
+    }
+
     sequence = @next
     layer = @round[@streamed % 3]
     since_safe_point = @streamed % (150 * @seconds_per_safe_point)
@@ -81,36 +88,44 @@ pub fn Call.stream(edit self, packets: Size, is_withheld: Bool = false) {
     }
 
     @streamed += 1
-    if @streamed % 3 == 0 { @rounds.push(@latest) }
+    if @streamed % 3 == 0 {
+      for edit phone in @phones { phone.rounds.push(phone.latest) }
+    }
   }
 }
 
-// Returns how many packets that sent to the listener.
+// Returns how many packets that sent to the first phone.
 pub fn Call.resend_withheld(edit self) -> ignorable Size {
-  before = @sent.size
+  before = @phones[0].sent.size
   for (sequence, layer) in replace(edit @withheld, []) {
     @push(sequence, layer, @payload_sizes[Int(layer)])
   }
 
-  @rounds[@rounds.size - 1] = @latest
-  @sent.size - before
+  for edit phone in @phones { phone.rounds[phone.rounds.size - 1] = phone.latest }
+  @phones[0].sent.size - before
 }
 
-// Returns the first letter of the top layer in each second.
+// Returns the first phone's `tops` for those seconds.
 pub fn Call.stream_seconds(edit self, seconds: Size = 1) -> ignorable Text {
-  var tops = Text()
   for _ in 0..seconds {
     @stream(150)
-    tops.add((@relay.top_layer(0) else panic("the listener has joined")).name[..1])
+    for id, edit phone in @phones {
+      phone.tops.add((@relay.top_layer(id) else panic("the phone has joined")).name[..1])
+    }
   }
 
-  tops
+  @phones[0].tops.last_bytes(seconds)
 }
 
-pub fn Call.report(edit self, lag: Size = 0) { @relay.report(0, @rounds[@rounds.size - 1 - lag]) }
+// Each phone reports its last packet of the round that's so many before the newest.
+pub fn Call.report(edit self, lag: Size = 0) {
+  for id, phone in @phones {
+    if not phone.is_choked() { @relay.report(id, phone.rounds[phone.rounds.size - 1 - lag]) }
+  }
+}
 
 // Makes each report, and streams a second after it. Returns the top layers of those seconds.
-pub fn Call.run(edit self, lags: [Size]) -> Text {
+pub fn Call.run(edit self, lags: [Size]) -> ignorable Text {
   var tops = Text()
   for lag in lags {
     @report(lag)
@@ -120,10 +135,12 @@ pub fn Call.run(edit self, lags: [Size]) -> Text {
   tops
 }
 
-// The listener's reports show that so many more packets were lost, from the one with this lag on.
+// The first phone's reports show that so many more packets were lost, from the one with this lag
+// on.
 pub fn Call.lose(edit self, count: u32, lag: Size = 0) {
-  @latest.received -= count
-  for back in 0..=lag { @rounds[@rounds.size - 1 - back].received -= count }
+  edit phone = @phones[0]
+  phone.latest.received -= count
+  for back in 0..=lag { phone.rounds[phone.rounds.size - 1 - back].received -= count }
 }
 
 pub fn Call.ask_for(edit self, number: u16) -> Text {

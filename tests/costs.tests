@@ -97,10 +97,10 @@ test "a steady stream keeps to a budget from each key frame to the next" (seed: 
   var call = with_key_frames(period, extra)
   call.relay.set_budget(0, budget)
   for _ in 0..4 {
-    before = call.bytes_sent
+    before = call.phones[0].bytes_sent
     call.relay.move(0, :detail)
     call.stream_seconds(period)
-    expect call.bytes_sent - before <= budget * period
+    expect call.phones[0].bytes_sent - before <= budget * period
   }
 }
 

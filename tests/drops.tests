@@ -53,7 +53,7 @@ fn after_a_burst_beside_resends() -> Call {
   call.stream(30, is_withheld: true)
   call.stream(60)
   call.resend_withheld()
-  expect call.latest == Report { highest: 599, received: 540 }
+  expect call.phones[0].latest == Report { highest: 599, received: 540 }
   call.report()
   call
 }
@@ -144,7 +144,7 @@ fn after_a_slow_report(packets: Size, lost: u32) -> Text {
   var call = on_detail()
   call.report()
   call.stream_seconds()
-  slow = call.latest
+  slow = call.phones[0].latest
   call.stream(packets)
   call.relay.report(0, slow)
   call.stream(150 - packets)
@@ -188,7 +188,7 @@ test "an overloaded link keeps the picture just if it carried that much, wheneve
       holds_picture = (sound + picture + detail) * (150 - lost) >= (sound + picture) * 150
     }
 
-    if second <= 4 { on_their_way.push_back(call.latest) }
+    if second <= 4 { on_their_way.push_back(call.phones[0].latest) }
   }
 
   for report in on_their_way { call.relay.report(0, report) }

@@ -5,9 +5,9 @@ import ./call { Call, on_detail }
 
 // Streams a second, and checks that the listener is sent just these numbers, in order.
 fn Call.expect_second(edit self, first: Int, last: Int) {
-  @sent.clear()
+  @phones[0].sent.clear()
   @stream_seconds()
-  expect @sent == List.filled_by(last - first + 1, i => u16(first + i))
+  expect @phones[0].sent == List.filled_by(last - first + 1, i => u16(first + i))
 }
 
 // As `run` does, but each report has no lag, and shows so many more packets lost.
@@ -119,7 +119,7 @@ test "a move waits for a safe point, and changes nothing until then" {
   call.relay.move(0, layer)
   call.stream(120)
   expect call.relay.top_layer(0) == :picture and call.relay.wants_safe_point()
-  expect call.sent.size == 100
+  expect call.phones[0].sent.size == 100
   call.expect_second(100, 99 + packets)
 }
 

@@ -3,7 +3,7 @@ import ./call { Call, on_detail }
 
 // Asks for the listener's newest packet of each of these layers in turn.
 fn Call.ask(edit self, layers: [Layer]) -> Text {
-  layers.map(layer => @ask_for(@numbers[Int(layer)])).join(", ")
+  layers.map(layer => @ask_for(@phones[0].numbers[Int(layer)])).join(", ")
 }
 
 test "picture and detail are resent only from this second's spare, and sound always is" {
@@ -28,7 +28,7 @@ test "resends from before a budget count, and the spare goes by the layer that's
 test "an answer of over budget has the original and the delivery, and can be asked for again" {
   var call = on_detail()
   call.relay.set_budget(0, 16_000)
-  number = call.numbers[Int(Layer.detail)]
+  number = call.phones[0].numbers[Int(Layer.detail)]
   expect call.ask_for(number) == "over"
   call.relay.repair(0, number, answer => {
     expect answer is :over_budget(original, :packet(packet))
@@ -48,13 +48,13 @@ test "a listener who is waiting to drop a layer has no spare, but still gets the
 test "a filler is always resent and uses a header's worth, and no other answer uses any" {
   (budget, answer) = each((9160, "resent"), (9159, "over"))
   var call = on_detail()
-  old_detail = call.numbers[Int(Layer.detail)]
+  old_detail = call.phones[0].numbers[Int(Layer.detail)]
   call.relay.set_budget(0, budget)
   call.stream_seconds()
 
   // Two packets are jumped over, and the first turns out to be detail.
   hole = call.next
-  number = call.latest.highest + 1
+  number = call.phones[0].latest.highest + 1
   call.push(hole +% 2, :sound, 20)
   call.push(hole, :detail, 100)
   expect [old_detail, number + 1, number + 3, number].map(each => call.ask_for(each))

@@ -18,9 +18,9 @@ fn after_seconds(seconds: Size) -> Call {
 
 // Pushes a packet of sound. Returns what became of it, and the listener's numbers for what it sent.
 fn Call.offer(edit self, sequence: u16) -> (Arrival, List<u16>) {
-  before = @sent.size
+  before = @phones[0].sent.size
   arrival = @push(sequence, :sound, 20)
-  (arrival, copy @sent[before..])
+  (arrival, copy @phones[0].sent[before..])
 }
 
 test "a delayed packet from before a restart disturbs nobody" {
@@ -76,7 +76,7 @@ test "lone strays change nothing that a listener is sent, or can ask for" (seed:
     packets = rng.between(1, 40)
     calm.stream(packets)
     pestered.stream(packets)
-    if not calm.sent.is_empty() {
+    if not calm.phones[0].sent.is_empty() {
       calm.report()
       pestered.report()
     }
@@ -84,7 +84,7 @@ test "lone strays change nothing that a listener is sent, or can ask for" (seed:
     ahead = if rng.chance(0.3) { 501 } else { rng.between(501, 65_535) }
     stray = calm.next +% u16(ahead - 1)
     pestered.push(stray, Layer.all[rng.below(3)], rng.below(2000), is_safe_point: rng.chance(0.5))
-    expect pestered.sent == calm.sent and pestered.relay.missing().is_empty()
+    expect pestered.phones[0].sent == calm.phones[0].sent and pestered.relay.missing().is_empty()
     expect pestered.relay.cost(:detail) == calm.relay.cost(:detail)
     expect pestered.ask_for(0) == calm.ask_for(0)
   }

@@ -143,6 +143,17 @@ pub fn Call.lose(edit self, count: u32, lag: Size = 0) {
   for back in 0..=lag { phone.rounds[phone.rounds.size - 1 - back].received -= count }
 }
 
+// As `run` does, but each report has no lag, and shows so many more packets lost.
+pub fn Call.run_losing(edit self, losses: [u32]) -> Text {
+  var tops = Text()
+  for lost in losses {
+    @lose(lost)
+    tops.add(@run([0]))
+  }
+
+  tops
+}
+
 pub fn Call.ask_for(edit self, number: u16) -> Text {
   var text = Text()
   @relay.repair(0, number, answer => text.add(match answer {

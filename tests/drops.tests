@@ -5,43 +5,31 @@ import random
 import relay { Relay, Report }
 import ./call { Call, on_detail }
 
-// Streams a second for each count, and then reports that so many were lost. Returns the top layers
-// of those seconds.
-fn Call.run_losing(edit self, counts: [u32]) -> Text {
-  var tops = Text()
-  for count in counts {
-    tops.add(@stream_seconds())
-    @lose(count)
-    @report()
-  }
-
-  tops
-}
-
-// There's a safe point every five seconds, and the report of second 21 has been made.
+// There's a safe point every five seconds, and second 21 is still to be reported.
 fn on_detail_with_rare_safe_points() -> Call {
   var call = Call { ..Call(), seconds_per_safe_point: 5 }
-  expect call.run_losing([0; 21]) == "s".repeat(5) + "p".repeat(5) + "d".repeat(11)
+  expect call.stream_seconds() + call.run([0; 20]) == "s".repeat(5) + "p".repeat(5) + "d".repeat(11)
   call
 }
 
 test "light loss while a drop waits for its safe point isn't held against the next layer" {
   var call = on_detail_with_rare_safe_points()
-  expect call.run_losing([6; 9]) == "d".repeat(9)
-  expect call.run_losing([3]) + call.run_losing([0; 10]) == "p".repeat(10) + "d"
+  expect call.run([0]) + call.run_losing([6; 9]) == "d".repeat(9) + "p"
+  expect call.run_losing([3]) + call.run([0; 9]) == "p".repeat(9) + "d"
 }
 
 test "five lightly lossy reports after such a drop do cost the next layer" {
   var call = on_detail_with_rare_safe_points()
-  expect call.run_losing([6; 9]) == "d".repeat(9)
-  expect call.run_losing([3, 3, 3, 3, 3, 0]) == "ppppps"
+  expect call.run([0]) + call.run_losing([6; 9]) == "d".repeat(9) + "p"
+  expect call.run_losing([3; 5]) == "pppps"
 }
 
 test "light loss while a move down waits isn't held against the next layer either" {
   var call = on_detail_with_rare_safe_points()
+  call.report()
   call.relay.move(0, :picture)
-  expect call.run_losing([6; 4]) == "dddd"
-  expect call.run_losing([3, 0, 0, 0, 0, 0]) == "pppppd"
+  expect call.stream_seconds() + call.run_losing([6; 4]) == "ddddp"
+  expect call.run_losing([3, 0, 0, 0, 0]) == "ppppd"
 }
 
 // In second 6, the link loses a burst, and 30 other packets reach the relay only at the end.
@@ -54,18 +42,17 @@ fn after_a_burst_beside_resends() -> Call {
   call.stream(60)
   call.resend_withheld()
   expect call.phones[0].latest == Report { highest: 599, received: 540 }
-  call.report()
   call
 }
 
 test "a burst of loss costs one layer, though the source resent packets in that second" {
   var call = after_a_burst_beside_resends()
-  expect call.run_losing([0; 9]) == "p".repeat(8) + "d"
+  expect call.run([0; 9]) == "p".repeat(8) + "d"
 }
 
 test "loss after that drop still counts at once" {
   var call = after_a_burst_beside_resends()
-  expect call.run_losing([50, 0]) == "ps"
+  expect call.run_losing([0, 50]) == "ps"
 }
 
 // The source may resend what it lost, and the link may lose those packets too.

@@ -1,5 +1,6 @@
 import relay { Layer, Packet, Relay, Report }
 import sim
+import ./phone { empty_report, note_arrival }
 
 fn push_some(edit relay: Relay<Int>, from: u16, count: u16) {
   payload = [u8(7); 1000]
@@ -8,21 +9,21 @@ fn push_some(edit relay: Relay<Int>, from: u16, count: u16) {
   }
 }
 
-fn relay_with(listeners: Size) -> Relay<Int> {
+fn joined_by(listeners: Size) -> Relay<Int> {
   var relay = Relay<Int>.new(64)
   for id in 0..listeners { relay.join(id) }
   relay
 }
 
 test "packets take the same memory with five hundred listeners as with none" {
-  var empty = relay_with(0), crowded = relay_with(500)
+  var empty = joined_by(0), crowded = joined_by(500)
   alone = sim.bytes_allocated(() => push_some(edit empty, 0, 64))
   expect 64_000 <= alone < 2 * 64_000
   expect sim.bytes_allocated(() => push_some(edit crowded, 0, 64)) == alone
 }
 
 test "once the history is full, forwarding and repairing allocate nothing" {
-  var relay = relay_with(500)
+  var relay = joined_by(500)
   push_some(edit relay, 0, 200)
   expect sim.bytes_allocated(() => push_some(edit relay, 200, 200)) == 0
   expect sim.bytes_allocated(() => relay.repair(7, 390, _ => {})) == 0
@@ -39,8 +40,8 @@ type Busy {
 }
 
 fn Busy.new(listeners: Size) -> Busy {
-  reports = List.filled(listeners, Report { highest: 0, received: 0 })
-  Busy { relay: relay_with(listeners), reports }
+  reports = List.filled(listeners, empty_report())
+  Busy { relay: joined_by(listeners), reports }
 }
 
 // A round has 30 packets of each layer. Every tenth comes late, and then comes again.
@@ -61,9 +62,7 @@ fn Busy.stream_round(edit self, payload: [u8]) {
 
         // A third of the links lose all detail, and another third lose the picture too.
         if delivery is :packet(sent) and Int(sent.layer) > id % 3 { return }
-        edit report = @reports[id]
-        report.highest = max(report.highest, delivery.sequence())
-        report.received += 1
+        note_arrival(edit @reports[id], delivery.sequence())
       })
     }
   }

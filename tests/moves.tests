@@ -10,17 +10,6 @@ fn Call.expect_second(edit self, first: Int, last: Int) {
   expect @phones[0].sent == List.filled_by(last - first + 1, i => u16(first + i))
 }
 
-// As `run` does, but each report has no lag, and shows so many more packets lost.
-fn Call.run_losing(edit self, losses: [u32]) -> Text {
-  var tops = Text()
-  for lost in losses {
-    @lose(lost)
-    tops.add(@run([0]))
-  }
-
-  tops
-}
-
 test "a newcomer who's moved before the first packet is sent all of it, and stays there" {
   var call = Call(Relay(lag_limit: each(25, none)))
   call.relay.move(0, :detail)

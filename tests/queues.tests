@@ -9,7 +9,7 @@ const bytes_a_tick: [Size; 3] = [100, 500, 1500]
 
 data Queued { sequence: u16, layer: Layer, sent_at: Int, bits_left: Int }
 
-type Call {
+type QueuedLink {
   relay: Relay<Int>,
   kbps: Int,
   // The link loses a packet only if it already holds this much.
@@ -27,7 +27,7 @@ type Call {
   swamped_seconds: Int = 0,
 }
 
-fn Call.send(edit self, now: Int) {
+fn QueuedLink.send(edit self, now: Int) {
   payload = [u8(0); 1500]
   for layer in Layer.all {
     size = bytes_a_tick[Int(layer)]
@@ -44,7 +44,7 @@ fn Call.send(edit self, now: Int) {
   }
 }
 
-fn Call.carry(edit self, now: Int) {
+fn QueuedLink.carry(edit self, now: Int) {
   var room = @kbps * 1000 / ticks_a_second
   while room > 0 {
     edit head = @queue.first() else break
@@ -59,36 +59,36 @@ fn Call.carry(edit self, now: Int) {
   }
 }
 
-fn Call.delay(self) -> Int { @delays.last() else 0 }
+fn QueuedLink.delay(self) -> Int { @delays.last() else 0 }
 
 // The phone reports once a second, and the links are checked every five.
-fn five_minutes(kbps: Int, queue_seconds: Int, budget: Size? = none) -> Call {
-  var call = Call { relay: Relay(header_size: 0), kbps, queue_seconds }
-  call.relay.join(0)
-  call.relay.set_budget(0, budget)
+fn five_minutes(kbps: Int, queue_seconds: Int, budget: Size? = none) -> QueuedLink {
+  var link = QueuedLink { relay: Relay(header_size: 0), kbps, queue_seconds }
+  link.relay.join(0)
+  link.relay.set_budget(0, budget)
   for second in 1..=300 {
-    delay_before = call.delay()
+    delay_before = link.delay()
     for now in (second - 1) * ticks_a_second..second * ticks_a_second {
-      call.send(now)
-      call.carry(now)
+      link.send(now)
+      link.carry(now)
     }
 
-    top = call.relay.top_layer(0) else panic("the phone has joined")
-    call.tops.push(top)
+    top = link.relay.top_layer(0) else panic("the phone has joined")
+    link.tops.push(top)
     is_overloaded = [40, 240, 840][Int(top)] > kbps
-    call.swamped_seconds += Int(is_overloaded and call.delay() > max(delay_before, ticks_a_second))
-    if call.report is some(report) { call.relay.report(0, report) }
-    if second % 5 == 0 { call.relay.check_links() }
+    link.swamped_seconds += Int(is_overloaded and link.delay() > max(delay_before, ticks_a_second))
+    if link.report is some(report) { link.relay.report(0, report) }
+    if second % 5 == 0 { link.relay.check_links() }
   }
 
-  call
+  link
 }
 
 test "a link that queues its overload loses the detail, and its sound stays on time" {
-  call = five_minutes(kbps: 700, queue_seconds: 3)
-  late = call.delays.count(delay => delay > 2 * ticks_a_second)
-  expect (late, call.delays.size) == (0, 300 * ticks_a_second)
-  expect call.tops.count(top => top == :detail) <= 30
+  link = five_minutes(kbps: 700, queue_seconds: 3)
+  late = link.delays.count(delay => delay > 2 * ticks_a_second)
+  expect (late, link.delays.size) == (0, 300 * ticks_a_second)
+  expect link.tops.count(top => top == :detail) <= 30
 }
 
 type Kbps = Int where 40 <= it <= 900
@@ -96,25 +96,25 @@ type Kbps = Int where 40 <= it <= 900
 test "a link that falls behind is soon relieved, and is sent all the sound, whatever it queues" (
   kbps: Kbps,
 ) {
-  call = five_minutes(kbps, queue_seconds: each(2, 10, 300))
-  expect call.swamped_seconds <= 15
-  expect call.sound_sent == 300 * ticks_a_second
+  link = five_minutes(kbps, queue_seconds: each(2, 10, 300))
+  expect link.swamped_seconds <= 15
+  expect link.sound_sent == 300 * ticks_a_second
 }
 
 test "a budget saves a slow phone's sound from tries at the picture" {
   (budget, late_or_lost) = each((none, 860), (some(60_000 / 8), 0))
-  call = five_minutes(kbps: 60, queue_seconds: 3, budget)
-  on_time = call.delays.count(delay => delay <= 2 * ticks_a_second)
+  link = five_minutes(kbps: 60, queue_seconds: 3, budget)
+  on_time = link.delays.count(delay => delay <= 2 * ticks_a_second)
   expect 300 * ticks_a_second - on_time == late_or_lost
 }
 
 test "with its rate as its budget, a link is never overloaded, and gets what it has room for" (
   kbps: Kbps,
 ) {
-  call = five_minutes(kbps, queue_seconds: 3, budget: kbps * 1000 / 8)
-  expect call.delays == List.filled(300 * ticks_a_second, 0)
+  link = five_minutes(kbps, queue_seconds: 3, budget: kbps * 1000 / 8)
+  expect link.delays == List.filled(300 * ticks_a_second, 0)
 
   // The first second ends before its last packet of picture, so at the second report the picture
   // costs 238 kbit/s, and not 240. It's earned with a tenth more than that.
-  expect call.tops.last() == if kbps >= 262 { Layer.picture } else { :sound }
+  expect link.tops.last() == if kbps >= 262 { Layer.picture } else { :sound }
 }

@@ -158,14 +158,3 @@ test "lag lengthens the wait for a layer that's over budget" {
   call.relay.set_budget(0, none)
   expect call.run([0; 9]) == "ppppppppd"
 }
-
-test "so does silence" {
-  var call = on_detail()
-  call.relay.check_links()
-  call.stream_seconds()
-  call.relay.set_budget(0, 9000)
-  call.relay.check_links()
-  expect call.stream_seconds() == "s"
-  call.relay.set_budget(0, none)
-  expect call.run([0; 11]) == "ssppppppppd"
-}

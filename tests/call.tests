@@ -5,8 +5,8 @@ import relay { Arrival, Capacity, Layer, Packet, Relay }
 import ./phone { Phone }
 
 // The two orders that the source may send a round's packets in.
-pub const sound_last: [Layer; 3] = [:picture, :detail, :sound]
-pub const sound_first: [Layer; 3] = [:sound, :picture, :detail]
+const sound_last: [Layer; 3] = [:picture, :detail, :sound]
+const sound_first: [Layer; 3] = [:sound, :picture, :detail]
 
 pub data Call {
   relay: Relay<Int>,
@@ -31,6 +31,12 @@ pub fn Call.new(take relay: Relay<Int> = Relay()) -> Call {
   var call = Call { relay, phones: [Phone()] }
   call.relay.join(0)
   call
+}
+
+// A report names the last packet of a round, so this tries it both with sound and with other
+// layers.
+pub fn in_either_order(take relay: Relay<Int> = Relay()) -> Call {
+  Call { ..Call(relay), round: each(sound_last, sound_first) }
 }
 
 // Each phone's link carries so many packets a second. The packets are all of one size, and the

@@ -1,13 +1,7 @@
 // A listener who loses nothing, and whose reports lag by as much as a test says.
 
 import relay { Relay }
-import ./call { Call, on_detail, sound_first, sound_last }
-
-// A report names the last packet of a round, so this tries it both with sound and with other
-// layers.
-fn in_either_order(take relay: Relay<Int> = Relay()) -> Call {
-  Call { ..Call(relay), round: each(sound_last, sound_first) }
-}
+import ./call { Call, in_either_order, on_detail }
 
 fn from_detail(lags: List<Size>) -> Text {
   var call = on_detail(in_either_order())
@@ -173,21 +167,4 @@ test "so does a spell of lost sound at the source, and the lag's return then cos
 
   // The third report is the first of ten that are behind, and then detail has its wait of eight.
   expect call.run([150; 30]) == "ddd" + "p".repeat(8 + 8) + "d".repeat(11)
-}
-
-test "silence lengthens the wait for the layer being sent, and not for one still to be tried" {
-  var call = in_either_order()
-  call.stream_seconds()
-  expect call.run([0, 0, 0]) == "spp"
-  call.report(0)
-  expect call.relay.wants_safe_point()
-
-  call.has_safe_points = false
-  for _ in 0..2 {
-    expect call.stream_seconds() == "p"
-    call.relay.check_links()
-  }
-
-  call.has_safe_points = true
-  expect call.stream_seconds() + call.run([0; 9]) == "sssssssssp"
 }

@@ -79,7 +79,7 @@ test "a move to the same layer ends a run of lossy reports" {
   expect call.stream_seconds() + call.run_losing(List.filled(tops.size - 1, u32(6))) == tops
 }
 
-test "and a run of clean ones" {
+test "a move to the same layer ends a run of clean reports" {
   var call = Call()
   call.stream_seconds()
   call.report()
@@ -194,15 +194,4 @@ test "moves don't put off a steady lag being taken for distance" {
   }
 
   expect call.run([40, 40]) == "sp"
-}
-
-test "silence costs a layer that a move gave, and lengthens its wait" {
-  var call = Call()
-  call.relay.move(0, :detail)
-  for _ in 0..2 {
-    expect call.stream_seconds() == "d"
-    call.relay.check_links()
-  }
-
-  expect call.stream_seconds() + call.run([0; 11]) == "sssppppppppd"
 }

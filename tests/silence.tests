@@ -1,8 +1,10 @@
-// A listener's reports may keep coming, though they're further behind than one check of the links.
+// A check of the links drops to sound a listener whose reports have stopped, but not one who's only
+// far away, or whose source has paused.
 
 import random
-import relay { Relay }
-import ./call { Call, on_detail, on_links }
+import relay { Layer, Relay }
+import ./call { Call, in_either_order, on_detail, on_links }
+import ./link { Link }
 
 // As `run` does, but with no report for a lag that's none or has no packet to name. The links are
 // checked after the report of every so many seconds.
@@ -102,4 +104,145 @@ test "a pause in the stream isn't silence, even if its last packet was lost" {
   call.report()
   for _ in 0..3 { call.relay.check_links() }
   expect call.stream_seconds() + call.run([0]) == "dd"
+}
+
+// The stream pauses over one check of the links, and comes back too soon before the next for the
+// phone to have reported it.
+fn Link.pause_until_a_check(edit self) {
+  @relay.check_links()
+  @relay.report(0, @report)
+  @stream(2)
+  @relay.check_links()
+  @stream(1)
+}
+
+test "a phone that lost the last packet before a pause isn't silent when the stream comes back" {
+  var link = Link()
+  link.climb()
+  link.stream(100)
+  link.stream(1, is_link_up: false)
+  link.pause_until_a_check()
+  expect link.relay.top_layer(0) == :detail
+}
+
+test "a phone isn't silent if its last numbers before a pause were the source's loss" {
+  var link = Link()
+  link.climb(:picture)
+
+  // The phone has the picture, so it isn't sent the one packet that shows the loss.
+  link.lose_at_source(30)
+  link.stream(1, layer: :detail)
+  link.pause_until_a_check()
+  expect link.relay.top_layer(0) == :picture
+}
+
+test "silence costs a phone nothing while the stream is paused" {
+  var link = Link()
+  link.climb()
+  link.stream(100, is_link_up: false)
+  for _ in 0..3 { link.relay.check_links() }
+  expect not link.relay.wants_safe_point()
+}
+
+test "silence takes twenty unreported packets, whatever the source lost earlier" {
+  // A phone whose first report of these packets comes after the check is still keeping up.
+  (unreported, reports_before_check, top) =
+    each((19, true, Layer.detail), (20, true, Layer.sound), (20, false, Layer.detail))
+  var link = Link()
+  link.climb()
+  link.lose_at_source(100)
+  link.stream(50)
+  if reports_before_check { link.relay.report(0, link.report) }
+  link.stream(unreported, is_link_up: false)
+  link.pause_until_a_check()
+  expect link.relay.top_layer(0) == top
+}
+
+// The source does a few things, or none: it sends, loses or resends packets of any layer.
+fn Link.run_source(edit self, edit rng: random.Rng) {
+  for _ in 0..rng.below(4) {
+    match rng.below(5) {
+      0..=2 => @stream(rng.between(1, 30), layer: Layer.all[rng.below(3)])
+      3 => @lose_at_source(u16(rng.below(61)))
+      else => @resend_missing()
+    }
+  }
+}
+
+test "a phone that reports all it gets between every two checks is never silent" (seed: u16) {
+  var rng = random.new(seed)
+  var link = Link(each(1, 2048))
+  link.climb(each(:picture, :detail))
+  unlucky_round = rng.below(16)
+  for round in 0..8 {
+    before = link.top()
+    link.run_source(edit rng)
+    link.relay.report(0, link.report)
+    link.run_source(edit rng)
+    if round == unlucky_round {
+      link.stream(1)
+      link.stream(1, is_link_up: false)
+    }
+
+    link.relay.check_links()
+    expect link.top() >= before
+  }
+
+  link.stream(1)
+  expect link.top() > 0
+}
+
+test "a phone that leaves twenty packets of sound unreported for a whole check is silent" (
+  seed: u16,
+) {
+  var rng = random.new(seed)
+  var link = Link(each(1, 2048))
+  link.climb(each(:picture, :detail))
+  link.run_source(edit rng)
+  link.stream(20)
+  link.run_source(edit rng)
+  link.relay.check_links()
+  link.stream(1)
+  link.relay.check_links()
+  link.stream(1)
+  expect link.relay.top_layer(0) == :sound
+}
+
+test "silence lengthens the wait for the layer being sent, and not for one still to be tried" {
+  var call = in_either_order()
+  call.stream_seconds()
+  expect call.run([0, 0, 0]) == "spp"
+  call.report(0)
+  expect call.relay.wants_safe_point()
+
+  call.has_safe_points = false
+  for _ in 0..2 {
+    expect call.stream_seconds() == "p"
+    call.relay.check_links()
+  }
+
+  call.has_safe_points = true
+  expect call.stream_seconds() + call.run([0; 9]) == "sssssssssp"
+}
+
+test "silence costs a layer that a move gave, and lengthens its wait" {
+  var call = Call()
+  call.relay.move(0, :detail)
+  for _ in 0..2 {
+    expect call.stream_seconds() == "d"
+    call.relay.check_links()
+  }
+
+  expect call.stream_seconds() + call.run([0; 11]) == "sssppppppppd"
+}
+
+test "silence lengthens the wait for a layer that's over budget" {
+  var call = on_detail()
+  call.relay.check_links()
+  call.stream_seconds()
+  call.relay.set_budget(0, 9000)
+  call.relay.check_links()
+  expect call.stream_seconds() == "s"
+  call.relay.set_budget(0, none)
+  expect call.run([0; 11]) == "ssppppppppd"
 }

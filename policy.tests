@@ -22,7 +22,7 @@ test "a good link climbs a layer at a time, and stays at the top" {
   expect policy.choice == :detail
 }
 
-test "it doesn't climb again before the last layer has been tried" {
+test "a link doesn't climb again before the last layer has been tried" {
   var policy = Policy()
   for _ in 0..50 { policy.judge(:sound, losing(0)) }
   expect policy.choice == :picture

@@ -127,7 +127,7 @@ test "a climb that no longer fits is withdrawn at the safe point, and has to be 
   expect not call.relay.wants_safe_point() and first + call.run([0, 0]) == tops
 }
 
-test "a cut ends a run of clean reports" {
+test "a layer that's cut for a budget ends a run of clean reports" {
   var call = Call()
   expect call.stream_seconds() + call.run([0; 3]) == "sspp"
   call.relay.set_budget(0, 0)
@@ -138,7 +138,7 @@ test "a cut ends a run of clean reports" {
   expect call.run([0; 3]) == "ssp"
 }
 
-test "a cut ends a run of lossy reports" {
+test "a layer that's cut for a budget ends a run of lossy reports" {
   var call = on_detail()
   var tops = Text()
   for count in 1..=9 {

@@ -3,7 +3,7 @@
 
 import random
 import relay { Relay, Report }
-import ./call { Call, on_detail }
+import ./call { Call, on_detail, on_links }
 
 // There's a safe point every five seconds, and second 21 is still to be reported.
 fn on_detail_with_rare_safe_points() -> Call {
@@ -18,13 +18,13 @@ test "light loss while a drop waits for its safe point isn't held against the ne
   expect call.run_losing([3]) + call.run([0; 9]) == "p".repeat(9) + "d"
 }
 
-test "five lightly lossy reports after such a drop do cost the next layer" {
+test "five lightly lossy reports after a drop that waited for its safe point cost the next layer" {
   var call = on_detail_with_rare_safe_points()
   expect call.run([0]) + call.run_losing([6; 9]) == "d".repeat(9) + "p"
   expect call.run_losing([3; 5]) == "pppps"
 }
 
-test "light loss while a move down waits isn't held against the next layer either" {
+test "light loss while a move down waits isn't held against the next layer" {
   var call = on_detail_with_rare_safe_points()
   call.report()
   call.relay.move(0, :picture)
@@ -50,7 +50,7 @@ test "a burst of loss costs one layer, though the source resent packets in that 
   expect call.run([0; 9]) == "p".repeat(8) + "d"
 }
 
-test "loss after that drop still counts at once" {
+test "new loss counts at once after a drop for a burst beside resends" {
   var call = after_a_burst_beside_resends()
   expect call.run_losing([0, 50]) == "ps"
 }
@@ -180,4 +180,13 @@ test "an overloaded link keeps the picture just if it carried that much, wheneve
 
   for report in on_their_way { call.relay.report(0, report) }
   expect call.stream_seconds() == if holds_picture { "p" } else { "s" }
+}
+
+// Half of the packets get through. That's room for the picture if detail is half of the bytes.
+test "whether an overloaded link keeps the picture goes by bytes, and not by packets" {
+  (detail_size, tops) = each((20, "ddp"), (19, "dds"))
+  var call = on_detail(on_links([150]))
+  call.payload_sizes = [5, 15, detail_size]
+  call.phones[0].room = 75
+  expect call.run([0; 3]) == tops
 }

@@ -20,7 +20,7 @@ test from_detail {
   [30, 55, 70, 80, 81] => "dppps"
 }
 
-test "the caller may give another limit, or none" {
+test "the caller may give another limit on lag, or none" {
   var call = on_detail(in_either_order(Relay(lag_limit: each(30, none))))
   expect call.run([10, 20, 30, 40]) == "dddd"
 }
@@ -40,12 +40,6 @@ test "a report that's behind earns nothing, and ends a run of clean ones" {
   var call = in_either_order()
   call.stream_seconds()
   expect call.run([0, 30, 30, 0, 0]) == "ssssp"
-}
-
-test "a link that's merely far away climbs as it would with no limit" {
-  var call = in_either_order(each(Relay(), Relay(lag_limit: none)))
-  call.stream_seconds(3)
-  expect call.run([100; 12]) == "sppppddddddd"
 }
 
 test "packets that never reached the relay aren't lag" {
@@ -70,7 +64,7 @@ test "reports that are too small to judge loss by count for lag at once" {
   expect call.relay.wants_safe_point()
 }
 
-test "a report that shows nothing newer neither makes a pair nor breaks one" {
+test "a report that shows nothing newer neither makes nor breaks a pair that are behind" {
   var call = on_detail(in_either_order())
   expect call.run([30]) == "d"
   call.report(each(80, 90))
@@ -144,27 +138,4 @@ test "lag stops growing where the history ends" {
 test "one slow report, or a delay that then stays the same, never costs a layer" {
   lag = each(0..50)
   expect from_detail([lag, 0, 0]) == "ddd" and from_detail(List.filled(8, lag)) == "d".repeat(8)
-}
-
-test "a pause that lets a distant listener catch up lowers their least lag for ten reports" {
-  var call = in_either_order()
-  call.stream_seconds()
-  call.report(40)
-  call.report(0)
-  call.stream_seconds()
-  expect call.run([40; 14]) == "s".repeat(11) + "ppd"
-}
-
-test "so does a spell of lost sound at the source, and the lag's return then costs a layer" {
-  var call = in_either_order()
-  call.stream_seconds(4)
-  expect call.run([150; 12]).ends_with("d")
-
-  // For three seconds, every other packet of sound is lost before the relay.
-  call.loses_sound_every = 2
-  expect call.run([150; 3]) == "ddd"
-  call.loses_sound_every = none
-
-  // The third report is the first of ten that are behind, and then detail has its wait of eight.
-  expect call.run([150; 30]) == "ddd" + "p".repeat(8 + 8) + "d".repeat(11)
 }

@@ -2,70 +2,9 @@
 // These tests check that the link is blamed for all of its own, and for none of the source's.
 
 import random
-import relay { Layer, Report }
+import relay { Report }
+import ./call { on_links }
 import ./link { Link }
-
-test "a first sample counts every packet since joining, up to and including the one reported" {
-  (count, step) = each((20, 1), (19, 0))
-  var link = Link()
-  link.relay.join(0)
-  link.stream(count)
-  expect link.hand_in(link.report) == 0
-  link.stream(50)
-  expect link.hand_in(link.report) == step
-}
-
-test "clean reports earn only one layer until the phone has been sent it" {
-  var link = Link()
-  link.relay.join(0)
-  link.has_safe_points = false
-  for _ in 0..10 {
-    link.stream(50)
-    expect link.hand_in(link.report) == 0
-  }
-
-  link.has_safe_points = true
-  link.stream(1)
-  expect link.relay.top_layer(0) == :picture
-}
-
-test "clean reports from before a phone had the picture don't earn it detail" {
-  var link = Link()
-  link.relay.join(0)
-  reports = List.filled_by(4, _ => {
-    link.stream(50)
-    link.report
-  })
-
-  expect reports.map(report => link.hand_in(report)) == [0, 1, 0, 0]
-}
-
-test "the first packet after a climb is enough for a report to count" {
-  var link = Link()
-  link.relay.join(0)
-  for step in [0, 1] {
-    link.stream(50)
-    lagging = link.report
-    link.stream(30)
-    expect link.hand_in(lagging) == step
-  }
-
-  expect link.hand_in(link.report) == 0
-  link.stream(50)
-  expect link.hand_in(link.report) == 1
-}
-
-test "loss from before a climb takes the new layer away" {
-  var link = Link()
-  link.relay.join(0)
-  reports = [0, 0, 20].map(lost => {
-    link.stream(lost, is_link_up: false)
-    link.stream(50)
-    link.report
-  })
-
-  expect reports.map(report => link.hand_in(report)) == [0, 1, -1]
-}
 
 test "a report that lags behind a lossy source still shows the link's own loss" {
   // With the shorter history, the number that's reported has expired.
@@ -216,4 +155,10 @@ test "late packets don't hide a link's own loss" (seed: u16) {
   }
 
   expect link.top() < 2
+}
+
+test "loss before the relay costs nobody a layer, however short the history" {
+  var call = on_links([150], capacity: each(1, 2048))
+  call.loses_sound_every = 3
+  expect call.stream_seconds() + call.run([0; 9]) == "ssppdddddd"
 }

@@ -2,6 +2,7 @@
 
 import random
 import relay { Delivery, Layer, Packet, Relay, Report }
+import ./call { on_links }
 
 // A relay, with all that its listener 0 has been sent, and the newest number for each listener.
 type Room {
@@ -115,4 +116,30 @@ test "a listener is sent the same alone as among others, whatever they and the s
   }
 
   expect shared_room.heard == alone.heard and shared_room.resent == alone.resent
+}
+
+type LinkRoom = Int where 1 <= it <= 160
+
+test "a phone gets the same layers alone as it does in a crowd" (
+  a: LinkRoom,
+  b: LinkRoom,
+  c: LinkRoom,
+) {
+  var alone = on_links([b]), crowd = on_links([a, b, c])
+  crowd.stream_seconds()
+  crowd.run([0; 11])
+  expect alone.stream_seconds() + alone.run([0; 11]) == crowd.phones[1].tops
+}
+
+test "a phone that reports nonsense harms no other" (reports: List<Report>) {
+  var call = on_links([150, 150])
+  for report in reports.first_items(6) {
+    call.stream_seconds()
+    call.relay.report(0, call.phones[0].latest)
+    near = Report { ..report, highest: call.phones[1].latest.highest -% report.highest }
+    call.relay.report(1, near) catch :impossible_report {}
+  }
+
+  call.stream_seconds()
+  expect call.run([0; 4]).ends_with("d")
 }

@@ -32,7 +32,7 @@ test "a delayed packet from before a restart disturbs nobody" {
   expect call.offer(60_150) == (:newest, [750])
 }
 
-test "a packet that's 33,000 behind leaves the history as it was" {
+test "a packet that's 33,000 older than the newest leaves the history as it was" {
   var call = after_seconds(1)
   expect call.offer(u16.wrap(149 - 33_000)) == (:too_far, [])
   expect call.ask_for(0) == "resent" and call.offer(150) == (:newest, [50])
@@ -43,7 +43,7 @@ test "a packet may be 500 numbers ahead" {
   expect call.offer(649) == (:newest, [549])
 }
 
-test "a longer jump is taken at its second packet, and the first is then missing" {
+test "a jump of over 500 is taken at its second packet, and the first is then missing" {
   var call = after_seconds(1)
   expect call.offer(650) == (:too_far, []) and call.offer(651) == (:newest, [551])
   expect call.relay.missing() == List.filled_by(501, i => u16(150 + i))

@@ -1,182 +1,15 @@
+// Compares the relay with the plain one in model.tests. This reads each listener's choice, which is
+// private. The tests in tests/ use the package only as a caller can.
+
 import random
 import ./model { Answer, Model, Output, Sent }
 
-// Pushes a packet whose payload is its own number, and describes what's sent. For example, "ann
-// 0=7" says that ann was sent the source's packet 7 with the number 0.
-fn play(edit relay: Relay<Text>, sequence: u16, layer: Layer, is_safe_point: Bool = false) -> Text {
-  var sent = List<Text>()
-  payload = "{sequence}"
-  relay.push(Packet { sequence, layer, payload, is_safe_point }, (id, delivery) => {
-    sent.push("{id} {describe(delivery)}")
-  })
-
-  sent.sorted().join(", ")
-}
-
-fn describe(delivery: Delivery) -> Text {
-  match delivery {
-    :packet(packet) => "{packet.sequence}={packet.payload.utf8_lossy()}"
-    :filler(sequence) => "{sequence}=filler"
-  }
-}
-
-// Has a listener's policy choose this layer, as reports would. Unlike a move, it resets waits.
+// Has a listener's policy choose this layer, as reports would. Unlike a move, it resets their
+// waits, so that they go on climbing through a long run.
 fn Relay.plan_switch(edit self, id: Id, top: Layer) {
   edit listener = @listeners[id]
   listener.policy = policy.choosing(top)
   @plan.update(id, listener, highest_fitting(@budgets.get(id), @tally.costs))
-}
-
-// Everyone will have their layer from the first safe point on.
-fn relay_with(listeners: [(Str, Layer)], capacity: Capacity = 100) -> Relay<Text> {
-  var relay = Relay<Text>.new(capacity)
-  for (id, top) in listeners {
-    relay.join(id)
-    relay.plan_switch(id, top)
-  }
-
-  relay
-}
-
-test "each listener gets their own layers, numbered without gaps" {
-  var relay = relay_with([("ann", :sound), ("bo", :picture), ("cy", :detail)])
-  expect play(edit relay, 10, :picture, is_safe_point: true) == "bo 0=10, cy 0=10"
-  expect play(edit relay, 11, :detail) == "cy 1=11"
-  expect play(edit relay, 12, :sound) == "ann 0=12, bo 1=12, cy 2=12"
-}
-
-test "a switch waits for a safe point, both up and down" {
-  var relay = relay_with([("ann", :picture)])
-  expect relay.wants_safe_point()
-  expect play(edit relay, 0, :picture) == ""
-  expect play(edit relay, 1, :picture, is_safe_point: true) == "ann 0=1"
-  expect relay.top_layer("ann") == :picture and not relay.wants_safe_point()
-
-  relay.plan_switch("ann", :sound)
-  expect play(edit relay, 2, :picture) == "ann 1=2"
-  expect play(edit relay, 3, :picture, is_safe_point: true) == ""
-  expect play(edit relay, 4, :sound) == "ann 2=4"
-}
-
-test "a late packet takes the number that was left for it, or a filler does" {
-  var relay = relay_with([("ann", :sound), ("bo", :picture)])
-  expect play(edit relay, 0, :sound, is_safe_point: true) == "ann 0=0, bo 0=0"
-  expect play(edit relay, 2, :sound) == "ann 2=2, bo 2=2"
-  relay.join("cy")
-  expect play(edit relay, 1, :picture) == "ann 1=filler, bo 1=1"
-  expect play(edit relay, 1, :picture) == ""
-}
-
-test "push says what became of each packet" {
-  var relay = Relay<Text>.new(4)
-  arrivals = [10, 12, 11, 11, 12, 9, 20, 16, 17].map(sequence => {
-    relay.push(Packet { sequence: u16(sequence), layer: :sound, payload: [] }, (_, _) => {})
-  })
-
-  expect arrivals
-    == [:newest, :newest, :late, :duplicate, :duplicate, :too_old, :newest, :too_old, :late]
-}
-
-test "a safe point that comes late switches nobody" {
-  var relay = relay_with([("ann", :picture)])
-  expect play(edit relay, 0, :sound) == "ann 0=0"
-  expect play(edit relay, 2, :picture) == ""
-  expect play(edit relay, 1, :picture, is_safe_point: true) == "ann 1=filler"
-  expect relay.top_layer("ann") == :sound and relay.wants_safe_point()
-}
-
-test "the source's numbers and a listener's each wrap in their own time" {
-  var relay = Relay<Text>.new()
-  relay.join("ann", first_sequence: 65_534)
-  expect play(edit relay, 65_535, :sound) == "ann 65534=65535"
-  expect play(edit relay, 0, :sound) == "ann 65535=0"
-  expect play(edit relay, 1, :sound) == "ann 0=1"
-}
-
-test "a listener who leaves is sent nothing, and comes back as a newcomer" {
-  var relay = relay_with([("ann", :detail)])
-  expect relay.join("ann") fails :already_joined
-  expect relay.leave("ann") and not relay.leave("ann")
-  expect relay.top_layer("ann") is none and play(edit relay, 0, :sound) == ""
-
-  relay.join("ann")
-  expect play(edit relay, 1, :sound, is_safe_point: true) == "ann 0=1"
-  expect relay.top_layer("ann") == :sound
-}
-
-fn ask(edit relay: Relay<Text>, id: Str, sequence: u16) -> Text {
-  var answers = List<Text>()
-  relay.repair(id, sequence, answer => answers.push(describe_repair(answer)))
-  answers.join(", ")
-}
-
-fn describe_repair(answer: Repair) -> Text {
-  match answer {
-    :resend(original, delivery) => "{describe(delivery)} from {original}"
-    :given_up(original, delivery) => "{describe(delivery)} from {original}, given up"
-    :over_budget(original, delivery) => "{describe(delivery)} from {original}, over budget"
-    :missing(original) => "missing {original}"
-    :expired => "expired"
-    :never_sent => "never sent"
-  }
-}
-
-test "one number leads to a different original for each listener" {
-  var relay = relay_with([("ann", :sound), ("bo", :picture)])
-  _ = play(edit relay, 10, :picture, is_safe_point: true)
-  _ = play(edit relay, 11, :sound)
-  expect ask(edit relay, "ann", 0) == "0=11 from 11" and ask(edit relay, "bo", 0) == "0=10 from 10"
-  expect ask(edit relay, "ann", 1) == "never sent"
-    and ask(edit relay, "ann", 65_535) == "never sent"
-  expect ask(edit relay, "cy", 0) fails :not_joined
-}
-
-test "a repair reaches back across a switch, and says if its layer has been given up" {
-  var relay = relay_with([("ann", :detail)])
-  _ = play(edit relay, 10, :detail, is_safe_point: true)
-  relay.plan_switch("ann", :sound)
-  _ = play(edit relay, 11, :detail, is_safe_point: true)
-  _ = play(edit relay, 12, :sound)
-  expect ask(edit relay, "ann", 0) == "0=10 from 10, given up"
-  expect ask(edit relay, "ann", 1) == "1=12 from 12"
-}
-
-test "a repair of a packet that the relay never had names the source's number" {
-  var relay = relay_with([("ann", :sound)])
-  _ = play(edit relay, 10, :sound)
-  _ = play(edit relay, 12, :sound)
-  expect ask(edit relay, "ann", 1) == "missing 11" and relay.missing() == [11]
-  _ = play(edit relay, 11, :detail)
-  expect ask(edit relay, "ann", 1) == "1=filler from 11" and relay.missing().is_empty()
-}
-
-test "a repair never gets the packet that took over its slot" {
-  var relay = relay_with([("ann", :sound)], capacity: 2)
-  for sequence in 0..3 { _ = play(edit relay, u16(sequence), :sound) }
-  expect ask(edit relay, "ann", 0) == "expired" and ask(edit relay, "ann", 1) == "1=1 from 1"
-}
-
-test "all of the largest history can be repaired, after the numbers have wrapped" {
-  var relay = relay_with([("ann", :sound)], capacity: 32_768)
-  for n in 0..70_000 {
-    relay.push(Packet { sequence: u16.wrap(n + 9), layer: :sound, payload: [] }, (_, _) => {})
-  }
-
-  for n in 70_000 - 32_768..70_000 {
-    expect ask(edit relay, "ann", u16.wrap(n)) == "{u16.wrap(n)}= from {u16.wrap(n + 9)}"
-  }
-
-  expect ask(edit relay, "ann", u16.wrap(70_000)) == "never sent"
-}
-
-test "a restarted source carries on each listener's numbers, and can't fill an older hole" {
-  var relay = relay_with([("ann", :sound)])
-  _ = play(edit relay, 10, :sound)
-  _ = play(edit relay, 12, :sound)
-  relay.restart_source()
-  expect play(edit relay, 12, :sound) == "ann 3=12"
-  expect play(edit relay, 10, :sound) == "" and relay.missing().is_empty()
-  expect ask(edit relay, "ann", 0) == "0=10 from 10" and ask(edit relay, "ann", 1) == "expired"
 }
 
 // With so few listeners and such short jumps, the steps often run into each other.
@@ -311,7 +144,7 @@ fn Pair.compare_repairs(edit self, depth: Int) {
 
 type SmallCapacity = Int where 1 <= it <= 12
 
-test "it sends and repairs as the model does" (
+test "the relay sends and repairs as the model does" (
   capacity: SmallCapacity,
   start: u16,
   steps: List<Step>,
@@ -339,7 +172,7 @@ fn random_step(edit rng: random.Rng, may_plan: Bool = true) -> Step {
 }
 
 // Generated lists are short, so this makes runs that go many times around the history.
-test "it keeps to the model on long runs" {
+test "the relay keeps to the model on long runs" {
   var rng = random.new(each(1..=8))
   var pair = Pair(rng.between(5, 40), 65_400)
   for _ in 0..1500 {
@@ -349,7 +182,7 @@ test "it keeps to the model on long runs" {
 }
 
 // Here the listener's reports fall behind and catch up by turns, and most switches are their doing.
-test "it judges lag as the model does" (seed: u16) {
+test "the relay judges lag as the model does" (seed: u16) {
   var rng = random.new(seed), back = 0
   var pair = Pair(each(4, 25, 100), 65_400, lag_limit: each(0, 3, none))
   pair.step(:join(0, 65_500))
@@ -364,7 +197,7 @@ test "it judges lag as the model does" (seed: u16) {
 }
 
 // Here each lag lasts long enough that it may be taken for distance.
-test "it judges distance as the model does" (seed: u16) {
+test "the relay judges distance as the model does" (seed: u16) {
   var rng = random.new(seed), back = 0
   var pair = Pair(100, 65_400, lag_limit: each(0, 3))
   pair.step(:join(0, 65_500))
@@ -377,7 +210,7 @@ test "it judges distance as the model does" (seed: u16) {
 }
 
 // Here lags wander around 25 above the first, and around the end of the history.
-test "it finds the silent as the model does" (seed: u16) {
+test "the relay finds the silent as the model does" (seed: u16) {
   var rng = random.new(seed)
   var pair = Pair(each(60, 200), 65_400, lag_limit: each(0, 100, none))
   pair.step(:join(0, 65_500))
@@ -402,7 +235,7 @@ test "it finds the silent as the model does" (seed: u16) {
 }
 
 // Here budgets come and go around the costs, and requests are few enough to leave some spare.
-test "it keeps to budgets as the model does" (seed: u16) {
+test "the relay keeps to budgets as the model does" (seed: u16) {
   var rng = random.new(seed)
   var pair = Pair(each(5, 40), 65_400, lag_limit: none)
   for id in 0..=2 { pair.step(:join(id, 65_500)) }
@@ -426,7 +259,7 @@ test "it keeps to budgets as the model does" (seed: u16) {
 }
 
 // Here safe points are up to a minute apart, and some come late, twice or too far ahead.
-test "it works out costs as the model does" (seed: u16) {
+test "the relay works out costs as the model does" (seed: u16) {
   var rng = random.new(seed)
   var pair = Pair(8, 65_400)
   rarity = each(20, 150)
@@ -436,7 +269,7 @@ test "it works out costs as the model does" (seed: u16) {
   }
 }
 
-test "it keeps to the model when the source's numbers leap half way around" {
+test "the relay keeps to the model when the source's numbers leap half way around" {
   var pair = Pair(each(3, 32_768), 0)
   pair.step(:join(0, 0))
   pair.step(:plan(0, :picture))
@@ -447,7 +280,7 @@ test "it keeps to the model when the source's numbers leap half way around" {
 }
 
 // Here jumps are near the limit, or near it from one another, and other steps come between them.
-test "it tells strays from real jumps as the model does" (seed: u16) {
+test "the relay tells strays from real jumps as the model does" (seed: u16) {
   var rng = random.new(seed)
   var pair = Pair(each(5, 600), 65_400)
   pair.step(:join(0, 65_500))
@@ -463,105 +296,4 @@ test "it tells strays from real jumps as the model does" (seed: u16) {
 
     pair.compare_repairs(depth: 3)
   }
-}
-
-// This looks only at what a listener ends up with, and not at how the relay or the model got there.
-test "however the source's packets are reordered, a listener ends up with a whole stream" (
-  seed: u16,
-) {
-  var rng = random.new(seed)
-  count = 120
-  layers = List.filled_by(count, _ => Layer.all[rng.below(3)])
-
-  // The first packet comes first. The others are up to 8 places out, and some come twice.
-  var arrivals = List.filled_by(count, n => (if n == 0 { -1 } else { n + rng.below(9) }, n))
-  for n in 0..count by 12 { arrivals.push((n + rng.below(30), n)) }
-  arrivals.sort()
-
-  var relay = relay_with([("ann", :sound)], capacity: 200), got = Map<u16, Int?>()
-  for (_, n) in arrivals {
-    if rng.chance(0.2) { relay.plan_switch("ann", Layer.all[rng.below(3)]) }
-    payload = [u8(n)]
-    packet = Packet {
-      sequence: u16.wrap(n - 50),
-      layer: layers[n],
-      payload,
-      is_safe_point: n % 10 == 0,
-    }
-
-    relay.push(packet, (_, delivery) => {
-      expect not got.has(delivery.sequence())
-      got[delivery.sequence()] = if delivery is :packet(sent) { Int(sent.payload[0]) } else { none }
-    })
-  }
-
-  // There are no gaps, the order is the source's, and each number is repaired with its own packet.
-  var played = List<Int>()
-  for number in 0..got.size {
-    expect got.has(u16(number))
-    n = got[u16(number)] else continue
-    played.push(n)
-    relay.repair("ann", u16(number), answer => {
-      expect answer is :resend(original, _) | :given_up(original, _)
-        and original == u16.wrap(n - 50)
-    })
-  }
-
-  expect played.is_sorted()
-
-  // All the sound is there. Between two safe points, a packet comes with all of its own layer and
-  // all of those beneath it.
-  for n in 0..count {
-    if layers[n] == :sound { expect played.has(n) }
-    if not played.has(n) { continue }
-    for other in n - n % 10..n - n % 10 + 10 {
-      if Int(layers[other]) <= Int(layers[n]) { expect played.has(other) }
-    }
-  }
-}
-
-test "repeats in a pause aren't played again, and leave no gap when the stream comes back" {
-  var relay = relay_with([("ann", :sound)])
-  for sequence in 0..60 { _ = play(edit relay, u16(sequence), :sound) }
-  relay.check_links()
-
-  // The source answers requests for packets that had turned up after all.
-  for sequence in 10..35 { _ = play(edit relay, u16(sequence), :sound) }
-  relay.check_links()
-  expect play(edit relay, 35, :sound) == ""
-  expect play(edit relay, 60, :sound) == "ann 60=60" and relay.missing().is_empty()
-}
-
-test "new packets with old numbers are taken for a restart, though only their payloads differ" {
-  var relay = relay_with([("ann", :sound)])
-  for sequence in 0..60 { _ = play(edit relay, u16(sequence), :sound) }
-  relay.check_links()
-  for sequence in 10..35 {
-    relay.push(Packet { sequence: u16(sequence), layer: :sound, payload: "new" }, (_, _) => {})
-  }
-
-  relay.check_links()
-  expect play(edit relay, 35, :sound) == "ann 60=35"
-}
-
-test "a packet that the relay asked for isn't taken for a new one when it comes" {
-  var relay = relay_with([("ann", :sound)], capacity: 32_768)
-  for sequence in 0..=32_768 {
-    if sequence != 1 { _ = play(edit relay, u16(sequence), :sound) }
-  }
-
-  asked = relay.missing()
-  for sequence in 32_769..32_800 { _ = play(edit relay, u16(sequence), :sound) }
-  for sequence in asked { _ = play(edit relay, sequence, :sound) }
-  expect ask(edit relay, "ann", 32_799) == "32799=32799 from 32799"
-  expect relay.missing().is_empty()
-}
-
-test "a hole is asked for until it's 16,384 packets old, and can be filled after that" {
-  var relay = relay_with([("ann", :sound)], capacity: 32_768)
-  _ = play(edit relay, 0, :sound)
-  for sequence in [u16(16_384), 16_385] { _ = play(edit relay, sequence, :sound) }
-  expect relay.missing().first() == 2
-  expect ask(edit relay, "ann", 1) == "expired" and ask(edit relay, "ann", 2) == "missing 2"
-  expect play(edit relay, 1, :sound) == "ann 1=1"
 }

@@ -1,5 +1,6 @@
-import relay { Layer, Relay }
+import relay { Layer, Relay, Report }
 import ./call { Call, on_detail }
+import ./phone { numbers }
 
 test "a budget can be set, read and cleared, but not for a stranger, and a newcomer has none" {
   var relay = Relay<Int>.new()
@@ -157,4 +158,36 @@ test "lag lengthens the wait for a layer that's over budget" {
   expect call.run([40]) == "p"
   call.relay.set_budget(0, none)
   expect call.run([0; 9]) == "ppppppppd"
+}
+
+test "late packets go out under the layers that a listener had then, whatever their budget is now" {
+  var call = on_detail(Call { ..Call(), next: 0 })
+  call.report()
+  call.stream(60)
+  call.stream(30, is_withheld: true)
+  call.stream(60)
+  expect call.phones[0].latest == Report { highest: 599, received: 570 }
+  call.report()
+  call.relay.set_budget(0, 0)
+  expect call.stream_seconds() == "s"
+
+  before = call.phones[0]
+  expect call.relay.missing() == numbers(810, 839) and call.resend_withheld() == 30
+  expect call.relay.missing().is_empty()
+  expect call.phones[0].sent == before.sent + numbers(510, 539)
+  expect call.phones[0].fillers == 0
+  expect call.ask_for(510) == "given up" and call.ask_for(512) == "resent"
+}
+
+test "layers are earned while the camera is off, and a budget takes back what then doesn't fit" {
+  (budget, later) = each<(Size?, Text)>((none, "d".repeat(25)), (10_000, "ddd" + "p".repeat(22)))
+  var call = Call()
+  call.relay.set_budget(0, budget)
+  for top in [Layer.sound, :sound, :picture, :picture, :detail] {
+    for i in 0..50 { call.push(call.next, :sound, 20, is_safe_point: i == 0) }
+    expect call.relay.top_layer(0) == top
+    call.relay.report(0, call.phones[0].latest)
+  }
+
+  expect call.stream_seconds() + call.run([0; 24]) == later
 }

@@ -2,7 +2,7 @@
 // other.
 
 import random
-import relay { Relay, Report }
+import relay { Layer, Relay, Report }
 import ./call { Call, on_detail, on_links }
 
 // There's a safe point every five seconds, and second 21 is still to be reported.
@@ -189,4 +189,15 @@ test "whether an overloaded link keeps the picture goes by bytes, and not by pac
   call.payload_sizes = [5, 15, detail_size]
   call.phones[0].room = 75
   expect call.run([0; 3]) == tops
+}
+
+// The history holds only the last second, whose large picture wouldn't fit in what got through.
+test "a lossy report of packets that have left the history isn't weighed by the newest ones" {
+  var call = on_detail(Call(Relay(150, lag_limit: none)))
+  expect call.run([0]) == "d"
+  call.lose(60)
+  call.stream_seconds()
+  call.payload_sizes[Int(Layer.picture)] = 1080
+  call.stream_seconds()
+  expect call.run([100]) == "p"
 }

@@ -2,12 +2,13 @@
 
 import relay { Layer, Relay }
 import ./call { Call, on_detail }
+import ./phone { numbers }
 
 // Streams a second, and checks that the listener is sent just these numbers, in order.
-fn Call.expect_second(edit self, first: Int, last: Int) {
+fn Call.expect_second(edit self, first: u16, last: u16) {
   @phones[0].sent.clear()
   @stream_seconds()
-  expect @phones[0].sent == List.filled_by(last - first + 1, i => u16(first + i))
+  expect @phones[0].sent == numbers(first, last)
 }
 
 test "a newcomer who's moved before the first packet is sent all of it, and stays there" {
@@ -109,7 +110,7 @@ test "a move waits for a safe point, and changes nothing until then" {
   call.stream(120)
   expect call.relay.top_layer(0) == :picture and call.relay.wants_safe_point()
   expect call.phones[0].sent.size == 100
-  call.expect_second(100, 99 + packets)
+  call.expect_second(100, u16(99 + packets))
 }
 
 fn moved_to_detail_with(budget: Size) -> Text {

@@ -14,9 +14,11 @@ pub data Phone {
   rounds: List<Report> = [],
   // Its number for its newest packet of each layer.
   numbers: [u16; 3] = [0; 3],
-  // Every number that `push` has sent it, and their size with the default header.
+  // Every number that `push` has sent it, their size with the default header, and how many of them
+  // were fillers.
   sent: List<u16> = [],
   bytes_sent: Size = 0,
+  fillers: Size = 0,
   // The first letter of its top layer in each second.
   tops: Text = "",
 }
@@ -30,6 +32,7 @@ pub fn Phone.send(edit self, delivery: Delivery, layer: Layer) {
   @numbers[Int(layer)] = delivery.sequence()
   @sent.push(delivery.sequence())
   @bytes_sent += 40 + if delivery is :packet(packet) { packet.payload.size } else { 0 }
+  @fillers += Int(delivery is :filler(_))
   @offered += 1
   if not @is_full() { note_arrival(edit @latest, delivery.sequence()) }
 }
@@ -46,4 +49,9 @@ pub fn empty_report(first_sequence: u16 = 0) -> Report {
 pub fn note_arrival(edit report: Report, number: u16) {
   report.received += 1
   if i16.wrap(number -% report.highest) > 0 { report.highest = number }
+}
+
+// The numbers from one to another, with both.
+pub fn numbers(first: u16, last: u16) -> List<u16> {
+  List.filled_by(last - first + 1, i => first + u16(i))
 }

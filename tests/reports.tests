@@ -1,7 +1,7 @@
 // Reports earn a listener layers, one at a time, until they have what their link carries.
 
 import relay { Report }
-import ./call { on_detail, on_links }
+import ./call { Call, on_detail, on_links }
 import ./link { Link }
 
 test "each phone settles on what its own link carries, and tries for more less and less often" {
@@ -94,4 +94,30 @@ test "loss from before a climb takes the new layer away" {
   })
 
   expect reports.map(report => link.hand_in(report)) == [0, 1, -1]
+}
+
+test "a clean report from before a climb doesn't end a run of lossy ones" {
+  (lag, climb, tops) = each((100, "ssssppppd", "dddddp"), (0, "ssppd", "dddddd"))
+  var call = Call()
+  first = call.stream_seconds(1 + lag / 50)
+  expect first + call.run(List.filled(climb.size - first.size, lag)) == climb
+
+  var after = Text()
+  for lost in [u32(5), 0, 5, 5, 5, 5] {
+    call.lose(lost, lag)
+    after.add(call.run([lag]))
+  }
+
+  expect after == tops
+}
+
+test "clean reports shorten no wait while a climb is waiting for its safe point" {
+  var call = Call()
+  expect call.stream_seconds() + call.run([0, 0]) == "ssp"
+  expect call.run_losing([50]) + call.run([0; 8]) == "s".repeat(8) + "p"
+
+  call.has_safe_points = false
+  expect call.run([0; 10]) == "p".repeat(10)
+  call.has_safe_points = true
+  expect call.run_losing([50]) + call.run([0; 24]) == "s".repeat(24) + "p"
 }

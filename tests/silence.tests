@@ -246,3 +246,18 @@ test "silence lengthens the wait for a layer that's over budget" {
   call.relay.set_budget(0, none)
   expect call.run([0; 11]) == "ssppppppppd"
 }
+
+test "a phone that lost everything up to a drop is silent, unless it reports before the check" {
+  (reports_first, top) = each((true, "p"), (false, "s"))
+  var call = on_detail()
+  call.phones[0].room = 0
+  expect call.run_with_checks(steady(0, 1) + steady(none, 8)) == "d".repeat(9)
+  call.relay.move(0, :picture)
+  call.phones[0].room = none
+  expect call.stream_seconds() == "p"
+
+  if reports_first { call.report() }
+  call.relay.check_links()
+  if not reports_first { call.report() }
+  expect call.stream_seconds() == top
+}

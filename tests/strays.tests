@@ -3,6 +3,7 @@
 import random
 import relay { Arrival, Layer }
 import ./call { Call }
+import ./phone { numbers }
 
 // Streams so many seconds from the source's number 0, with a report after each.
 fn after_seconds(seconds: Size) -> Call {
@@ -43,10 +44,24 @@ test "a packet may be 500 numbers ahead" {
   expect call.offer(649) == (:newest, [549])
 }
 
+test "after a stray that's taken for the newest, the source's own packets are sent as late ones" {
+  var call = after_seconds(1)
+  expect call.offer(649) == (:newest, [549])
+  call.phones[0].sent.clear()
+  for i, sequence in numbers(150, 299) {
+    layer = call.round[i % 3]
+    expect call.push(sequence, layer, call.payload_sizes[Int(layer)], is_safe_point: i == 0)
+      == :late
+  }
+
+  expect call.phones[0].sent == numbers(50, 199) and call.phones[0].fillers == 100
+  expect call.relay.missing().size == 349
+}
+
 test "a jump of over 500 is taken at its second packet, and the first is then missing" {
   var call = after_seconds(1)
   expect call.offer(650) == (:too_far, []) and call.offer(651) == (:newest, [551])
-  expect call.relay.missing() == List.filled_by(501, i => u16(150 + i))
+  expect call.relay.missing() == numbers(150, 650)
   expect call.offer(650) == (:late, [550])
 }
 

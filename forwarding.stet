@@ -2,9 +2,6 @@
 
 part of relay
 
-// One packet alone can't move the stream on by more numbers than this.
-const longest_jump = 500
-
 // What became of a packet from the source. The last three aren't stored or forwarded.
 //
 // A packet is `too_far` if it's over 500 numbers ahead of the newest, as a stray may be. But if the
@@ -30,14 +27,13 @@ pub fn Relay.push(edit self, packet: Packet, send: fn(Id, Delivery)) -> ignorabl
   // listener's, and counts as a stray.
   claim (result is :too_far)
     == (at - (before.end - 1) > 500
-      and ((old @refused) is not some(last)
+      and ((old @strays).unconfirmed is not some(last)
         or not 1 <= u16.wrap(Int(packet.sequence) - last) <= 500))
 
   claim if result is :too_far {
-    identical(self, Relay { ..old self, strays: @strays, refused: packet.sequence })
-      and @strays == old @strays + 1
+    @has_only_noted(old self, strays: 1) and @strays.unconfirmed == packet.sequence
   } else {
-    @refused is none
+    @strays.unconfirmed is none
   }
 
   claim if result is :newest | :late {
@@ -48,7 +44,7 @@ pub fn Relay.push(edit self, packet: Packet, send: fn(Id, Delivery)) -> ignorabl
 
   // A copy of a packet that the relay already has changes nothing else, however often it comes.
   claim if at >= before.series_start and before.holds(at, packet) {
-    identical(self, Relay { ..old self, refused: none })
+    @has_only_noted(old self, strays: 0)
   }
 
   // Any other packet that was awaited, or has just been jumped over, can still come late.
@@ -129,13 +125,10 @@ pub fn Relay.push(edit self, packet: Packet, send: fn(Id, Delivery)) -> ignorabl
     }
   } except [send]
 
-  if @is_too_far(packet.sequence) {
-    @refused = packet.sequence
-    @strays += 1
-    return :too_far
-  }
+  // The first packet of a series is always just one ahead, whatever its number.
+  ahead = @history.position_of(packet.sequence) - (@history.end - 1)
+  if @strays.check_jump(packet.sequence, ahead) { return :too_far }
 
-  @refused = none
   stored = @history.store(packet)
   prove every _, listener in @listeners {
     listener.numbering.fits(@history) and listener.numbering.current.first_position <= before.end
@@ -170,21 +163,14 @@ pub fn Relay.push(edit self, packet: Packet, send: fn(Id, Delivery)) -> ignorabl
     :duplicate => {
       // A true copy shows that the source is in step. A new packet with an old number doesn't.
       kept = @history.packet_at(@history.position_of(packet.sequence))
-      if kept != packet { @strays += 1 }
+      if kept != packet { @strays.add() }
       :duplicate
     }
     :too_old => {
-      @strays += 1
+      @strays.add()
       :too_old
     }
   }
-}
-
-// The first packet of a series is always just one ahead, whatever its number.
-fn Relay.is_too_far(self, sequence: u16) -> Bool {
-  ahead = @history.position_of(sequence) - (@history.end - 1)
-  is_confirmed = @refused is some(last) and 1 <= sequence -% last <= longest_jump
-  ahead > longest_jump and not is_confirmed
 }
 
 // Call this when the source begins a new series of numbers, as it may after a power cut. Otherwise

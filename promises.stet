@@ -208,6 +208,13 @@ spec fn Relay.changes_only(self, id: Id, older: Relay<Id>) -> Bool {
   }
 }
 
+// Whether nothing has changed but which packet was pushed last, and so many more strays.
+spec fn Relay.has_only_noted(self, older: Relay<Id>, strays: Int) -> Bool {
+  identical(self, Relay { ..older, strays: @strays })
+    and @strays.count == older.strays.count + strays
+    and @strays.checked_end == older.strays.checked_end
+}
+
 // Whether every call of `send` so far gave a listener what they're owed for this position.
 spec fn has_sent_only_owed<Id: Key + Copy + Owned>(
   listeners: Map<Id, Listener>,

@@ -20,6 +20,7 @@ import ./numbering { Numbering, current_span_is_last, fits_later, span_at_is_rig
 import ./packets { delivery_of }
 import ./policy { Pace, Policy }
 import ./sequence { unwrap }
+import ./strays { Strays }
 
 pub type Layer = layers.Layer
 pub type Packet = packets.Packet
@@ -39,13 +40,7 @@ pub type Relay<Id: Key + Copy + Owned> {
   // These are kept apart from the listeners, so that the end of a second reads little memory.
   budgets: Map<Id, Size> = Map(),
   plan: Plan<Id> = Plan {},
-  // How many packets since the last check of the links were too old or too far, or had another
-  // one's number.
-  strays: Size = 0,
-  // The end of the history at that check.
-  checked_end: Size = 0,
-  // The number of the packet that was pushed last, if it was too far.
-  refused: u16? = none,
+  strays: Strays = Strays(),
 }
   claim every _, listener in @listeners { listener.numbering.fits(@history) }
   claim are_routes_of(@routes, @listeners)
@@ -73,7 +68,7 @@ pub type Relay<Id: Key + Copy + Owned> {
   }
   // Only a packet from the source can change the costs, or anyone's layers or numbers.
   claim every pub method except [push] { identical(@tally, old @tally) }
-  claim every pub method except [push] { @refused == old @refused }
+  claim every pub method except [push] { @strays.unconfirmed == (old @strays).unconfirmed }
   claim every pub method except [push] {
     @history.end == old @history.end and every id, listener in @listeners {
       if (old @listeners).get(id) is some(before) {
@@ -125,7 +120,7 @@ pub fn Relay.new(
 ) -> Relay<Id> {
   claim result.history.capacity == capacity and result.listeners.is_empty()
   claim result.lag_limit == lag_limit and result.tally.header_size == header_size
-  claim result.refused is none
+  claim result.strays.unconfirmed is none
 
   Relay { history: History(capacity), lag_limit, tally: Tally(header_size, sound_per_second) }
 }

@@ -2,9 +2,6 @@
 
 part of relay
 
-// A source that has paused may still resend a few packets that are too old to recognize.
-const most_stray_packets = 20
-
 // What a listener has received, in running totals such as RTCP's. One should come every second or
 // so, from the first packet that they receive.
 pub data Report {
@@ -153,13 +150,11 @@ pub fn Relay.check_links(edit self) {
   claim every id, listener in @listeners { listener.is_checked((old @listeners)[id], @history) }
 
   // A source is never restarted while it's sending new packets, or for just a few strays.
-  claim if @history.end != old @checked_end or old @strays <= 20 {
+  claim if @history.end != (old @strays).checked_end or (old @strays).count <= 20 {
     identical(@history, old @history)
   }
 
-  if @history.end == @checked_end and @strays > most_stray_packets { @restart_source() }
-  @checked_end = @history.end
-  @strays = 0
+  if @strays.check_for_restart(@history.end) { @restart_source() }
 
   for id, edit listener in @listeners {
     invariant have_same_ids(@listeners, old @listeners)

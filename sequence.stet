@@ -1,5 +1,5 @@
 // Sequence numbers have 16 bits on the wire, as in RTP, and wrap around every few minutes. Inside
-// the relay they're counted in full, so this is the only place that has to think about the wrap.
+// the relay they're counted in full. This is where one from the wire is placed among those.
 
 // A 16-bit number can only be placed if it's within this distance of a known one.
 pub const reach = 32_768

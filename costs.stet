@@ -64,7 +64,7 @@ pub fn Resends.add(edit self, second: Size, size: Size) {
 // The size of each layer's packets in one second, and whether any of them was a safe point.
 data Second { sizes: [Size; 3] = [0; 3], has_safe_point: Bool = false }
 
-pub type Tally {
+pub type CostMeter {
   pub readonly header_size: Size,
   sound_per_second: PacketRate,
   // How many seconds have ended.
@@ -78,16 +78,16 @@ pub type Tally {
   recent: [Second; most_seconds_averaged] = [Second {}; most_seconds_averaged],
 }
 
-pub fn Tally.new(header_size: Size, sound_per_second: PacketRate) -> Tally {
-  Tally { header_size, sound_per_second }
+pub fn CostMeter.new(header_size: Size, sound_per_second: PacketRate) -> CostMeter {
+  CostMeter { header_size, sound_per_second }
 }
 
-pub fn Tally.size_of(self, delivery: Delivery) -> Size {
+pub fn CostMeter.size_of(self, delivery: Delivery) -> Size {
   @header_size + if delivery is :packet(packet) { packet.payload.size } else { 0 }
 }
 
 // Counts a packet that the relay has accepted, and returns whether it ended a second.
-pub fn Tally.add(edit self, packet: Packet) -> Bool {
+pub fn CostMeter.add(edit self, packet: Packet) -> Bool {
   @present.sizes[Int(packet.layer)] += @header_size + packet.payload.size
   if packet.is_safe_point { @present.has_safe_point = true }
   @sound += Int(packet.layer == :sound)
@@ -96,7 +96,7 @@ pub fn Tally.add(edit self, packet: Packet) -> Bool {
   true
 }
 
-fn Tally.end_second(edit self) {
+fn CostMeter.end_second(edit self) {
   @recent[@seconds % most_seconds_averaged] = replace(edit @present, Second {})
   @seconds += 1
   @sound = 0
@@ -113,7 +113,7 @@ fn Tally.end_second(edit self) {
 }
 
 // The fewest seconds that can be averaged, of which the earliest has a safe point.
-fn Tally.seconds_back_to_safe_point(self) -> Size? {
+fn CostMeter.seconds_back_to_safe_point(self) -> Size? {
   for back in fewest_seconds_averaged..=min(@seconds, most_seconds_averaged) {
     if @second(back).has_safe_point { return back }
   }
@@ -122,11 +122,13 @@ fn Tally.seconds_back_to_safe_point(self) -> Size? {
 }
 
 // What a layer and those beneath it took in each of the last so many seconds, rounded up.
-fn Tally.average(self, top: Layer, seconds: Size) -> Size {
+fn CostMeter.average(self, top: Layer, seconds: Size) -> Size {
   var total = 0
   for back in 1..=seconds { total += @second(back).sizes[..Int(top) + 1].sum() }
   total.ceil_div(seconds)
 }
 
 // The last whole second is 1 back.
-fn Tally.second(self, back: Size) -> Second { @recent[(@seconds - back) % most_seconds_averaged] }
+fn CostMeter.second(self, back: Size) -> Second {
+  @recent[(@seconds - back) % most_seconds_averaged]
+}

@@ -64,7 +64,7 @@ pub fn Relay.push(edit self, packet: Packet, send: fn(Id, Delivery)) -> ignorabl
   // Layers change only at a safe point that's the newest packet, and only to the highest that fits
   // a listener's own budget, up to their own choice.
   claim every id, was in old @listeners {
-    due = was.due((old @budgets).get(id), (old @tally).costs)
+    due = was.due((old @budgets).get(id), (old @cost_meter).costs)
     @listeners.get(id) is some(listener)
       and if result is :newest and packet.is_safe_point {
         listener.has_switched(was, at, due)
@@ -92,7 +92,7 @@ pub fn Relay.push(edit self, packet: Packet, send: fn(Id, Delivery)) -> ignorabl
     }
   }
 
-  claim if result is :duplicate | :too_old | :too_far { identical(@tally, old @tally) }
+  claim if result is :duplicate | :too_old | :too_far { identical(@cost_meter, old @cost_meter) }
 
   // The next claims say what a listener would notice, without the ledger. The newest packet reaches
   // just those whose top layer is its own or higher, so sound reaches everyone.
@@ -252,7 +252,7 @@ fn Relay.forward_late(edit self, packet: Packet, place: history.Place, send: fn(
         prove before.get(id) is some(same) and same.is_owed(@history, at, delivery)
         deliver(id, delivery, send)
       }
-      none => listener.meter.disregard_filled_hole()
+      none => listener.loss.disregard_filled_hole()
     }
   }
 }

@@ -4,8 +4,8 @@ part of relay
 
 type Listener {
   numbering: Numbering,
-  meter: Meter,
-  gauge: Gauge = Gauge(),
+  loss: LossMeter,
+  lag: LagMeter = LagMeter(),
   policy: Policy = Policy(),
   resends: Resends = Resends(),
 }

@@ -40,12 +40,12 @@ fn Plan.update(edit self, id: Id, listener: Listener, fitting: Layer) {
 
 // Call this after a packet has been forwarded, since a safe point goes by the costs from before it.
 fn Relay.add_to_costs(edit self, packet: Packet) {
-  claim identical(self, Relay { ..old self, tally: @tally, plan: @plan })
+  claim identical(self, Relay { ..old self, cost_meter: @cost_meter, plan: @plan })
 
-  before = @tally.costs
-  if not @tally.add(packet) { return }
+  before = @cost_meter.costs
+  if not @cost_meter.add(packet) { return }
 
-  after = @tally.costs
+  after = @cost_meter.costs
   for id, budget in @budgets {
     invariant @plan.names_only(@listeners)
     invariant every other, listener in @listeners {
@@ -64,7 +64,7 @@ fn Relay.make_cuts(edit self) {
   claim every id, listener in @listeners {
     was = (old @listeners)[id]
     identical(listener, Listener { ..was, policy: listener.policy })
-      and listener.has_choice_cut(was, was.due(@budgets.get(id), @tally.costs))
+      and listener.has_choice_cut(was, was.due(@budgets.get(id), @cost_meter.costs))
   }
 
   for id, top in @plan.cuts {
@@ -75,7 +75,7 @@ fn Relay.make_cuts(edit self) {
         identical(each, was)
       } else {
         identical(each, Listener { ..was, policy: each.policy })
-          and each.has_choice_cut(was, was.due(@budgets.get(other), @tally.costs))
+          and each.has_choice_cut(was, was.due(@budgets.get(other), @cost_meter.costs))
       }
     }
 
@@ -126,7 +126,7 @@ fn Relay.make_switches(edit self, place: history.Place) {
     listener.numbering.switch(@history, place, top)
     span = listener.numbering.current
     if not top.includes(before) {
-      listener.meter.disregard_before(span.first_number, holes)
+      listener.loss.disregard_before(span.first_number, holes)
       listener.policy.end_runs()
     }
 

@@ -63,25 +63,35 @@ spec fn Listener.is_answer(self, history: History, sequence: u16, answer: Repair
 }
 
 // Whether resending this would be picture or detail that's larger than the listener's spare.
-spec fn Listener.is_over_budget(self, delivery: Delivery, tally: Tally, budget: Size?) -> Bool {
+spec fn Listener.is_over_budget(
+  self,
+  delivery: Delivery,
+  cost_meter: CostMeter,
+  budget: Size?,
+) -> Bool {
   delivery is :packet(packet)
     and packet.layer != :sound
     and budget is some(bytes)
-    and (tally.costs is not some(known)
-      or packet.payload.size + tally.header_size
-        > bytes - known[Int(@ledger().top)] - @resent(tally))
+    and (cost_meter.costs is not some(known)
+      or packet.payload.size + cost_meter.header_size
+        > bytes - known[Int(@ledger().top)] - @resent(cost_meter))
 }
 
 // The size of the listener's resends in the present second.
-spec fn Listener.resent(self, tally: Tally) -> Int {
-  if @resends.second == tally.seconds { @resends.size } else { 0 }
+spec fn Listener.resent(self, cost_meter: CostMeter) -> Int {
+  if @resends.second == cost_meter.seconds { @resends.size } else { 0 }
 }
 
 // Whether an answer holds back just what the listener's budget can't spare.
-spec fn Listener.keeps_to_budget(self, answer: Repair, tally: Tally, budget: Size?) -> Bool {
+spec fn Listener.keeps_to_budget(
+  self,
+  answer: Repair,
+  cost_meter: CostMeter,
+  budget: Size?,
+) -> Bool {
   match answer {
-    :resend(_, delivery) => not @is_over_budget(delivery, tally, budget)
-    :over_budget(_, delivery) => @is_over_budget(delivery, tally, budget)
+    :resend(_, delivery) => not @is_over_budget(delivery, cost_meter, budget)
+    :over_budget(_, delivery) => @is_over_budget(delivery, cost_meter, budget)
     else => true
   }
 }
@@ -103,15 +113,15 @@ spec fn is_safe_to_ask_for(history: History, sequence: u16) -> Bool {
 
 // Whether a report with this lag is behind.
 spec fn Listener.is_behind(self, lag: Int, limit: Size?) -> Bool {
-  limit is some(most) and @gauge.least_lag is some(least) and lag > least + most
+  limit is some(most) and @lag.least_lag is some(least) and lag > least + most
 }
 
 // Whether it's also the second in a row, with the greater lag, since the listener's last drop.
 spec fn Listener.is_falling_behind(self, lag: Int, limit: Size?) -> Bool {
   @is_behind(lag, limit)
-    and @gauge.behind is some(first)
+    and @lag.behind is some(first)
     and first.lag < lag
-    and first.highest >= @meter.counts_from
+    and first.highest >= @loss.counts_from
 }
 
 // Whether a listener is as a report of this position should leave them, as far as its lag goes.
@@ -123,18 +133,18 @@ spec fn Listener.has_judged_lag(
   limit: Size?,
 ) -> Bool {
   number = before.ledger().number_at(history.stream, position)
-  if number < before.meter.acknowledged { return identical(self, before) }
+  if number < before.loss.acknowledged { return identical(self, before) }
 
   lag = history.kept_sound(position + 1)
   choice = Int(@policy.choice)
   top = Int(before.ledger().top)
-  (limit is not some(most) or @gauge.has_tracked_distance(before.gauge, lag, most))
+  (limit is not some(most) or @lag.has_tracked_distance(before.lag, lag, most))
     and if before.is_behind(lag, limit) {
-      (@gauge.behind is some(last) and last.lag == lag and last.highest == number)
+      (@lag.behind is some(last) and last.lag == lag and last.highest == number)
         and choice <= min(top, Int(before.policy.choice))
         and (not before.is_falling_behind(lag, limit) or choice <= max(top - 1, 0))
     } else {
-      limit is none or @gauge.behind is none
+      limit is none or @lag.behind is none
     }
 }
 
@@ -170,7 +180,7 @@ spec fn Listener.has_ended_runs_at_drop(self, before: Listener) -> Bool {
 // Whether a listener has had this top layer from this position on, and their lag and their resends
 // are as before.
 spec fn Listener.has_switched(self, before: Listener, position: Int, top: Layer) -> Bool {
-  identical(@gauge, before.gauge)
+  identical(@lag, before.lag)
     and identical(@resends, before.resends)
     and @numbering.current.top == top
     and @numbering.current.first_position <= position
@@ -180,9 +190,9 @@ spec fn Listener.has_switched(self, before: Listener, position: Int, top: Layer)
 // Whether a check of the links has dropped a listener to sound, and blamed the layer that they were
 // being sent, if they were silent themselves, and has otherwise left their policy alone.
 spec fn Listener.is_checked(self, before: Listener, history: History) -> Bool {
-  identical(@gauge, before.gauge)
+  identical(@lag, before.lag)
     and identical(@resends, before.resends)
-    and if before.meter.is_silent(before.next_number(history)) {
+    and if before.loss.is_silent(before.next_number(history)) {
       @policy.choice == :sound and @policy.has_backed_off(before.policy, before.ledger().top)
     } else {
       identical(@policy, before.policy)
@@ -248,7 +258,7 @@ pub proof fn a_repair_finds_the_original<Id: Key + Copy + Owned>(
   claim if listener.answer(
     sent.sequence(),
     now.history,
-    now.tally,
+    now.cost_meter,
     now.budgets.get(id),
   ) returns answer {
     if position >= now.history.start() {

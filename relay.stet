@@ -10,12 +10,12 @@ pub module
 
 part forwarding, listener, plan, promises, repairs, reports, proofs/relay
 
-import ./costs { Costs, Resends, Tally, fits, has_room_for, highest_earnable, highest_fitting }
-import ./gauge { Gauge, Reading }
+import ./costs { Costs, Resends, CostMeter, fits, has_room_for, highest_earnable, highest_fitting }
+import ./lag_meter as gauge { LagMeter, Reading }
 import ./history { History }
 import ./layers { lower_of }
 import ./ledger { Ledger, holes_have_numbers, no_gaps, numbers_rise, numbers_stay }
-import ./meter { Meter, Totals }
+import ./loss_meter { LossMeter, Totals }
 import ./numbering { Numbering, current_span_is_last, fits_later, span_at_is_right }
 import ./packets { delivery_of }
 import ./policy { Pace, Policy }
@@ -32,7 +32,7 @@ pub type PacketRate = costs.PacketRate
 pub type Relay<Id: Key + Copy + Owned> {
   history: History,
   lag_limit: Size?,
-  tally: Tally,
+  cost_meter: CostMeter,
   listeners: Map<Id, Listener> = Map(),
   // The listeners by their top layer, each with the offset of their current span. Forwarding the
   // newest packet reads only this, and never visits a listener who doesn't get that packet.
@@ -47,7 +47,7 @@ pub type Relay<Id: Key + Copy + Owned> {
   claim every id, _ in @budgets { @listeners.has(id) }
   claim @plan.names_only(@listeners)
   claim every id, listener in @listeners {
-    @plan.is_right_for(id, listener, listener.due(@budgets.get(id), @tally.costs))
+    @plan.is_right_for(id, listener, listener.due(@budgets.get(id), @cost_meter.costs))
   }
   // No call changes what a number stands for.
   claim every pub method { @continues(old self) }
@@ -56,7 +56,7 @@ pub type Relay<Id: Key + Copy + Owned> {
   // Only a report can change what's known of a listener's lag.
   claim every pub method except [report] {
     every id, listener in @listeners {
-      listener.gauge == ((old @listeners).get(id)?.gauge else Gauge())
+      listener.lag == ((old @listeners).get(id)?.lag else LagMeter())
     }
   }
   claim every pub method except [set_budget, leave] { identical(@budgets, old @budgets) }
@@ -67,7 +67,7 @@ pub type Relay<Id: Key + Copy + Owned> {
     }
   }
   // Only a packet from the source can change the costs, or anyone's layers or numbers.
-  claim every pub method except [push] { identical(@tally, old @tally) }
+  claim every pub method except [push] { identical(@cost_meter, old @cost_meter) }
   claim every pub method except [push] { @strays.unconfirmed == (old @strays).unconfirmed }
   claim every pub method except [push] {
     @history.end == old @history.end and every id, listener in @listeners {
@@ -119,10 +119,14 @@ pub fn Relay.new(
   sound_per_second: PacketRate = 50,
 ) -> Relay<Id> {
   claim result.history.capacity == capacity and result.listeners.is_empty()
-  claim result.lag_limit == lag_limit and result.tally.header_size == header_size
+  claim result.lag_limit == lag_limit and result.cost_meter.header_size == header_size
   claim result.strays.unconfirmed is none
 
-  Relay { history: History(capacity), lag_limit, tally: Tally(header_size, sound_per_second) }
+  Relay {
+    history: History(capacity),
+    lag_limit,
+    cost_meter: CostMeter(header_size, sound_per_second),
+  }
 }
 
 // Adds a listener, who gets sound from the next packet on.
@@ -139,9 +143,9 @@ pub fn Relay.join(edit self, id: Id, first_sequence: u16 = 0) fails Refusal {
   if @listeners.has(id) { fail :already_joined }
   numbering = Numbering(@history, first_sequence)
   holes = @history.holes_before(@history.end)
-  meter = Meter(@totals(numbering, first_sequence, holes, received: 0))
+  meter = LossMeter(@totals(numbering, first_sequence, holes, received: 0))
   @routes[Int(Layer.sound)][id] = u16.wrap(numbering.current.offset)
-  @listeners[id] = Listener { numbering, meter }
+  @listeners[id] = Listener { numbering, loss: meter }
 }
 
 // Forgets a listener. Returns false if there was no such listener.
@@ -168,7 +172,7 @@ pub fn Relay.set_budget(edit self, id: Id, budget: Size?) fails Refusal {
 
   listener = @listeners.get(id) else fail :not_joined
   if budget is some(bytes) { @budgets[id] = bytes } else { @budgets.swap_remove(id) }
-  @plan.update(id, listener, highest_fitting(budget, @tally.costs))
+  @plan.update(id, listener, highest_fitting(budget, @cost_meter.costs))
 }
 
 pub fn Relay.budget(self, id: Id) -> Size? fails Refusal {
@@ -197,13 +201,15 @@ pub fn Relay.move(edit self, id: Id, layer: Layer) fails Refusal {
   // Nobody's picture starts or stops between safe points, and a move that fits never goes unnoticed
   // by a source that makes them on demand.
   claim every other: Id { @top_layer(other) == (old self).top_layer(other) }
-  claim if succeeds and @top_layer(id) != layer and fits(layer, @budgets.get(id), @tally.costs) {
+  claim if succeeds
+      and @top_layer(id) != layer
+      and fits(layer, @budgets.get(id), @cost_meter.costs) {
     @wants_safe_point()
   }
 
   edit listener = @listeners.get(id) else fail :not_joined
   listener.policy.move_to(layer)
-  @plan.update(id, listener, highest_fitting(@budgets.get(id), @tally.costs))
+  @plan.update(id, listener, highest_fitting(@budgets.get(id), @cost_meter.costs))
 }
 
 // The highest layer that a listener is being sent. They're sent all those beneath it too.
@@ -216,13 +222,13 @@ pub fn Relay.top_layer(self, id: Id) -> Layer? {
 // What a layer and those beneath it take, in bytes a second. That's the greater of two averages:
 // over the last five seconds, and over the fewest from five to thirty that start with a second that
 // had a safe point. Returns none until the first second has ended.
-pub fn Relay.cost(self, layer: Layer) -> Size? { (try @tally.costs)[Int(layer)] }
+pub fn Relay.cost(self, layer: Layer) -> Size? { (try @cost_meter.costs)[Int(layer)] }
 
 // Whether any listener is waiting to switch. A source that can make a safe point on demand can be
 // asked for one.
 pub fn Relay.wants_safe_point(self) -> Bool {
   claim result == any id, listener in @listeners {
-    listener.due(@budgets.get(id), @tally.costs) != listener.ledger().top
+    listener.due(@budgets.get(id), @cost_meter.costs) != listener.ledger().top
   }
 
   not @plan.switches.is_empty()

@@ -25,7 +25,7 @@ pub type Repair =
 // changed since. A `resend` uses up some of their spare, and its payload is only lent to `reply`.
 pub fn Relay.repair(edit self, id: Id, sequence: u16, reply: fn(Repair)) fails Refusal {
   spec history = old @history
-  spec tally = old @tally
+  spec cost_meter = old @cost_meter
 
   claim fails == not @listeners.has(id) and hand_over.calls.size == Int(succeeds) except [reply]
   claim @changes_only(id, old self) and (succeeds or identical(self, old self))
@@ -33,21 +33,22 @@ pub fn Relay.repair(edit self, id: Id, sequence: u16, reply: fn(Repair)) fails R
   claim every hand_over(answer, _) returned _ {
     (old @listeners).get(id) is some(asker)
       and asker.is_answer(history, sequence, answer)
-      and asker.keeps_to_budget(answer, tally, (old @budgets).get(id))
+      and asker.keeps_to_budget(answer, cost_meter, (old @budgets).get(id))
   } except [reply]
 
   // A resend uses up its size in spare, and nothing else of the listener's changes.
   claim every hand_over(answer, _) returned _ {
     (old @listeners).get(id) is some(was)
       and @listeners.get(id) is some(listener)
-      and listener.resent(tally) == was.resent(tally) + spare_used_by(answer, tally.header_size)
+      and listener.resent(cost_meter)
+        == was.resent(cost_meter) + spare_used_by(answer, cost_meter.header_size)
       and identical(listener, Listener { ..was, resends: listener.resends })
   } except [reply]
 
   edit listener = @listeners.get(id) else fail :not_joined
-  answer = listener.answer(sequence, @history, @tally, @budgets.get(id))
+  answer = listener.answer(sequence, @history, @cost_meter, @budgets.get(id))
   if answer is :resend(_, delivery) {
-    listener.resends.add(@tally.seconds, @tally.size_of(delivery))
+    listener.resends.add(@cost_meter.seconds, @cost_meter.size_of(delivery))
   }
 
   hand_over(answer, reply)
@@ -56,10 +57,16 @@ pub fn Relay.repair(edit self, id: Id, sequence: u16, reply: fn(Repair)) fails R
 // As with `deliver`, this is for claims to name.
 fn hand_over(answer: Repair, reply: fn(Repair)) { reply(answer) }
 
-fn Listener.answer(self, sequence: u16, history: History, tally: Tally, budget: Size?) -> Repair {
+fn Listener.answer(
+  self,
+  sequence: u16,
+  history: History,
+  cost_meter: CostMeter,
+  budget: Size?,
+) -> Repair {
   from history
   proved require @numbering.fits(history)
-  claim @is_answer(history, sequence, result) and @keeps_to_budget(result, tally, budget)
+  claim @is_answer(history, sequence, result) and @keeps_to_budget(result, cost_meter, budget)
 
   number = unwrap(sequence, near: @numbering.next_number(history))
   prove every position in 0..history.end {
@@ -81,7 +88,7 @@ fn Listener.answer(self, sequence: u16, history: History, tally: Tally, budget: 
             :resend(original, delivery)
           } else if not @numbering.current.top.includes(packet.layer) {
             :given_up(original, delivery)
-          } else if @can_spare(tally.size_of(delivery), tally, budget) {
+          } else if @can_spare(cost_meter.size_of(delivery), cost_meter, budget) {
             :resend(original, delivery)
           } else {
             :over_budget(original, delivery)
@@ -97,10 +104,10 @@ fn Listener.answer(self, sequence: u16, history: History, tally: Tally, budget: 
 }
 
 // Until there are costs, a budget allows only sound.
-fn Listener.can_spare(self, size: Size, tally: Tally, budget: Size?) -> Bool {
+fn Listener.can_spare(self, size: Size, cost_meter: CostMeter, budget: Size?) -> Bool {
   bytes = budget else return true
-  costs = tally.costs else return false
-  size <= bytes - costs[Int(@numbering.current.top)] - @resends.size_in(tally.seconds)
+  costs = cost_meter.costs else return false
+  size <= bytes - costs[Int(@numbering.current.top)] - @resends.size_in(cost_meter.seconds)
 }
 
 // The source's numbers for the packets that haven't arrived and could still be used, oldest first,

@@ -26,7 +26,7 @@ pub fn Relay.report(edit self, id: Id, report: Report) fails Refusal {
   claim if (old @listeners).get(id) is some(was) and @listeners.get(id) is some(listener) {
     if Int(listener.policy.choice) > Int(was.policy.choice) {
       Int(listener.policy.choice) <= Int(was.ledger().top) + 1
-        and has_room_for(listener.policy.choice, @budgets.get(id), @tally.costs)
+        and has_room_for(listener.policy.choice, @budgets.get(id), @cost_meter.costs)
         and any position in was.numbering.current.first_position..@history.end {
           was.knows_as(@history, position, report.highest)
         }
@@ -103,8 +103,8 @@ pub fn Relay.report(edit self, id: Id, report: Report) fails Refusal {
 
   totals = @totals(numbering, highest + 1, fewest_holes, report.received)
   edit listener = @listeners[id]
-  if not listener.meter.is_new(totals) { return }
-  var reception = listener.meter.read(totals, unsure: most_holes - fewest_holes)
+  if not listener.loss.is_new(totals) { return }
+  var reception = listener.loss.read(totals, unsure: most_holes - fewest_holes)
   span = listener.numbering.current
 
   // A report that lags may end before the last climb, and then it can't vouch for the new layer.
@@ -113,22 +113,22 @@ pub fn Relay.report(edit self, id: Id, report: Report) fails Refusal {
   }
 
   lag = @history.sound_from(unreported)
-  listener.meter.note_lag(lag, is_in_history: origin is :kept(_, _))
+  listener.loss.note_lag(lag, is_in_history: origin is :kept(_, _))
   pace: Pace = if @lag_limit is some(limit) {
     reading = Reading { highest, lag, sound: @history.sound_count(), bytes: @history.bytes }
-    listener.gauge.read(reading, limit, listener.meter.counts_from)
+    listener.lag.read(reading, limit, listener.loss.counts_from)
   } else {
     :on_time
   }
 
   budget = @budgets.get(id)
-  listener.policy.judge(span.top, reception, pace, highest_earnable(budget, @tally.costs))
+  listener.policy.judge(span.top, reception, pace, highest_earnable(budget, @cost_meter.costs))
 
   // Only a clean sample raises the choice, and one from before the last switch was set aside.
   prove Int(listener.policy.choice) <= Int((old @listeners)[id].policy.choice)
     or highest >= numbering.current.first_number
 
-  @plan.update(id, listener, highest_fitting(budget, @tally.costs))
+  @plan.update(id, listener, highest_fitting(budget, @cost_meter.costs))
 }
 
 fn Relay.totals(self, numbering: Numbering, through: Size, holes: Size, received: u32) -> Totals {
@@ -171,9 +171,9 @@ pub fn Relay.check_links(edit self) {
     }
 
     next = listener.numbering.next_number(@history)
-    if listener.meter.check_for_silence(next, last_holes: @history.holes_since_sound) {
+    if listener.loss.check_for_silence(next, last_holes: @history.holes_since_sound) {
       listener.policy.back_off(listener.numbering.current.top, keep: :sound)
-      @plan.update(id, listener, highest_fitting(@budgets.get(id), @tally.costs))
+      @plan.update(id, listener, highest_fitting(@budgets.get(id), @cost_meter.costs))
     }
   }
 }

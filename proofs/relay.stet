@@ -42,7 +42,7 @@ spec fn differ_only_in_meters<Id: Key + Copy + Owned>(
   (every id, _ in b { a.has(id) }) and every id, listener in a {
     b.get(id) is some(other)
       and identical(listener.numbering, other.numbering)
-      and identical(listener.gauge, other.gauge)
+      and identical(listener.lag, other.lag)
       and identical(listener.policy, other.policy)
       and identical(listener.resends, other.resends)
   }

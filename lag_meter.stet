@@ -12,9 +12,9 @@ const reports_to_settle = 10
 pub data Reading { highest: Size, lag: Size, sound: Size, bytes: [Size; 3] }
 
 // Reports in a row that were behind, all within the limit of the first one's lag.
-data Run { first_lag: Size, count: Size }
+data Run { starting_lag: Size, count: Size }
 
-pub type Gauge {
+pub type LagMeter {
   // So much of the lag is only distance.
   pub readonly least_lag: Size? = none,
   // The last report, if it was behind.
@@ -22,32 +22,33 @@ pub type Gauge {
   run: Run? = none,
 }
 
-pub fn Gauge.new() -> Gauge { Gauge {} }
+pub fn LagMeter.new() -> LagMeter { LagMeter {} }
 
-// Whether the least lag and the run are what a report with this lag makes of an earlier gauge's.
-pub spec fn Gauge.has_tracked_distance(self, before: Gauge, lag: Int, limit: Int) -> Bool {
+// Whether the least lag and the run are what a report with this lag makes of an earlier meter's.
+pub spec fn LagMeter.has_tracked_distance(self, before: LagMeter, lag: Int, limit: Int) -> Bool {
   opaque
   least = @least_lag else return false
   if before.least_lag is not some(earlier) or lag <= earlier + limit {
     least == min(before.least_lag else lag, lag) and @run is none
-  } else if before.run is some(run) and run.first_lag - limit <= lag <= run.first_lag + limit {
+  } else if before.run is some(run)
+      and run.starting_lag - limit <= lag <= run.starting_lag + limit {
     if run.count + 1 >= 10 {
       least == lag and @run is none
     } else {
-      @least_lag == before.least_lag and @has_run(run.first_lag, run.count + 1)
+      @least_lag == before.least_lag and @has_run(run.starting_lag, run.count + 1)
     }
   } else {
     @least_lag == before.least_lag and @has_run(lag, 1)
   }
 }
 
-spec fn Gauge.has_run(self, first_lag: Int, count: Int) -> Bool {
-  @run is some(run) and run.first_lag == first_lag and run.count == count
+spec fn LagMeter.has_run(self, starting_lag: Int, count: Int) -> Bool {
+  @run is some(run) and run.starting_lag == starting_lag and run.count == count
 }
 
 // Takes each report that shows a newer number. The numbers before `counts_from` were sent with a
 // layer that has since been dropped, so their delay isn't blamed on the layers that remain.
-pub fn Gauge.read(edit self, reading: Reading, limit: Size, counts_from: Size) -> Pace {
+pub fn LagMeter.read(edit self, reading: Reading, limit: Size, counts_from: Size) -> Pace {
   // One slow report is never held against a link, and nor is a lag that's steady or shrinking.
   claim if result is :falling_behind(_) { (old @behind) is some(last) and last.lag < reading.lag }
   claim @has_tracked_distance(old self, reading.lag, limit)
@@ -75,10 +76,10 @@ pub fn Gauge.read(edit self, reading: Reading, limit: Size, counts_from: Size) -
 
 // A pause in the source's sound lets a distant listener catch up, and lowers their least lag.
 // Without this, they'd be behind for good once the sound was back.
-fn Gauge.count_toward_distance(edit self, lag: Size, limit: Size) {
+fn LagMeter.count_toward_distance(edit self, lag: Size, limit: Size) {
   run = match @run {
-    some(last) if (lag - last.first_lag).abs() <= limit => Run { ..last, count: last.count + 1 }
-    else => Run { first_lag: lag, count: 1 }
+    some(last) if (lag - last.starting_lag).abs() <= limit => Run { ..last, count: last.count + 1 }
+    else => Run { starting_lag: lag, count: 1 }
   }
 
   if run.count < reports_to_settle {

@@ -19,7 +19,7 @@ const steady_lag_margin = 25
 // what the source had sent in each layer by then. So a slow report has the same as a prompt one.
 pub data Totals { through: Size, holes: Size, received: u32, position: Size, bytes: [Size; 3] }
 
-pub type Meter {
+pub type LossMeter {
   // Where the sample that's being gathered begins.
   baseline: Totals,
   // The `bytes` that the last sample's were counted from.
@@ -38,19 +38,19 @@ pub type Meter {
   has_kept_up: Bool = false,
 }
 
-pub fn Meter.new(start: Totals) -> Meter {
-  Meter { baseline: start, bytes_from: start.bytes, acknowledged: start.through }
+pub fn LossMeter.new(start: Totals) -> LossMeter {
+  LossMeter { baseline: start, bytes_from: start.bytes, acknowledged: start.through }
 }
 
 // Whether a report shows a newer number than any before it.
-pub fn Meter.is_new(self, totals: Totals) -> Bool { totals.through > @acknowledged }
+pub fn LossMeter.is_new(self, totals: Totals) -> Bool { totals.through > @acknowledged }
 
 // Returns the reception since the last sample, once there's enough of it to judge by.
 //
 // There may have been up to `unsure` more holes when the report was made, such as those whose
 // packets were still on their way. The sample takes only as many of them as it needs to explain
 // what's missing. If that hides the link's own loss, a later sample shows it.
-pub fn Meter.read(edit self, totals: Totals, unsure: Size = 0) -> Reception? {
+pub fn LossMeter.read(edit self, totals: Totals, unsure: Size = 0) -> Reception? {
   if not @is_new(totals) { return none }
   @acknowledged = totals.through
 
@@ -83,18 +83,18 @@ pub fn Meter.read(edit self, totals: Totals, unsure: Size = 0) -> Reception? {
 // `holes` counts those before `number` that are still unfilled. A sample that begins just there
 // would otherwise answer for the late packets that have gone out already, and for any loss that
 // they put off.
-pub fn Meter.disregard_before(edit self, number: Size, holes: Size) {
+pub fn LossMeter.disregard_before(edit self, number: Size, holes: Size) {
   @counts_from = number
   @baseline.holes = min(@baseline.holes, holes)
 }
 
 // Call this when a hole from before the listener joined is filled. They aren't sent that packet, so
 // it mustn't look as if they'd been sent one more.
-pub fn Meter.disregard_filled_hole(edit self) { @baseline.holes -= 1 }
+pub fn LossMeter.disregard_filled_hole(edit self) { @baseline.holes -= 1 }
 
 // Takes the lag of each report that shows a newer number. If its packet has left the history, the
 // true lag may be any amount more.
-pub fn Meter.note_lag(edit self, lag: Size, is_in_history: Bool) {
+pub fn LossMeter.note_lag(edit self, lag: Size, is_in_history: Bool) {
   first_lag = @first_lag else lag
   @first_lag = first_lag
   if is_in_history and lag - first_lag <= steady_lag_margin { @has_kept_up = true }
@@ -103,13 +103,13 @@ pub fn Meter.note_lag(edit self, lag: Size, is_in_history: Bool) {
 // Whether the listener has yet to report what they'd been sent by the last check, and hasn't kept
 // up at a distance either. If they've been sent nothing since, the source has paused, and there's
 // no load to relieve them of.
-pub spec fn Meter.is_silent(self, next_number: Int) -> Bool {
+pub spec fn LossMeter.is_silent(self, next_number: Int) -> Bool {
   @acknowledged <= @due and @checked < next_number and not @has_kept_up
 }
 
 // Only a later packet shows a listener what they've missed, and the stream may pause before there
 // is one. So they needn't report the last few numbers, or the holes that the stream may end with.
-pub fn Meter.check_for_silence(edit self, next_number: Size, last_holes: Size) -> Bool {
+pub fn LossMeter.check_for_silence(edit self, next_number: Size, last_holes: Size) -> Bool {
   claim result == (old self).is_silent(next_number)
 
   is_silent = @acknowledged <= @due and @checked < next_number and not @has_kept_up

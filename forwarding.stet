@@ -236,10 +236,10 @@ fn Relay.forward_late(edit self, packet: Packet, place: history.Place, send: fn(
     }
   } except [send]
 
-  claim identical(@history, old @history) and differ_only_in_meters(@listeners, before)
+  claim identical(@history, old @history) and differ_only_in_loss(@listeners, before)
 
   for id, edit listener in @listeners {
-    invariant differ_only_in_meters(@listeners, before)
+    invariant differ_only_in_loss(@listeners, before)
     invariant has_sent_only_owed(before, @history, at)
     invariant every each, other in before {
       times_sent(each) == Int(at >= other.ledger().joined and not _rest.has(each))

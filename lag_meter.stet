@@ -46,9 +46,9 @@ spec fn LagMeter.has_run(self, starting_lag: Int, count: Int) -> Bool {
   @run is some(run) and run.starting_lag == starting_lag and run.count == count
 }
 
-// Takes each report that shows a newer number. The numbers before `counts_from` were sent with a
+// Takes each report that shows a newer number. The numbers before `dropped_at` were sent with a
 // layer that has since been dropped, so their delay isn't blamed on the layers that remain.
-pub fn LagMeter.read(edit self, reading: Reading, limit: Size, counts_from: Size) -> Pace {
+pub fn LagMeter.read(edit self, reading: Reading, limit: Size, dropped_at: Size) -> Pace {
   // One slow report is never held against a link, and nor is a lag that's steady or shrinking.
   claim if result is :falling_behind(_) { (old @behind) is some(last) and last.lag < reading.lag }
   claim @has_tracked_distance(old self, reading.lag, limit)
@@ -63,7 +63,7 @@ pub fn LagMeter.read(edit self, reading: Reading, limit: Size, counts_from: Size
 
   @count_toward_distance(reading.lag, limit)
   before = replace(edit @behind, reading) else return :behind
-  if reading.lag <= before.lag or before.highest < counts_from { return :behind }
+  if reading.lag <= before.lag or before.highest < dropped_at { return :behind }
 
   var bytes = reading.bytes
   for layer, earlier in before.bytes { bytes[layer] -= earlier }

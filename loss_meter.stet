@@ -1,15 +1,11 @@
 // Turns one listener's reports into the loss on their own link.
 //
-// Reports give running totals, so the next one makes up for any that's lost, and a repeated or
-// overtaken one is easy to spot.
+// Reports give running totals, so the next one makes up for any that's lost.
 
 import ./policy { Reception }
 
 // With fewer packets than this, one unlucky loss would look like congestion.
 const smallest_sample = 20
-
-// A listener is keeping up if their lag is at most this much above that of their first report.
-const steady_lag_margin = 25
 
 // The totals at one report. `through` is the number after the highest that the listener had seen.
 // `holes` counts the packets before that which never reached the relay. They aren't the link's
@@ -24,38 +20,21 @@ pub type LossMeter {
   baseline: Totals,
   // The `bytes` that the last sample's were counted from.
   bytes_from: [Size; 3],
-  // `through`, in the newest report.
-  pub readonly acknowledged: Size,
-  // A sample that begins before this number isn't used.
-  pub readonly counts_from: Size = 0,
-  // The listener's next number at the last check for silence.
-  checked: Size = 0,
-  // They have to report this number, or a later one, by the next check.
-  due: Int = -1,
-  // The lag of their first report.
-  first_lag: Size? = none,
-  // Whether any report since the last check has had about that lag, or less.
-  has_kept_up: Bool = false,
 }
 
 pub fn LossMeter.new(start: Totals) -> LossMeter {
-  LossMeter { baseline: start, bytes_from: start.bytes, acknowledged: start.through }
+  LossMeter { baseline: start, bytes_from: start.bytes }
 }
 
-// Whether a report shows a newer number than any before it.
-pub fn LossMeter.is_new(self, totals: Totals) -> Bool { totals.through > @acknowledged }
-
-// Returns the reception since the last sample, once there's enough of it to judge by.
+// Takes each report that shows a newer number. Returns the reception since the last sample, once
+// there's enough of it to judge by. A sample that begins before `dropped_at` isn't used.
 //
 // There may have been up to `unsure` more holes when the report was made, such as those whose
 // packets were still on their way. The sample takes only as many of them as it needs to explain
 // what's missing. If that hides the link's own loss, a later sample shows it.
-pub fn LossMeter.read(edit self, totals: Totals, unsure: Size = 0) -> Reception? {
-  if not @is_new(totals) { return none }
-  @acknowledged = totals.through
-
+pub fn LossMeter.read(edit self, totals: Totals, unsure: Size, dropped_at: Size) -> Reception? {
   before = @baseline
-  if before.through < @counts_from {
+  if before.through < dropped_at {
     @baseline = totals
     return none
   }
@@ -78,43 +57,11 @@ pub fn LossMeter.read(edit self, totals: Totals, unsure: Size = 0) -> Reception?
   Reception { sent, lost, bytes }
 }
 
-// Call this when a layer is dropped, so that the loss it caused isn't blamed on those that remain.
-//
-// `holes` counts those before `number` that are still unfilled. A sample that begins just there
-// would otherwise answer for the late packets that have gone out already, and for any loss that
-// they put off.
-pub fn LossMeter.disregard_before(edit self, number: Size, holes: Size) {
-  @counts_from = number
-  @baseline.holes = min(@baseline.holes, holes)
-}
+// Call this when a layer is dropped, with the count of earlier holes that are still unfilled. A
+// sample that begins just there would otherwise answer for the late packets that have gone out
+// already, and for any loss that they put off.
+pub fn LossMeter.note_drop(edit self, holes: Size) { @baseline.holes = min(@baseline.holes, holes) }
 
 // Call this when a hole from before the listener joined is filled. They aren't sent that packet, so
 // it mustn't look as if they'd been sent one more.
 pub fn LossMeter.disregard_filled_hole(edit self) { @baseline.holes -= 1 }
-
-// Takes the lag of each report that shows a newer number. If its packet has left the history, the
-// true lag may be any amount more.
-pub fn LossMeter.note_lag(edit self, lag: Size, is_in_history: Bool) {
-  first_lag = @first_lag else lag
-  @first_lag = first_lag
-  if is_in_history and lag - first_lag <= steady_lag_margin { @has_kept_up = true }
-}
-
-// Whether the listener has yet to report what they'd been sent by the last check, and hasn't kept
-// up at a distance either. If they've been sent nothing since, the source has paused, and there's
-// no load to relieve them of.
-pub spec fn LossMeter.is_silent(self, next_number: Int) -> Bool {
-  @acknowledged <= @due and @checked < next_number and not @has_kept_up
-}
-
-// Only a later packet shows a listener what they've missed, and the stream may pause before there
-// is one. So they needn't report the last few numbers, or the holes that the stream may end with.
-pub fn LossMeter.check_for_silence(edit self, next_number: Size, last_holes: Size) -> Bool {
-  claim result == (old self).is_silent(next_number)
-
-  is_silent = @acknowledged <= @due and @checked < next_number and not @has_kept_up
-  @has_kept_up = false
-  @checked = next_number
-  @due = next_number - last_holes - smallest_sample
-  is_silent
-}

@@ -126,7 +126,8 @@ fn Relay.make_switches(edit self, place: history.Place) {
     listener.numbering.switch(@history, place, top)
     span = listener.numbering.current
     if not top.includes(before) {
-      listener.loss.disregard_before(span.first_number, holes)
+      listener.dropped_at = span.first_number
+      listener.loss.note_drop(holes)
       listener.policy.end_runs()
     }
 

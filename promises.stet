@@ -121,7 +121,7 @@ spec fn Listener.is_falling_behind(self, lag: Int, limit: Size?) -> Bool {
   @is_behind(lag, limit)
     and @lag.behind is some(first)
     and first.lag < lag
-    and first.highest >= @loss.counts_from
+    and first.highest >= @dropped_at
 }
 
 // Whether a listener is as a report of this position should leave them, as far as its lag goes.
@@ -133,7 +133,7 @@ spec fn Listener.has_judged_lag(
   limit: Size?,
 ) -> Bool {
   number = before.ledger().number_at(history.stream, position)
-  if number < before.loss.acknowledged { return identical(self, before) }
+  if number < before.acknowledged { return identical(self, before) }
 
   lag = history.kept_sound(position + 1)
   choice = Int(@policy.choice)
@@ -192,7 +192,7 @@ spec fn Listener.has_switched(self, before: Listener, position: Int, top: Layer)
 spec fn Listener.is_checked(self, before: Listener, history: History) -> Bool {
   identical(@lag, before.lag)
     and identical(@resends, before.resends)
-    and if before.loss.is_silent(before.next_number(history)) {
+    and if before.silence.is_silent(before.acknowledged, before.next_number(history)) {
       @policy.choice == :sound and @policy.has_backed_off(before.policy, before.ledger().top)
     } else {
       identical(@policy, before.policy)

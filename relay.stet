@@ -20,6 +20,7 @@ import ./numbering { Numbering, current_span_is_last, fits_later, span_at_is_rig
 import ./packets { delivery_of }
 import ./policy { Pace, Policy }
 import ./sequence { unwrap }
+import ./silence { SilenceWatch }
 import ./strays { Strays }
 
 pub type Layer = layers.Layer
@@ -143,9 +144,9 @@ pub fn Relay.join(edit self, id: Id, first_sequence: u16 = 0) fails Refusal {
   if @listeners.has(id) { fail :already_joined }
   numbering = Numbering(@history, first_sequence)
   holes = @history.holes_before(@history.end)
-  meter = LossMeter(@totals(numbering, first_sequence, holes, received: 0))
+  loss = LossMeter(@totals(numbering, first_sequence, holes, received: 0))
   @routes[Int(Layer.sound)][id] = u16.wrap(numbering.current.offset)
-  @listeners[id] = Listener { numbering, loss: meter }
+  @listeners[id] = Listener { numbering, acknowledged: first_sequence, loss }
 }
 
 // Forgets a listener. Returns false if there was no such listener.

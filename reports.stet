@@ -103,8 +103,9 @@ pub fn Relay.report(edit self, id: Id, report: Report) fails Refusal {
 
   totals = @totals(numbering, highest + 1, fewest_holes, report.received)
   edit listener = @listeners[id]
-  if not listener.loss.is_new(totals) { return }
-  var reception = listener.loss.read(totals, unsure: most_holes - fewest_holes)
+  if highest < listener.acknowledged { return }
+  listener.acknowledged = highest + 1
+  var reception = listener.loss.read(totals, most_holes - fewest_holes, listener.dropped_at)
   span = listener.numbering.current
 
   // A report that lags may end before the last climb, and then it can't vouch for the new layer.
@@ -113,10 +114,10 @@ pub fn Relay.report(edit self, id: Id, report: Report) fails Refusal {
   }
 
   lag = @history.sound_from(unreported)
-  listener.loss.note_lag(lag, is_in_history: origin is :kept(_, _))
+  listener.silence.note_report(lag, is_in_history: origin is :kept(_, _))
   pace: Pace = if @lag_limit is some(limit) {
     reading = Reading { highest, lag, sound: @history.sound_count(), bytes: @history.bytes }
-    listener.lag.read(reading, limit, listener.loss.counts_from)
+    listener.lag.read(reading, limit, listener.dropped_at)
   } else {
     :on_time
   }
@@ -171,7 +172,7 @@ pub fn Relay.check_links(edit self) {
     }
 
     next = listener.numbering.next_number(@history)
-    if listener.loss.check_for_silence(next, last_holes: @history.holes_since_sound) {
+    if listener.silence.check(listener.acknowledged, next, @history.holes_since_sound) {
       listener.policy.back_off(listener.numbering.current.top, keep: :sound)
       @plan.update(id, listener, highest_fitting(@budgets.get(id), @cost_meter.costs))
     }

@@ -35,16 +35,12 @@ proof fn one_position(
   prove ledger.number_at(stream, position) == number
 }
 
-spec fn differ_only_in_meters<Id: Key + Copy + Owned>(
+spec fn differ_only_in_loss<Id: Key + Copy + Owned>(
   a: Map<Id, Listener>,
   b: Map<Id, Listener>,
 ) -> Bool {
   (every id, _ in b { a.has(id) }) and every id, listener in a {
-    b.get(id) is some(other)
-      and identical(listener.numbering, other.numbering)
-      and identical(listener.lag, other.lag)
-      and identical(listener.policy, other.policy)
-      and identical(listener.resends, other.resends)
+    b.get(id) is some(other) and identical(listener, Listener { ..other, loss: listener.loss })
   }
 }
 

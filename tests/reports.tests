@@ -44,6 +44,20 @@ test "a first sample counts every packet since joining, up to and including the 
   expect link.hand_in(link.report) == step
 }
 
+test "a repeated or overtaken report is ignored" {
+  var link = Link()
+  link.relay.join(0)
+  link.stream(50)
+  overtaken = Report { ..link.report, received: 10 }
+  link.stream(50)
+  first = link.report
+
+  // It takes two clean reports in a row to climb. These neither add to the run nor end it.
+  expect [first, first, overtaken].map(report => link.hand_in(report)) == [0, 0, 0]
+  link.stream(50)
+  expect link.hand_in(link.report) == 1
+}
+
 test "clean reports earn only one layer until the phone has been sent it" {
   var link = Link()
   link.relay.join(0)

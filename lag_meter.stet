@@ -2,7 +2,7 @@
 //
 // The relay has no clock, so time is measured in packets of sound, which every listener is sent.
 
-import ./policy { Pace, Reception }
+import ./policy { Backlog, Pace }
 
 // A lag that has held for this many reports is taken for distance.
 const reports_to_settle = 10
@@ -67,9 +67,9 @@ pub fn LagMeter.read(edit self, reading: Reading, limit: Size, dropped_at: Size)
 
   var bytes = reading.bytes
   for layer, earlier in before.bytes { bytes[layer] -= earlier }
-  :falling_behind(Reception {
-    sent: reading.sound - before.sound,
-    lost: reading.lag - before.lag,
+  :falling_behind(Backlog {
+    sound: reading.sound - before.sound,
+    growth: reading.lag - before.lag,
     bytes,
   })
 }

@@ -24,9 +24,13 @@ type Wait = Int where shortest_wait <= it <= longest_wait
 // lost, and how many bytes the source sent in each layer over that stretch of the stream.
 pub data Reception { sent: Size, lost: Size, bytes: [Size; 3] } where lost <= sent
 
+// What happened between the arrivals of two reports that were behind: how many packets of sound
+// reached the relay, by how many the lag grew, and how many bytes came in each layer.
+pub data Backlog { sound: Size, growth: Size, bytes: [Size; 3] } where growth <= sound
+
 // What a report's lag shows. A link is falling behind if it was behind at the last report too, and
-// its lag has grown. Its reception is then of the sound alone, with that growth counted as lost.
-pub type Pace = on_time | behind | falling_behind(Reception)
+// its lag has grown.
+pub type Pace = on_time | behind | falling_behind(Backlog)
 
 pub type Policy {
   pub readonly choice: Layer = :sound,
@@ -111,7 +115,7 @@ pub fn Policy.judge(
   match pace {
     :on_time => {}
     :behind => @hold_at(top)
-    :falling_behind(sound) => @back_off(top, keep: sound.layer_to_keep(top))
+    :falling_behind(backlog) => @back_off(top, keep: backlog.layer_to_keep(top))
   }
 }
 
@@ -173,11 +177,20 @@ pub fn Reception.is_clean(self) -> Bool { not @loses_over(clean_loss_percent) }
 
 fn Reception.loses_over(self, percent: u8) -> Bool { i128(@lost) * 100 > i128(@sent) * percent }
 
+fn Reception.layer_to_keep(self, top: Layer) -> Layer {
+  layer_carried(top, got_through: @sent - @lost, offered: @sent, bytes: @bytes)
+}
+
+// The sound that was added to the link's queue didn't get through.
+fn Backlog.layer_to_keep(self, top: Layer) -> Layer {
+  layer_carried(top, got_through: @sound - @growth, offered: @sound, bytes: @bytes)
+}
+
 // What an overloaded link drops to. If the share that got through is too small even for the basic
 // picture, it goes straight to sound, which would otherwise suffer for another round of reports.
-fn Reception.layer_to_keep(self, top: Layer) -> Layer {
-  with_picture = i128(@bytes[0]) + @bytes[1]
-  with_detail = with_picture + @bytes[2]
-  fits = with_picture * @sent <= with_detail * (@sent - @lost)
+fn layer_carried(top: Layer, got_through: Size, offered: Size, bytes: [Size; 3]) -> Layer {
+  with_picture = i128(bytes[0]) + bytes[1]
+  with_detail = with_picture + bytes[2]
+  fits = with_picture * offered <= with_detail * got_through
   if top == :detail and fits { :picture } else { :sound }
 }

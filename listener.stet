@@ -14,3 +14,13 @@ type Listener {
   policy: Policy = Policy(),
   resends: Resends = Resends(),
 }
+
+fn Listener.new(history: History, first_number: Size) -> Listener {
+  numbering = Numbering(history, first_number)
+  holes = history.holes_before(history.end)
+  loss = LossMeter(totals_at(first_number, holes, 0, numbering, history))
+  Listener { numbering, acknowledged: first_number, loss }
+}
+
+// The highest layer that they're being sent.
+fn Listener.top(self) -> Layer { @numbering.current.top }

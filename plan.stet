@@ -29,11 +29,7 @@ spec fn change_to(due: Layer, present: Layer) -> Layer? {
 // changed.
 fn Plan.update(edit self, id: Id, listener: Listener, fitting: Layer) {
   top = lower_of(listener.policy.choice, fitting)
-  if top == listener.numbering.current.top {
-    @switches.swap_remove(id)
-  } else {
-    @switches[id] = top
-  }
+  if top == listener.top() { @switches.swap_remove(id) } else { @switches[id] = top }
 
   if top == listener.policy.choice { @cuts.swap_remove(id) } else { @cuts[id] = top }
 }
@@ -122,7 +118,7 @@ fn Relay.make_switches(edit self, place: history.Place) {
     }
 
     edit listener = @listeners[id]
-    before = listener.numbering.current.top
+    before = listener.top()
     listener.numbering.switch(@history, place, top)
     span = listener.numbering.current
     if not top.includes(before) {

@@ -18,7 +18,7 @@ import ./ledger { Ledger, holes_have_numbers, no_gaps, numbers_rise, numbers_sta
 import ./loss_meter { LossMeter, Totals }
 import ./numbering { Numbering, current_span_is_last, fits_later, span_at_is_right }
 import ./packets { delivery_of }
-import ./policy { Pace, Policy }
+import ./policy { Pace, Policy, Reception }
 import ./sequence { unwrap }
 import ./silence { SilenceWatch }
 import ./strays { Strays }
@@ -142,11 +142,9 @@ pub fn Relay.join(edit self, id: Id, first_sequence: u16 = 0) fails Refusal {
   }
 
   if @listeners.has(id) { fail :already_joined }
-  numbering = Numbering(@history, first_sequence)
-  holes = @history.holes_before(@history.end)
-  loss = LossMeter(@totals(numbering, first_sequence, holes, received: 0))
-  @routes[Int(Layer.sound)][id] = u16.wrap(numbering.current.offset)
-  @listeners[id] = Listener { numbering, acknowledged: first_sequence, loss }
+  listener = Listener(@history, first_sequence)
+  @routes[Int(Layer.sound)][id] = u16.wrap(listener.numbering.current.offset)
+  @listeners[id] = listener
 }
 
 // Forgets a listener. Returns false if there was no such listener.
@@ -155,7 +153,7 @@ pub fn Relay.leave(edit self, id: Id) -> ignorable Bool {
   claim @changes_only(id, old self)
 
   listener = @listeners.swap_remove(id) else return false
-  @routes[Int(listener.numbering.current.top)].swap_remove(id)
+  @routes[Int(listener.top())].swap_remove(id)
   @budgets.swap_remove(id)
   @plan.switches.swap_remove(id)
   @plan.cuts.swap_remove(id)
@@ -217,7 +215,7 @@ pub fn Relay.move(edit self, id: Id, layer: Layer) fails Refusal {
 pub fn Relay.top_layer(self, id: Id) -> Layer? {
   claim result == @listeners.get(id)?.ledger().top
 
-  @listeners.get(id)?.numbering.current.top
+  @listeners.get(id)?.top()
 }
 
 // What a layer and those beneath it take, in bytes a second. That's the greater of two averages:

@@ -86,7 +86,7 @@ fn Listener.answer(
           delivery = delivery_of(packet, top, sequence)
           if delivery is :filler(_) or packet.layer == :sound {
             :resend(original, delivery)
-          } else if not @numbering.current.top.includes(packet.layer) {
+          } else if not @top().includes(packet.layer) {
             :given_up(original, delivery)
           } else if @can_spare(cost_meter.size_of(delivery), cost_meter, budget) {
             :resend(original, delivery)
@@ -107,7 +107,7 @@ fn Listener.answer(
 fn Listener.can_spare(self, size: Size, cost_meter: CostMeter, budget: Size?) -> Bool {
   bytes = budget else return true
   costs = cost_meter.costs else return false
-  size <= bytes - costs[Int(@numbering.current.top)] - @resends.size_in(cost_meter.seconds)
+  size <= bytes - costs[Int(@top())] - @resends.size_in(cost_meter.seconds)
 }
 
 // The source's numbers for the packets that haven't arrived and could still be used, oldest first,

@@ -53,90 +53,94 @@ pub fn Relay.report(edit self, id: Id, report: Report) fails Refusal {
     }
   }
 
-  numbering = @listeners.get(id)?.numbering else fail :not_joined
-  next = numbering.next_number(@history)
-  highest = unwrap(report.highest, near: next)
+  edit listener = @listeners.get(id) else fail :not_joined
+  named = listener.find_named(report.highest, @history) else fail :impossible_report
+  if named.number < listener.acknowledged { return }
 
-  // The reported number has a position, which is before the last switch only if the number is.
-  proof no_gaps(numbering.ledger, @history.stream, @history.end, highest)
-  prove every position in 0..numbering.current.first_position {
-    not numbering.ledger.has_number(@history.stream, position)
-      or numbering.ledger.number_at(@history.stream, position) < numbering.current.first_number
-  } by {
-    current_span_is_last(numbering, @history, position)
-  }
-
-  prove every position in 0..@history.end {
-    if @listeners[id].knows_as(@history, position, report.highest) {
-      @listeners[id].is_only_position_of(@history, position, highest)
-    }
-  } by {
-    one_position(@listeners[id], @history, report.highest, highest, position)
-  }
-
-  // A hole that was filled after the reported packet went out may or may not be in the report.
-  origin = numbering.origin(@history, highest)
-  (unreported, fewest_holes, most_holes) = match origin {
-    :kept(position, _) =>
-      (position + 1, @history.holes_before(position), @history.holes_then(position))
-    :expired => {
-      // Each number from the reported one on could have been a hole.
-      fewest = @history.holes_before(@history.start()) - (next - highest)
-      (@history.start(), max(fewest, 0), @history.most_holes_then)
-    }
-    :never_sent => fail :impossible_report
-  }
-
-  prove every position in 0..@history.end {
-    if @listeners[id].knows_as(@history, position, report.highest) {
-      numbering.ledger.number_at(@history.stream, position) == highest
-        and @history.kept_sound(position + 1) == @history.kept_sound(unreported)
-    }
-  }
-
-  // So a number from the last switch on has a position from then on, as a climb needs.
-  prove if highest >= numbering.current.first_number {
-    any position in numbering.current.first_position..@history.end {
-      @listeners[id].knows_as(@history, position, report.highest)
-    }
-  }
-
-  totals = @totals(numbering, highest + 1, fewest_holes, report.received)
-  edit listener = @listeners[id]
-  if highest < listener.acknowledged { return }
-  listener.acknowledged = highest + 1
-  var reception = listener.loss.read(totals, most_holes - fewest_holes, listener.dropped_at)
-  span = listener.numbering.current
-
-  // A report that lags may end before the last climb, and then it can't vouch for the new layer.
-  if highest < span.first_number and reception is some(sample) and sample.is_clean() {
-    reception = none
-  }
-
-  lag = @history.sound_from(unreported)
-  listener.silence.note_report(lag, is_in_history: origin is :kept(_, _))
-  pace: Pace = if @lag_limit is some(limit) {
-    reading = Reading { highest, lag, sound: @history.sound_count(), bytes: @history.bytes }
-    listener.lag.read(reading, limit, listener.dropped_at)
-  } else {
-    :on_time
-  }
+  listener.acknowledged = named.number + 1
+  listener.silence.note_report(named.lag, is_in_history: named.position is not none)
+  reception = listener.measure_loss(named, report.received, @history)
+  pace = listener.measure_pace(named, @lag_limit, @history)
 
   budget = @budgets.get(id)
-  listener.policy.judge(span.top, reception, pace, highest_earnable(budget, @cost_meter.costs))
-
-  // Only a clean sample raises the choice, and one from before the last switch was set aside.
-  prove Int(listener.policy.choice) <= Int((old @listeners)[id].policy.choice)
-    or highest >= numbering.current.first_number
-
-  @plan.update(id, listener, highest_fitting(budget, @cost_meter.costs))
+  costs = @cost_meter.costs
+  listener.policy.judge(listener.top(), reception, pace, highest_earnable(budget, costs))
+  @plan.update(id, listener, highest_fitting(budget, costs))
 }
 
-fn Relay.totals(self, numbering: Numbering, through: Size, holes: Size, received: u32) -> Totals {
-  proved require numbering.fits(@history)
+// The packet that a report names: the listener's number for it in full, its position unless it has
+// left the history, and how many packets of sound in the history come after it.
+data Named { number: Size, position: Size?, lag: Size }
 
-  position = numbering.nearest_position(@history, through)
-  Totals { through, holes, received, position, bytes: @history.bytes_until(position) }
+// Returns none if the listener hasn't been given that number.
+fn Listener.find_named(self, sequence: u16, history: History) -> Named? {
+  proved require @numbering.fits(history)
+  claim (result is not none)
+    == any position in 0..history.end { @knows_as(history, position, sequence) }
+  claim if result is some(named) { @is_named(named, history, sequence) }
+
+  number = unwrap(sequence, near: @numbering.next_number(history))
+  proof places_number(self, history, sequence, number)
+  match @numbering.origin(history, number) {
+    :kept(position, _) => Named { number, position, lag: history.sound_from(position + 1) }
+    :expired => Named { number, position: none, lag: history.sound_from(history.start()) }
+    :never_sent => none
+  }
+}
+
+// Returns none if the report's loss isn't to be judged.
+fn Listener.measure_loss(edit self, named: Named, received: u32, history: History) -> Reception? {
+  proved require @numbering.fits(history)
+  claim identical(self, Listener { ..old self, loss: @loss })
+  claim if result is some(sample) and sample.lost * 50 <= sample.sent {
+    named.number >= @numbering.current.first_number
+  }
+
+  (fewest_holes, most_holes) = @bound_holes(named, history)
+  totals = totals_at(named.number + 1, fewest_holes, received, @numbering, history)
+  sample = try @loss.read(totals, unsure: most_holes - fewest_holes, dropped_at: @dropped_at)
+
+  // A report that lags may end before the last climb, and then it can't vouch for the new layer.
+  if named.number < @numbering.current.first_number and sample.is_clean() { none } else { sample }
+}
+
+// The fewest and the most holes that there may have been before a packet when it was reported. One
+// that was filled after that packet went out may or may not be in the report.
+fn Listener.bound_holes(self, named: Named, history: History) -> (Size, Size) {
+  proved require @numbering.fits(history)
+
+  if named.position is some(position) {
+    return (history.holes_before(position), history.holes_then(position))
+  }
+
+  // Each number from the reported one on could have been a hole.
+  numbers_since = @numbering.next_number(history) - named.number
+  (max(history.holes_before(history.start()) - numbers_since, 0), history.most_holes_then)
+}
+
+fn totals_at(
+  through: Size,
+  holes: Size,
+  received: u32,
+  numbering: Numbering,
+  history: History,
+) -> Totals {
+  proved require numbering.fits(history)
+
+  position = numbering.nearest_position(history, through)
+  Totals { through, holes, received, position, bytes: history.bytes_until(position) }
+}
+
+fn Listener.measure_pace(edit self, named: Named, lag_limit: Size?, history: History) -> Pace {
+  limit = lag_limit else return :on_time
+  reading = Reading {
+    highest: named.number,
+    lag: named.lag,
+    sound: history.sound_count(),
+    bytes: history.bytes,
+  }
+
+  @lag.read(reading, limit, @dropped_at)
 }
 
 // Call this every five seconds or so. It deals with two faults that only show as time passes.
@@ -173,7 +177,7 @@ pub fn Relay.check_links(edit self) {
 
     next = listener.numbering.next_number(@history)
     if listener.silence.check(listener.acknowledged, next, @history.holes_since_sound) {
-      listener.policy.back_off(listener.numbering.current.top, keep: :sound)
+      listener.policy.back_off(listener.top(), keep: :sound)
       @plan.update(id, listener, highest_fitting(@budgets.get(id), @cost_meter.costs))
     }
   }

@@ -35,6 +35,62 @@ proof fn one_position(
   prove ledger.number_at(stream, position) == number
 }
 
+// A number that has been given out has just one position, which is before the listener's last
+// switch only if the number is.
+proof fn places_number(listener: Listener, history: History, sequence: u16, number: Int) {
+  spec ledger = listener.ledger()
+  spec span = listener.numbering.current
+
+  require listener.numbering.fits(history), u16.wrap(number) == sequence
+  require -32_768 <= number - listener.next_number(history) < 32_768
+
+  claim every position in 0..history.end {
+    if listener.knows_as(history, position, sequence) {
+      listener.is_only_position_of(history, position, number)
+    }
+  }
+
+  claim if ledger.first_number <= number < listener.next_number(history) {
+    any position in 0..history.end { listener.knows_as(history, position, sequence) }
+  }
+
+  claim if span.first_number <= number < listener.next_number(history) {
+    any position in span.first_position..history.end {
+      listener.knows_as(history, position, sequence)
+    }
+  }
+
+  no_gaps(ledger, history.stream, history.end, number)
+  prove every position in 0..span.first_position {
+    not ledger.has_number(history.stream, position)
+      or ledger.number_at(history.stream, position) < span.first_number
+  } by {
+    current_span_is_last(listener.numbering, history, position)
+  }
+
+  prove every position in 0..history.end {
+    if listener.knows_as(history, position, sequence) {
+      listener.is_only_position_of(history, position, number)
+    }
+  } by {
+    one_position(listener, history, sequence, number, position)
+  }
+}
+
+// Whether this has the number and the lag of the packet that a listener knows by this sequence.
+spec fn Listener.is_named(self, named: Named, history: History, sequence: u16) -> Bool {
+  span = @numbering.current
+  (every position in 0..history.end {
+    if @knows_as(history, position, sequence) {
+      named.number == @ledger().number_at(history.stream, position)
+        and named.lag == history.kept_sound(position + 1)
+    }
+  })
+    and if named.number >= span.first_number {
+      any position in span.first_position..history.end { @knows_as(history, position, sequence) }
+    }
+}
+
 spec fn differ_only_in_loss<Id: Key + Copy + Owned>(
   a: Map<Id, Listener>,
   b: Map<Id, Listener>,

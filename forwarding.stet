@@ -67,21 +67,10 @@ pub fn Relay.push(edit self, packet: Packet, send: fn(Id, Delivery)) -> ignorabl
     due = was.due((old @budgets).get(id), (old @cost_meter).costs)
     @listeners.get(id) is some(listener)
       and if result is :newest and packet.is_safe_point {
-        listener.has_switched(was, at, due)
-          and if Int(due) < Int(was.ledger().top) {
-            listener.policy.starts_afresh(was.policy, due)
-          } else {
-            listener.has_choice_cut(was, due)
-          }
+        listener.has_passed_safe_point(was, at, due)
       } else {
         identical(listener.numbering, was.numbering) and identical(listener.policy, was.policy)
       }
-  }
-
-  // No report from before a drop counts toward the next one.
-  claim every id, listener in @listeners {
-    (old @listeners).get(id) is some(was)
-      and (Int(listener.ledger().top) >= Int(was.ledger().top) or listener.policy.has_no_run())
   }
 
   // A safe point leaves nobody with picture or detail that costs more than their budget.
@@ -139,10 +128,7 @@ pub fn Relay.push(edit self, packet: Packet, send: fn(Id, Delivery)) -> ignorabl
   match stored {
     :newest(position) => {
       place = @history.place(position)
-      if packet.is_safe_point {
-        @make_cuts()
-        @make_switches(place)
-      }
+      if packet.is_safe_point { @pass_safe_point(place) }
 
       prove every id, listener in @listeners {
         (old @listeners).get(id) is some(was) and listener.follows_on_from(was, before, @history)

@@ -1,37 +1,46 @@
 // What the next safe point will do to each listener, and the doing of it.
+//
+// A listener is due the highest layer that fits their budget, up to their choice. A safe point
+// makes that both their top layer and their choice. The plan lists those for whom that's a change,
+// so that a safe point needn't visit anyone else.
 
 part of relay
 
-// What the next safe point will do.
+// Nobody is in both of these.
 type Plan<Id: Key + Copy + Owned> {
   // The listeners who will switch, and the top layer that each will get.
   switches: Map<Id, Layer> = Map(),
-  // The listeners whose choice doesn't fit their budget, and the layer that it will be cut to. One
-  // who was only waiting to climb is here without a switch.
-  cuts: Map<Id, Layer> = Map(),
+  // Those who were waiting to climb, but whose budget keeps them where they are.
+  withdrawals: Set<Id> = Set(),
 }
 
 spec fn Plan.names_only(self, listeners: Map<Id, Listener>) -> Bool {
-  (every id, _ in @switches { listeners.has(id) }) and every id, _ in @cuts { listeners.has(id) }
+  (every id, _ in @switches { listeners.has(id) })
+    and every id in @withdrawals { listeners.has(id) }
 }
 
 // Whether the plan will give a listener the layer that's due, both as their top and their choice.
 spec fn Plan.is_right_for(self, id: Id, listener: Listener, due: Layer) -> Bool {
-  @switches.get(id) == change_to(due, listener.numbering.current.top)
-    and @cuts.get(id) == change_to(due, listener.policy.choice)
+  if due == listener.numbering.current.top {
+    not @switches.has(id) and @withdrawals.has(id) == (due != listener.policy.choice)
+  } else {
+    @switches.get(id) == due and not @withdrawals.has(id)
+  }
 }
 
-spec fn change_to(due: Layer, present: Layer) -> Layer? {
-  if due == present { none } else { due }
+// Call this when a listener's choice, their budget or the costs may have changed.
+fn Plan.update(edit self, id: Id, listener: Listener, budget: Size?, costs: Costs?) {
+  due = lower_of(listener.policy.choice, highest_fitting(budget, costs))
+  is_switch = due != listener.top()
+  if is_switch { @switches[id] = due } else { @switches.swap_remove(id) }
+
+  is_withdrawal = not is_switch and due != listener.policy.choice
+  if is_withdrawal { @withdrawals.add(id) } else { @withdrawals.swap_remove(id) }
 }
 
-// Call this when a listener's choice, or the highest layer that fits their budget, may have
-// changed.
-fn Plan.update(edit self, id: Id, listener: Listener, fitting: Layer) {
-  top = lower_of(listener.policy.choice, fitting)
-  if top == listener.top() { @switches.swap_remove(id) } else { @switches[id] = top }
-
-  if top == listener.policy.choice { @cuts.swap_remove(id) } else { @cuts[id] = top }
+fn Plan.forget(edit self, id: Id) {
+  @switches.swap_remove(id)
+  @withdrawals.swap_remove(id)
 }
 
 // Call this after a packet has been forwarded, since a safe point goes by the costs from before it.
@@ -49,86 +58,90 @@ fn Relay.add_to_costs(edit self, packet: Packet) {
       @plan.is_right_for(other, listener, listener.due(@budgets.get(other), planned_by))
     }
 
-    fitting = highest_fitting(budget, after)
-    if fitting != highest_fitting(budget, before) { @plan.update(id, @listeners[id], fitting) }
+    if highest_fitting(budget, after) != highest_fitting(budget, before) {
+      @plan.update(id, @listeners[id], budget, after)
+    }
   }
 }
 
-fn Relay.make_cuts(edit self) {
-  claim identical(self, Relay { ..old self, listeners: @listeners, plan: @plan })
-  claim have_same_ids(@listeners, old @listeners) and @plan.cuts.is_empty()
+// Carries out the plan, just before the packet at this place is forwarded. The two steps are for
+// different listeners, so their order doesn't matter.
+fn Relay.pass_safe_point(edit self, place: history.Place) {
+  proved require @can_switch_at(place)
+  claim identical(self, Relay { ..old self, listeners: @listeners, routes: @routes, plan: @plan })
+  claim have_same_ids(@listeners, old @listeners)
   claim every id, listener in @listeners {
     was = (old @listeners)[id]
-    identical(listener, Listener { ..was, policy: listener.policy })
-      and listener.has_choice_cut(was, was.due(@budgets.get(id), @cost_meter.costs))
+    listener.has_passed_safe_point(
+      was,
+      place.position,
+      was.due(@budgets.get(id), @cost_meter.costs),
+    )
   }
 
-  for id, top in @plan.cuts {
+  @withdraw_climbs()
+  @make_switches(place)
+}
+
+// Sets the choice of everyone whose climb doesn't fit back to the layer that they have.
+fn Relay.withdraw_climbs(edit self) {
+  claim identical(self, Relay { ..old self, listeners: @listeners, plan: @plan })
+  claim have_same_ids(@listeners, old @listeners)
+  claim every id, listener in @listeners {
+    was = (old @listeners)[id]
+    if (old @plan).withdrawals.has(id) {
+      listener.has_withdrawn(was)
+    } else {
+      identical(listener, was)
+    }
+  }
+
+  for id in @plan.withdrawals {
     invariant have_same_ids(@listeners, old @listeners)
     invariant every other, each in @listeners {
       was = (old @listeners)[other]
-      if _rest.has(other) {
-        identical(each, was)
-      } else {
-        identical(each, Listener { ..was, policy: each.policy })
-          and each.has_choice_cut(was, was.due(@budgets.get(other), @cost_meter.costs))
-      }
+      is_done = @plan.withdrawals.has(other) and not _rest.has(other)
+      if is_done { each.has_withdrawn(was) } else { identical(each, was) }
     }
 
-    @listeners[id].policy.cut_to(top)
+    edit listener = @listeners[id]
+    listener.policy.move_to(listener.top())
   }
 
-  @plan.cuts.clear()
+  @plan.withdrawals.clear()
 }
 
+// Gives everyone who's waiting to switch their new layer, and moves them to its route.
 fn Relay.make_switches(edit self, place: history.Place) {
-  proved require place.is_in(@history) and @plan.cuts.is_empty()
-  proved require every _, listener in @listeners {
-    listener.numbering.current.first_position <= place.position
-  }
-
-  claim identical(@history, old @history) and have_same_ids(@listeners, old @listeners)
+  proved require @can_switch_at(place)
+  claim identical(self, Relay { ..old self, listeners: @listeners, routes: @routes, plan: @plan })
+  claim have_same_ids(@listeners, old @listeners)
   claim every id, listener in @listeners {
     was = (old @listeners)[id]
-    listener.has_switched(was, place.position, was.policy.choice)
-      and listener.has_ended_runs_at_drop(was)
+    match (old @plan).switches.get(id) {
+      some(due) => listener.has_passed_safe_point(was, place.position, due)
+      none => identical(listener, was)
+    }
   }
 
-  holes = @history.holes_before(place.position)
   for id, top in @plan.switches {
     invariant have_same_ids(@listeners, old @listeners)
     invariant every other, each in @listeners {
       was = (old @listeners)[other]
-      if _rest.has(other) {
-        identical(each, was)
+      if @plan.switches.get(other) is some(due) and not _rest.has(other) {
+        each.has_passed_safe_point(was, place.position, due)
       } else {
-        each.has_switched(was, place.position, was.policy.choice)
-          and each.has_ended_runs_at_drop(was)
+        identical(each, was)
       }
     }
 
-    invariant every _, each in @listeners {
-      each.numbering.fits(@history) and each.numbering.current.first_position <= place.position
-    }
-
+    invariant every _, each in @listeners { each.numbering.fits(@history) }
     invariant are_routes_of(@routes, @listeners)
-    invariant every other, _ in @plan.switches { @listeners.has(other) }
-    invariant every other, each in @listeners {
-      change_to(each.policy.choice, each.numbering.current.top) == _rest.get(other)
-    }
 
     edit listener = @listeners[id]
-    before = listener.top()
-    listener.numbering.switch(@history, place, top)
-    span = listener.numbering.current
-    if not top.includes(before) {
-      listener.dropped_at = span.first_number
-      listener.loss.note_drop(holes)
-      listener.policy.end_runs()
-    }
-
-    @routes[Int(before)].swap_remove(id)
-    @routes[Int(top)][id] = u16.wrap(span.offset)
+    @routes[Int(listener.top())].swap_remove(id)
+    listener.switch_to(top, @history, place)
+    @routes[Int(top)][id] = u16.wrap(listener.numbering.current.offset)
   }
 
   @plan.switches.clear()

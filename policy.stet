@@ -53,12 +53,10 @@ pub spec fn Policy.has_backed_off(self, before: Policy, top: Layer) -> Bool {
   }
 }
 
-// Whether no reports in a row, clean or lossy, have been counted.
-pub spec fn Policy.has_no_run(self) -> Bool { @clean == 0 and @strained == 0 }
-
-// Whether this is an earlier policy with this choice, no run of reports, and the same waits.
+// Whether this is an earlier policy with this choice and the same waits, and with no run of
+// reports, clean or lossy.
 pub spec fn Policy.starts_afresh(self, before: Policy, choice: Layer) -> Bool {
-  @choice == choice and @has_no_run() and @waits == before.waits
+  @choice == choice and @clean == 0 and @strained == 0 and @waits == before.waits
 }
 
 // Takes in a report, which has no reception if its loss isn't to be judged. `top` is what the
@@ -128,20 +126,12 @@ pub fn Policy.back_off(edit self, top: Layer, keep: Layer) {
     @waits[Int(top)] = min(@waits[Int(top)] * backoff, longest_wait)
   }
 
-  @cut_to(keep)
+  @move_to(lower_of(@choice, keep))
 }
-
-// Gives up the layers above `keep` without blaming the link, and starts counting reports afresh.
-pub fn Policy.cut_to(edit self, keep: Layer) { @move_to(lower_of(@choice, keep)) }
 
 // Chooses a layer whatever the reports had chosen, and starts counting them afresh.
 pub fn Policy.move_to(edit self, layer: Layer) {
   @choice = layer
-  @end_runs()
-}
-
-// Call this when a layer is dropped too, since the reports that came meanwhile were about that one.
-pub fn Policy.end_runs(edit self) {
   @clean = 0
   @strained = 0
 }

@@ -158,33 +158,21 @@ spec fn Listener.due(self, budget: Size?, costs: Costs?) -> Layer {
   if @policy.choice != :sound and fits(:picture, budget, costs) { :picture } else { :sound }
 }
 
-// Whether a listener's choice has become this layer, with no other change if it already was.
-spec fn Listener.has_choice_cut(self, before: Listener, top: Layer) -> Bool {
-  if top == before.policy.choice {
-    identical(@policy, before.policy)
-  } else {
-    @policy.starts_afresh(before.policy, top)
-  }
-}
-
-// Whether a listener's runs of reports have ended if they were due to drop a layer, with no other
-// change to their policy.
-spec fn Listener.has_ended_runs_at_drop(self, before: Listener) -> Bool {
-  if Int(before.policy.choice) < Int(before.ledger().top) {
-    @policy.starts_afresh(before.policy, before.policy.choice)
-  } else {
-    identical(@policy, before.policy)
-  }
-}
-
-// Whether a listener has had this top layer from this position on, and their lag and their resends
-// are as before.
-spec fn Listener.has_switched(self, before: Listener, position: Int, top: Layer) -> Bool {
-  identical(@lag, before.lag)
-    and identical(@resends, before.resends)
-    and @numbering.current.top == top
+// Whether a listener is as a safe point at this position should leave them, if this layer was due.
+// It's their top layer from there on, and their choice. If it's below what they had or what they'd
+// chosen, their runs of reports end. Their waits, their lag and their resends are as before.
+spec fn Listener.has_passed_safe_point(self, before: Listener, position: Int, due: Layer) -> Bool {
+  is_setback = Int(due) < max(Int(before.ledger().top), Int(before.policy.choice))
+  @numbering.current.top == due
     and @numbering.current.first_position <= position
     and @ledger().continues(before.ledger(), position)
+    and identical(@lag, before.lag)
+    and identical(@resends, before.resends)
+    and if is_setback {
+      @policy.starts_afresh(before.policy, due)
+    } else {
+      identical(@policy, before.policy)
+    }
 }
 
 // Whether a check of the links has dropped a listener to sound, and blamed the layer that they were

@@ -155,8 +155,7 @@ pub fn Relay.leave(edit self, id: Id) -> ignorable Bool {
   listener = @listeners.swap_remove(id) else return false
   @routes[Int(listener.top())].swap_remove(id)
   @budgets.swap_remove(id)
-  @plan.switches.swap_remove(id)
-  @plan.cuts.swap_remove(id)
+  @plan.forget(id)
   true
 }
 
@@ -171,7 +170,7 @@ pub fn Relay.set_budget(edit self, id: Id, budget: Size?) fails Refusal {
 
   listener = @listeners.get(id) else fail :not_joined
   if budget is some(bytes) { @budgets[id] = bytes } else { @budgets.swap_remove(id) }
-  @plan.update(id, listener, highest_fitting(budget, @cost_meter.costs))
+  @plan.update(id, listener, budget, @cost_meter.costs)
 }
 
 pub fn Relay.budget(self, id: Id) -> Size? fails Refusal {
@@ -208,7 +207,7 @@ pub fn Relay.move(edit self, id: Id, layer: Layer) fails Refusal {
 
   edit listener = @listeners.get(id) else fail :not_joined
   listener.policy.move_to(layer)
-  @plan.update(id, listener, highest_fitting(@budgets.get(id), @cost_meter.costs))
+  @plan.update(id, listener, @budgets.get(id), @cost_meter.costs)
 }
 
 // The highest layer that a listener is being sent. They're sent all those beneath it too.

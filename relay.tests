@@ -9,7 +9,7 @@ import ./model { Answer, Model, Output, Sent }
 fn Relay.plan_switch(edit self, id: Id, top: Layer) {
   edit listener = @listeners[id]
   listener.policy = policy.choosing(top)
-  @plan.update(id, listener, highest_fitting(@budgets.get(id), @cost_meter.costs))
+  @plan.update(id, listener, @budgets.get(id), @cost_meter.costs)
 }
 
 // With so few listeners and such short jumps, the steps often run into each other.

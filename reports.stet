@@ -65,7 +65,7 @@ pub fn Relay.report(edit self, id: Id, report: Report) fails Refusal {
   budget = @budgets.get(id)
   costs = @cost_meter.costs
   listener.policy.judge(listener.top(), reception, pace, highest_earnable(budget, costs))
-  @plan.update(id, listener, highest_fitting(budget, costs))
+  @plan.update(id, listener, budget, costs)
 }
 
 // The packet that a report names: the listener's number for it in full, its position unless it has
@@ -178,7 +178,7 @@ pub fn Relay.check_links(edit self) {
     next = listener.numbering.next_number(@history)
     if listener.silence.check(listener.acknowledged, next, @history.holes_since_sound) {
       listener.policy.back_off(listener.top(), keep: :sound)
-      @plan.update(id, listener, highest_fitting(@budgets.get(id), @cost_meter.costs))
+      @plan.update(id, listener, @budgets.get(id), @cost_meter.costs)
     }
   }
 }

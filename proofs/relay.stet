@@ -91,6 +91,17 @@ spec fn Listener.is_named(self, named: Named, history: History, sequence: u16) -
     }
 }
 
+spec fn Relay.can_switch_at(self, place: history.Place) -> Bool {
+  place.is_in(@history) and every _, listener in @listeners {
+    listener.numbering.current.first_position <= place.position
+  }
+}
+
+spec fn Listener.has_withdrawn(self, before: Listener) -> Bool {
+  identical(self, Listener { ..before, policy: @policy })
+    and @policy.starts_afresh(before.policy, before.ledger().top)
+}
+
 spec fn differ_only_in_loss<Id: Key + Copy + Owned>(
   a: Map<Id, Listener>,
   b: Map<Id, Listener>,

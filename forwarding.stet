@@ -14,66 +14,21 @@ pub fn Relay.push(edit self, packet: Packet, send: fn(Id, Delivery)) -> ignorabl
   spec before = old @history
   spec at = before.position_of(packet.sequence)
 
-  claim match result {
-    :newest => at >= before.end and @history.end == at + 1
-    :late => before.can_fill(at) and @history.end == before.end
-    :duplicate =>
-      max(before.start(), before.series_start) <= at < before.end and not before.can_fill(at)
-    :too_old => at < max(before.start(), before.series_start)
-    :too_far => before.end > before.series_start
-  }
-
-  // A long jump takes two packets in a row. The first changes nothing of the stream's or of any
-  // listener's, and counts as a stray.
-  claim (result is :too_far)
-    == (at - (before.end - 1) > 500
-      and ((old @strays).unconfirmed is not some(last)
-        or not 1 <= u16.wrap(Int(packet.sequence) - last) <= 500))
-
-  claim if result is :too_far {
-    @has_only_noted(old self, strays: 1) and @strays.unconfirmed == packet.sequence
-  } else {
-    @strays.unconfirmed is none
-  }
-
-  claim if result is :newest | :late {
-    @history.holds(at, packet)
-  } else {
-    identical(@history, before)
-  }
-
-  // A copy of a packet that the relay already has changes nothing else, however often it comes.
+  // 1. What becomes of the packet. A copy of one that the relay has never counts as a stray.
+  claim @has_screened(old self, packet, at, result)
+  claim @has_stored(old self, packet, at, result)
   claim if at >= before.series_start and before.holds(at, packet) {
     @has_only_noted(old self, strays: 0)
   }
 
-  // Any other packet that was awaited, or has just been jumped over, can still come late.
-  claim every other in @history.start()..@history.end {
-    other == at or @history.can_fill(other) == (other >= before.end or before.can_fill(other))
+  // 2. Whose layers change. That's only at a safe point that's the newest packet.
+  claim if result is :newest and packet.is_safe_point {
+    @has_given_what_was_due(old self, at)
+  } else {
+    @has_same_layers(old self)
   }
 
-  // Everyone who has a number for the packet is sent what they're owed, once. Nothing else is sent.
-  claim if succeeds { has_sent_only_owed(@listeners, @history, at) } except [send]
-  claim if succeeds {
-    every id, listener in @listeners {
-      times_sent(id)
-        == Int(result is :newest | :late and listener.ledger().has_number(@history.stream, at))
-    }
-  } except [send]
-
-  // Layers change only at a safe point that's the newest packet, and only to the highest that fits
-  // a listener's own budget, up to their own choice.
-  claim every id, was in old @listeners {
-    due = was.due((old @budgets).get(id), (old @cost_meter).costs)
-    @listeners.get(id) is some(listener)
-      and if result is :newest and packet.is_safe_point {
-        listener.has_passed_safe_point(was, at, due)
-      } else {
-        identical(listener.numbering, was.numbering) and identical(listener.policy, was.policy)
-      }
-  }
-
-  // A safe point leaves nobody with picture or detail that costs more than their budget.
+  // That leaves nobody with picture or detail that costs more than their budget.
   claim if result is :newest and packet.is_safe_point {
     every id, budget in @budgets {
       @top_layer(id) is some(top)
@@ -81,38 +36,21 @@ pub fn Relay.push(edit self, packet: Packet, send: fn(Id, Delivery)) -> ignorabl
     }
   }
 
-  claim if result is :duplicate | :too_old | :too_far { identical(@cost_meter, old @cost_meter) }
+  // 3. What is sent. Everyone who has a number for the packet gets what they're owed, once.
+  claim if succeeds {
+    has_sent_only_owed(@listeners, @history, at) and @has_sent_once_to_each(at, result)
+  } except [send]
 
-  // The next claims say what a listener would notice, without the ledger. The newest packet reaches
-  // just those whose top layer is its own or higher, so sound reaches everyone.
+  // 4. What a listener would notice of that, said without the ledger.
   claim if succeeds and result is :newest {
-    every id, _ in @listeners {
-      @top_layer(id) is some(top) and times_sent(id) == Int(Int(packet.layer) <= Int(top))
-    }
+    @has_reached_just_those_with(packet.layer) and has_sent_next_numbers(old self, at)
   } except [send]
 
   claim if succeeds and (result is :newest or packet.layer == :sound) {
-    every deliver<Id>(_, delivery, _) returned _ {
-      delivery is :packet(sent) and sent.payload == packet.payload
-    }
+    has_sent_unchanged<Id>(packet)
   } except [send]
 
-  // It has their next number, after one for each packet that the source's numbers jumped over. If
-  // it's skipped, it uses up none.
-  claim if succeeds and result is :newest {
-    every deliver<Id>(id, delivery, _) returned _ {
-      (old @listeners).get(id) is some(was)
-        and delivery.sequence() == u16.wrap(was.next_number(before) + (at - before.end))
-    }
-  } except [send]
-
-  claim if succeeds {
-    every id, was in old @listeners {
-      @listeners.get(id) is some(listener)
-        and listener.next_number(@history) - was.next_number(before)
-          == if result is :newest { at - before.end + times_sent(id) } else { 0 }
-    }
-  } except [send]
+  claim if succeeds { @has_left_no_gap(old self, at, result) } except [send]
 
   // The first packet of a series is always just one ahead, whatever its number.
   ahead = @history.position_of(packet.sequence) - (@history.end - 1)

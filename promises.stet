@@ -206,11 +206,82 @@ spec fn Relay.changes_only(self, id: Id, older: Relay<Id>) -> Bool {
   }
 }
 
+// The terms from here to `times_sent` are for `push`, in the order of its claims. `older` is the
+// relay that it was given, and `at` is the position that the packet's number stands for.
+
+// Whether a long jump has taken two packets in a row. The first changes nothing of the stream's or
+// of any listener's, and counts as a stray.
+spec fn Relay.has_screened(
+  self,
+  older: Relay<Id>,
+  packet: Packet,
+  at: Int,
+  arrival: Arrival,
+) -> Bool {
+  is_confirmed =
+    older.strays.unconfirmed is some(last) and 1 <= u16.wrap(Int(packet.sequence) - last) <= 500
+  if at - (older.history.end - 1) > 500 and not is_confirmed {
+    arrival is :too_far
+      and @has_only_noted(older, strays: 1)
+      and @strays.unconfirmed == packet.sequence
+  } else {
+    arrival is not :too_far and @strays.unconfirmed is none
+  }
+}
+
 // Whether nothing has changed but which packet was pushed last, and so many more strays.
 spec fn Relay.has_only_noted(self, older: Relay<Id>, strays: Int) -> Bool {
   identical(self, Relay { ..older, strays: @strays })
     and @strays.count == older.strays.count + strays
     and @strays.checked_end == older.strays.checked_end
+}
+
+// Whether the arrival is right for the packet's position, and the packet has been stored if it's
+// the newest or late. Otherwise neither the history nor the costs have changed. Any other packet
+// that was awaited, or has just been jumped over, can still come late.
+spec fn Relay.has_stored(
+  self,
+  older: Relay<Id>,
+  packet: Packet,
+  at: Int,
+  arrival: Arrival,
+) -> Bool {
+  before = older.history
+  oldest = max(before.start(), before.series_start)
+  is_placed = match arrival {
+    :newest => at >= before.end and @history.end == at + 1
+    :late => before.can_fill(at) and @history.end == before.end
+    :duplicate => oldest <= at < before.end and not before.can_fill(at)
+    :too_old => at < oldest
+    :too_far => before.end > before.series_start
+  }
+
+  is_stored_if_new = if arrival is :newest | :late {
+    @history.holds(at, packet)
+  } else {
+    identical(@history, before) and identical(@cost_meter, older.cost_meter)
+  }
+
+  is_placed and is_stored_if_new and every other in @history.start()..@history.end {
+    other == at or @history.can_fill(other) == (other >= before.end or before.can_fill(other))
+  }
+}
+
+// Whether each listener has the highest layer that fits their own budget, up to their own choice.
+spec fn Relay.has_given_what_was_due(self, older: Relay<Id>, at: Int) -> Bool {
+  every id, was in older.listeners {
+    due = was.due(older.budgets.get(id), older.cost_meter.costs)
+    @listeners.get(id) is some(listener) and listener.has_passed_safe_point(was, at, due)
+  }
+}
+
+// Whether everyone's layers, choice and waits are as they were.
+spec fn Relay.has_same_layers(self, older: Relay<Id>) -> Bool {
+  every id, was in older.listeners {
+    @listeners.get(id) is some(listener)
+      and identical(listener.numbering, was.numbering)
+      and identical(listener.policy, was.policy)
+  }
 }
 
 // Whether every call of `send` so far gave a listener what they're owed for this position.
@@ -221,6 +292,49 @@ spec fn has_sent_only_owed<Id: Key + Copy + Owned>(
 ) -> Bool {
   every deliver<Id>(id, delivery, _) returned _ {
     listeners.get(id) is some(listener) and listener.is_owed(history, position, delivery)
+  }
+}
+
+// Whether a packet that was stored has gone once to everyone with a number for it, and nothing else
+// has been sent.
+spec fn Relay.has_sent_once_to_each(self, at: Int, arrival: Arrival) -> Bool {
+  every id, listener in @listeners {
+    times_sent(id)
+      == Int(arrival is :newest | :late and listener.ledger().has_number(@history.stream, at))
+  }
+}
+
+// Whether a packet has reached just those whose top layer is its own or higher. So sound reaches
+// everyone.
+spec fn Relay.has_reached_just_those_with(self, layer: Layer) -> Bool {
+  every id, _ in @listeners {
+    @top_layer(id) is some(top) and times_sent(id) == Int(Int(layer) <= Int(top))
+  }
+}
+
+// Whether each delivery had its listener's next number, after one for each packet that the source's
+// numbers jumped over.
+spec fn has_sent_next_numbers<Id: Key + Copy + Owned>(older: Relay<Id>, at: Int) -> Bool {
+  every deliver<Id>(id, delivery, _) returned _ {
+    older.listeners.get(id) is some(was)
+      and delivery.sequence() == u16.wrap(was.next_number(older.history) + (at - older.history.end))
+  }
+}
+
+// Whether each delivery had this packet's payload, and none was a filler.
+spec fn has_sent_unchanged<Id: Key + Copy + Owned>(packet: Packet) -> Bool {
+  every deliver<Id>(_, delivery, _) returned _ {
+    delivery is :packet(sent) and sent.payload == packet.payload
+  }
+}
+
+// Whether each listener's numbers have moved on by just the packets that were jumped over and the
+// one that they were sent. So one that's skipped uses up none.
+spec fn Relay.has_left_no_gap(self, older: Relay<Id>, at: Int, arrival: Arrival) -> Bool {
+  every id, was in older.listeners {
+    @listeners.get(id) is some(listener)
+      and listener.next_number(@history) - was.next_number(older.history)
+        == if arrival is :newest { at - older.history.end + times_sent(id) } else { 0 }
   }
 }
 

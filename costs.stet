@@ -1,4 +1,4 @@
-// What each layer of the stream costs a listener, in bytes a second.
+// What each layer of the stream costs a listener, in bytes a second, and what fits their budget.
 //
 // The relay has no clock, so a second is a fixed count of packets of sound.
 

@@ -1,7 +1,7 @@
 import ./layers { Layer }
 
-// The source numbers the packets of all its layers in one series. The relay never looks inside a
-// payload.
+// The source numbers the packets of all its layers in one series. The relay never interprets a
+// payload. It only counts its size, and compares it to tell a true copy from a stray.
 pub data Packet {
   sequence: u16,
   layer: Layer,

@@ -62,13 +62,7 @@ pub spec fn Policy.starts_afresh(self, before: Policy, choice: Layer) -> Bool {
 // Takes in a report, which has no reception if its loss isn't to be judged. `top` is what the
 // listener is being sent, which differs from the choice while they wait for a safe point. No
 // layer above `earnable` is tried.
-pub fn Policy.judge(
-  edit self,
-  top: Layer,
-  reception: Reception?,
-  pace: Pace = :on_time,
-  earnable: Layer = :detail,
-) {
+pub fn Policy.judge(edit self, top: Layer, reception: Reception?, pace: Pace, earnable: Layer) {
   // A link that loses over a tenth is relieved of a layer, if it has any but sound.
   claim if reception is some(sample) and sample.lost * 10 > sample.sent {
     @choice == :sound or Int(@choice) < Int(top)

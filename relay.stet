@@ -5,14 +5,15 @@
 //
 // This file has the relay's state, and the calls that manage its listeners. `push` is in
 // forwarding.stet, `report` and `check_links` are in reports.stet, and `repair` is in repairs.stet.
+// What a safe point does is in plan.stet and listener.stet.
 
 pub module
 
 part forwarding, listener, plan, promises, repairs, reports, proofs/relay
 
-import ./costs { Costs, Resends, CostMeter, fits, has_room_for, highest_earnable, highest_fitting }
-import ./lag_meter as gauge { LagMeter, Reading }
+import ./costs { CostMeter, Costs, Resends, fits, has_room_for, highest_earnable, highest_fitting }
 import ./history { History }
+import ./lag_meter { LagMeter, Reading }
 import ./layers { lower_of }
 import ./ledger { Ledger, holes_have_numbers, no_gaps, numbers_rise, numbers_stay }
 import ./loss_meter { LossMeter, Totals }

@@ -69,13 +69,7 @@ fn Listener.answer(
   claim @is_answer(history, sequence, result) and @keeps_to_budget(result, cost_meter, budget)
 
   number = unwrap(sequence, near: @numbering.next_number(history))
-  prove every position in 0..history.end {
-    if @knows_as(history, position, sequence) { @is_only_position_of(history, position, number) }
-  } by {
-    one_position(self, history, sequence, number, position)
-  }
-
-  proof no_gaps(@ledger(), history.stream, history.end, number)
+  proof places_number(self, history, sequence, number)
   proof numbers_rise(@ledger(), history.stream, history.start(), history.end)
 
   match @numbering.origin(history, number) {

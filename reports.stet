@@ -145,11 +145,11 @@ fn Listener.measure_pace(edit self, named: Named, lag_limit: Size?, history: His
 
 // Call this every five seconds or so. It deals with two faults that only show as time passes.
 // - A listener's link can be so full that no report gets through. Anyone whose reports are still
-//   twenty packets behind the last call will drop to sound at the next safe point. One who's merely
-//   far away won't: since that call, they've reported a newer packet that's in the history, with a
-//   lag at most 25 above that of their first report.
-// - After a long outage or an unannounced restart, the source's new packets can look like old ones.
-//   If many have come since the last call and none looked new, the source is taken to have
+//   twenty numbers short of where they were at the last call will drop to sound at the next safe
+//   point. One who's merely far away won't: since that call, they've reported a newer packet that's
+//   in the history, with a lag at most 25 above that of their first report.
+// - After a long outage or an unannounced restart, the source's new packets can look like strays.
+//   If over twenty have come since the last call and none looked new, the source is taken to have
 //   restarted. Copies of packets that the relay has don't count.
 pub fn Relay.check_links(edit self) {
   claim every id, listener in @listeners { listener.is_checked((old @listeners)[id], @history) }

@@ -132,6 +132,11 @@ fn totals_at(
 }
 
 fn Listener.measure_pace(edit self, named: Named, lag_limit: Size?, history: History) -> Pace {
+  claim identical(self, Listener { ..old self, lag: @lag })
+  claim (result is :on_time) == not (old self).is_behind(named.lag, lag_limit)
+  claim (result is :falling_behind(_)) == (old self).is_falling_behind(named.lag, lag_limit)
+  claim if lag_limit is some(most) { @lag.has_tracked_distance(old @lag, named.lag, most) }
+
   limit = lag_limit else return :on_time
   reading = Reading {
     highest: named.number,

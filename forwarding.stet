@@ -121,7 +121,6 @@ fn Relay.forward_newest(self, packet: Packet, place: history.Place, send: fn(Id,
   } except [send]
 
   for done, top in Layer.all {
-    invariant has_sent_only_owed(@listeners, @history, at)
     invariant every each, listener in @listeners {
       own = Int(listener.numbering.current.top)
       times_sent(each) == Int(Int(packet.layer) <= own < done)
@@ -131,7 +130,6 @@ fn Relay.forward_newest(self, packet: Packet, place: history.Place, send: fn(Id,
     rank = u16.wrap(place.ranks[Int(top)])
     route = @routes[Int(top)]
     for id, offset in route {
-      invariant has_sent_only_owed(@listeners, @history, at)
       invariant every each, listener in @listeners {
         own = Int(listener.numbering.current.top)
         times_sent(each) == Int(Int(packet.layer) <= own <= done and not _rest.has(each))

@@ -164,9 +164,13 @@ pub proof fn fits_later(numbering: Numbering, older: History, history: History) 
   prove every i in 0..=numbering.past.size {
     is_span_of(numbering.span(i), numbering.end_of(i, history), numbering.ledger, history.stream)
   } by {
-    // A span is fixed by the rank and the number where it starts, and neither has moved.
+    // A span is fixed by the rank and the number where it starts.
     span = numbering.span(i)
+
+    // The rank hasn't moved.
     ranks_stay(older.stream, history.stream, span.top, span.first_position)
+
+    // Nor has the number.
     numbers_stay(
       numbering.ledger, numbering.ledger, older.stream, history.stream, span.first_position,
     )
@@ -207,7 +211,9 @@ pub proof fn current_span_is_last(numbering: Numbering, history: History, positi
     ledger.number_at(history.stream, position) < numbering.current.first_number
   }
 
-  // The current span starts at the ledger's number for its first position, and numbers only rise.
+  // The current span starts at the ledger's number for its first position.
   span_numbers(numbering, history, numbering.past.size, position)
+
+  // Numbers only rise, so those before it are lower.
   numbers_rise(ledger, history.stream, position, numbering.current.first_position)
 }

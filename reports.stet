@@ -136,6 +136,11 @@ fn Listener.measure_pace(edit self, named: Named, lag_limit: Size?, history: His
   claim (result is :on_time) == not (old self).is_behind(named.lag, lag_limit)
   claim (result is :falling_behind(_)) == (old self).is_falling_behind(named.lag, lag_limit)
   claim if lag_limit is some(most) { @lag.has_tracked_distance(old @lag, named.lag, most) }
+  claim if result is :on_time {
+    lag_limit is none or @lag.behind is none
+  } else {
+    @lag.behind is some(last) and last.lag == named.lag and last.highest == named.number
+  }
 
   limit = lag_limit else return :on_time
   reading = Reading {

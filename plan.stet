@@ -10,32 +10,34 @@ part of relay
 type Plan<Id: Key + Copy + Owned> {
   // The listeners who will switch, and the top layer that each will get.
   switches: Map<Id, Layer> = Map(),
-  // Those who were waiting to climb, but whose budget keeps them where they are.
-  withdrawals: Set<Id> = Set(),
+  // Those who were waiting to climb, but whose budget keeps them at this layer, which they have.
+  withdrawals: Map<Id, Layer> = Map(),
 }
 
 spec fn Plan.names_only(self, listeners: Map<Id, Listener>) -> Bool {
   (every id, _ in @switches { listeners.has(id) })
-    and every id in @withdrawals { listeners.has(id) }
+    and every id, _ in @withdrawals { listeners.has(id) }
 }
 
 // Whether the plan will give a listener the layer that's due, both as their top and their choice.
 spec fn Plan.is_right_for(self, id: Id, listener: Listener, due: Layer) -> Bool {
   if due == listener.numbering.current.top {
-    not @switches.has(id) and @withdrawals.has(id) == (due != listener.policy.choice)
+    not @switches.has(id)
+      and @withdrawals.get(id) == if due == listener.policy.choice { none } else { due }
   } else {
     @switches.get(id) == due and not @withdrawals.has(id)
   }
 }
 
-// Call this when a listener's choice, their budget or the costs may have changed.
-fn Plan.update(edit self, id: Id, listener: Listener, budget: Size?, costs: Costs?) {
+// Call this when a listener's choice, their budget or the costs may have changed. It's inline
+// because it's most of the work of a move.
+inline fn Plan.update(edit self, id: Id, listener: Listener, budget: Size?, costs: Costs?) {
   due = lower_of(listener.policy.choice, highest_fitting(budget, costs))
   is_switch = due != listener.top()
   if is_switch { @switches[id] = due } else { @switches.swap_remove(id) }
 
   is_withdrawal = not is_switch and due != listener.policy.choice
-  if is_withdrawal { @withdrawals.add(id) } else { @withdrawals.swap_remove(id) }
+  if is_withdrawal { @withdrawals[id] = due } else { @withdrawals.swap_remove(id) }
 }
 
 fn Plan.forget(edit self, id: Id) {
@@ -96,7 +98,7 @@ fn Relay.withdraw_climbs(edit self) {
     }
   }
 
-  for id in @plan.withdrawals {
+  for id, top in @plan.withdrawals {
     invariant have_same_ids(@listeners, old @listeners)
     invariant every other, each in @listeners {
       was = (old @listeners)[other]
@@ -104,8 +106,7 @@ fn Relay.withdraw_climbs(edit self) {
       if is_done { each.has_withdrawn(was) } else { identical(each, was) }
     }
 
-    edit listener = @listeners[id]
-    listener.policy.move_to(listener.top())
+    @listeners[id].policy.move_to(top)
   }
 
   @plan.withdrawals.clear()

@@ -278,7 +278,7 @@ The rest is only tested:
 
 The proofs take a packet's 16-bit number to mean the nearest one to the newest, so they don't protect you from a source that restarts unannounced. They're made for the types of id and the closures that this project uses. They see `send` and `reply` only through the helpers `deliver` and `hand_over`, so that nothing else calls them is only tested.
 
-The claims are at the top of each call, below the type `Relay` and in policy.stet, in terms that promises.stet and ledger.stet define. `stet prove` in a program that imports the package proves part of them again, which takes some 25 seconds the first time.
+The claims are at the top of each call, below the type `Relay` and in policy.stet, in terms that promises.stet and ledger.stet define. `stet prove` in a program that imports the package proves part of them again, which can take a minute the first time.
 
 The tests include reports that lag, links that queue up to five minutes, resends that overtake them, pauses in the stream, links too full to report, and listeners who join after the source has lost packets. Sending, repairs, costs, budgets, moves, silence and the judging of lag are also compared with a plain model that records every number and report for every listener, on generated and long random runs with loss, reordering, duplicates, strays, restarts and wrapping.
 
